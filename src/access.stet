@@ -1,0 +1,21 @@
+// Who may do what. One server serves one station, so everyone who's signed in sees every
+// inspection.
+import json { Json }
+import server/http
+import server/verbs
+
+// Each role may do all that a lower rank may. Accounts store the rank.
+pub table Role | rank: Int {
+  technician   | 0
+  engineer     | 1
+  admin        | 2
+}
+
+pub Role is Json
+
+// A handler takes one of these to admit that role and those above it.
+pub type Technician = http.SignedIn<Text>
+pub type Engineer = verbs.HasRole<Text, 1>
+pub type Admin = http.Staff<Text>
+
+pub fn is_engineer(rank: Int) -> Bool { rank >= Role.engineer.rank }
