@@ -13,6 +13,10 @@ pub table Role | rank: Int {
 
 pub Role is Json
 
+pub fn Role.of_rank(rank: Int) -> Role {
+  Role.all.first_where(role => role.rank == rank) else panic("every account is given a Role's rank")
+}
+
 // A handler takes one of these to admit that role and those above it.
 pub type Technician = http.SignedIn<Text>
 pub type Engineer = verbs.HasRole<Text, 1>

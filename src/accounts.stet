@@ -1,16 +1,24 @@
-// Accounts. Nobody signs up by themselves: the first admin comes from the settings, and adds the
-// rest.
-import server/http { Anyone, NoLimit, Request, Response }
+// Accounts. Nobody signs up: the first admin comes from the settings, and adds the rest.
+import json { Json }
+import server/account
+import server/http { Anyone, Created, NoLimit, Reply, Request, Response }
 import server/members
 import server/verbs { Verbs }
-import ./access { Technician }
+import ./access { Admin, Role, Technician }
+import ./paging { Page, Paging }
 import ./state { database }
 
 pub fn add_routes(edit router: http.Router<Text>) {
   router.write("POST /logout", log_out)
+  router.read("GET /people", list)
+  router.write("DELETE /people/:id", disable)
 
   // Hashing a password needs a longer time limit.
-  router.with(members.slow, group => { group.write("POST /login", log_in) })
+  router.with(members.slow, group => {
+    group.write("POST /login", log_in)
+    group.write("POST /people", add_person)
+    group.write("PUT /me/password", change_password)
+  })
 }
 
 // server/members limits guessing itself.
@@ -20,4 +28,49 @@ fn log_in(_: Anyone<NoLimit>, request: Request) -> Response {
 
 fn log_out(caller: Technician, request: Request) -> Response {
   members.log_out(request, caller, database)
+}
+
+data NewPerson is Json { name: Text, password: Text, role: Role }
+data PersonView is Json { id: Text, name: Text, role: Role, is_disabled: Bool = false }
+
+fn add_person(admin: Admin, request: Request, new: NewPerson) -> Response {
+  hash = members.hash_password(new.password, database)
+  database.write(request, admin, (_, tx) => {
+    member = members.add_account(edit tx, new.name, hash, database)
+    members.set_role(edit tx, member.id, new.role.rank, members.as_staff(admin), database)
+    Created(PersonView { id: member.id, name: member.name, role: new.role }).respond()
+  })
+}
+
+fn list(_: Technician, paging: Paging) -> Page<PersonView> {
+  page = database.members().list(paging.from, paging.limit)
+  items = page.items.map(member => PersonView {
+    id: member.id,
+    name: member.name,
+    role: Role.of_rank(member.role),
+    is_disabled: member.disabled,
+  })
+
+  Page { items, next: page.next }
+}
+
+// The account is kept, so that the readings and plugs that it signed still have a name.
+fn disable(admin: Admin, request: Request, id: Str) -> Response {
+  database.write(request, admin, (_, tx) => {
+    members.disable(edit tx, id, members.as_staff(admin), database)
+    http.empty(204)
+  })
+}
+
+data PasswordChange is Json { old_password: account.Password, password: account.Password }
+
+fn change_password(caller: Technician, request: Request, change: PasswordChange) -> Response {
+  members.new_password(
+    request,
+    caller,
+    change.old_password,
+    change.password,
+    database,
+    (_, member) => member.to_response(),
+  )
 }
