@@ -1,0 +1,89 @@
+// The geometry of a tube sheet: where tubes are, and which of them border each other.
+import json { Json }
+
+pub const max_tubes = 100_000
+
+pub type Ordinal = Int where 1 <= it <= 10_000
+
+// A tube has the same row and position at both ends, though the outlet is seen as a mirror image.
+pub data Place { row: Ordinal, position: Ordinal }
+pub Place is Ordered, Json
+
+// In the two triangular patterns, every other row sits half a tube toward the higher positions.
+pub type Pattern = square | even_rows_shifted | odd_rows_shifted
+pub Pattern is Json
+
+// How far a tube is along its row, in half tubes.
+spec fn Pattern.offset(self, place: Place) -> Int {
+  2 * place.position + match self {
+    :square => 0
+    :even_rows_shifted => 1 - place.row % 2
+    :odd_rows_shifted => place.row % 2
+  }
+}
+
+// Two places border each other if they're at most a row apart and at most a tube apart.
+pub spec fn Pattern.borders(self, a: Place, b: Place) -> Bool {
+  a != b and -1 <= a.row - b.row <= 1 and -2 <= @offset(a) - @offset(b) <= 2
+}
+
+// The first and last positions that a tube borders in the rows beside it, relative to its own.
+table reach(pattern: Pattern, is_even_row: Bool) -> (Int, Int) {
+  :square            | _     => (-1, 1)
+  :even_rows_shifted | true  => (0, 1)
+  :even_rows_shifted | false => (-1, 0)
+  :odd_rows_shifted  | true  => (-1, 0)
+  :odd_rows_shifted  | false => (0, 1)
+}
+
+// Returns the places around one, whether or not they have tubes.
+pub fn Pattern.around(self, place: Place) -> List<Place> {
+  claim every other: Place { result.has(other) == @borders(place, other) }
+
+  Place { row, position } = place
+  (left, right) = reach(self, row % 2 == 0)
+  along(row, position - 1, position - 1)
+    + along(row, position + 1, position + 1)
+    + along(row - 1, position + left, position + right)
+    + along(row + 1, position + left, position + right)
+}
+
+// Returns a row's places from `first` through `last`, apart from any that can't be numbered.
+fn along(row: Int, first: Int, last: Int) -> List<Place> {
+  claim every place: Place {
+    result.has(place) == (place.row == row and first <= place.position <= last)
+  }
+
+  var places = List<Place>()
+  valid_row = Ordinal.of(row) else return places
+  for at in first..last + 1 {
+    invariant every place: Place {
+      places.has(place) == (place.row == row and first <= place.position < at)
+    }
+
+    if Ordinal.of(at) is some(position) { places.push(Place { row: valid_row, position }) }
+  }
+
+  places
+}
+
+// An unbroken stretch of tubes in a row. A row that has a gap in it takes several.
+pub data Span is Json { row: Ordinal, first: Ordinal, last: Ordinal }
+  where first <= last, "can't have `first` after `last`"
+
+pub type BadLayout = no_tubes | too_many_tubes | overlapping_spans
+
+pub fn places_in(spans: [Span]) -> Set<Place> {
+  if spans.is_empty() { fail BadLayout.no_tubes }
+  if spans.sum(span => span.last - span.first + 1) > max_tubes { fail BadLayout.too_many_tubes }
+
+  var places = Set<Place>()
+  for span in spans {
+    for place in along(span.row, span.first, span.last) {
+      if places.has(place) { fail BadLayout.overlapping_spans }
+      places.add(place)
+    }
+  }
+
+  places
+}
