@@ -1,19 +1,105 @@
 // The routes that load a condenser's layout and show it.
+import error
 import json { Json }
 import server/http { Created, Reply, Request, Response }
 import server/verbs { Verbs }
-import ./access { Engineer }
-import ./state { database, Inspection, Name }
+import ./access { Engineer, Technician }
+import ./layout { BadLayout, Ordinal, Pattern, Place, Span }
+import ./paging { Page, PageSize, Paging, usual_page_size }
+import ./state { database, Inspection, Name, State }
+import ./tubes { Status }
+import ./views { TubeView }
 
-pub fn add_routes(edit router: http.Router<Text>) { router.write("POST /inspections", create) }
+// For a request that may list or change every tube of the largest layout.
+pub const bulk = http.Options { max_body: 8 << 20, time_limit: 60s }
 
-data NewInspection is Json { name: Name }
-data InspectionView is Json { id: Text, name: Text }
+pub fn add_routes(edit router: http.Router<Text>) {
+  router.with(bulk, group => group.write("POST /inspections", create))
+  router.read("GET /inspections", list)
+  router.read("GET /inspections/:id", show)
+  router.read("GET /inspections/:id/tubes", list_tubes)
+  router.read("GET /inspections/:id/tubes/:row/:position", show_tube)
+}
+
+pub data NewInspection is Json { name: Name, pattern: Pattern, layout: List<Span> }
+
+pub fn load(edit state: State, id: Str, new: NewInspection) {
+  places = layout.places_in(new.layout) catch problem {
+    fail error.with_field(refusal(problem), "layout")
+  }
+
+  state.inspections.insert(id, Inspection { name: new.name, pattern: new.pattern })
+  for place in places { state.tubes.insert((id, place), :untested) }
+}
+
+fn refusal(problem: BadLayout) -> error.Error {
+  match problem {
+    :no_tubes => error.bad_request("A layout needs at least one tube.")
+    :too_many_tubes => error.bad_request("A layout has at most {layout.max_tubes} tubes.")
+    :overlapping_spans => error.bad_request("Two spans have the same tube.")
+  }
+}
+
+data InspectionView is Json { id: Text, name: Text, pattern: Pattern, tubes: Int }
+
+fn view(state: State, id: Str) -> InspectionView {
+  Inspection { name, pattern } = state.inspection(id)
+  InspectionView { id, name, pattern, tubes: state.tubes.count_under(id) }
+}
 
 fn create(engineer: Engineer, request: Request, new: NewInspection) -> Response {
   database.write(request, engineer.caller, (state, tx) => {
     id = tx.new_id()
-    state.inspections.insert(id, Inspection { name: new.name })
-    Created(InspectionView { id, name: new.name }).respond()
+    load(edit state, id, new)
+    Created(view(state, id)).respond()
+  })
+}
+
+fn list(_: Technician, request: Request, wanted: Paging) -> Page<InspectionView> {
+  database.read(request, state => {
+    newest_first = state.inspections.all().reversed()
+    page = newest_first.page(wanted.from, wanted.limit, (id, _) => view(state, id))
+    Page { items: page.items, next: page.next }
+  })
+}
+
+fn show(_: Technician, request: Request, id: Str) -> InspectionView {
+  database.read(request, state => view(state, id))
+}
+
+data TubeSearch is http.Query {
+  status: Status?,
+  from: Text = "",
+  limit: PageSize = usual_page_size,
+}
+
+fn list_tubes(_: Technician, request: Request, id: Str, wanted: TubeSearch) -> Page<TubeView> {
+  database.read(request, state => {
+    _ = state.inspection(id)
+    page = if wanted.status is some(status) {
+      state.tubes
+        .all_with_key(it => it.status, (id, status.name))
+        .page(wanted.from, wanted.limit, ((_, place), tube) => TubeView.of(place, tube))
+    } else {
+      state.tubes.all()
+        .under(id)
+        .page(wanted.from, wanted.limit, ((_, place), tube) => TubeView.of(place, tube))
+    }
+
+    Page { items: page.items, next: page.next }
+  })
+}
+
+fn show_tube(
+  _: Technician,
+  request: Request,
+  id: Str,
+  row: Ordinal,
+  position: Ordinal,
+) -> TubeView {
+  place = Place { row, position }
+  database.read(request, state => {
+    _ = state.inspection(id)
+    TubeView.of(place, state.tube(id, place))
   })
 }

@@ -1,9 +1,39 @@
 import server/scenarios { anonymous }
-import ./scenes { logged_in, with_server }
+import ./scenes { five_by_five, hire, start_inspection, with_server }
 
-test "starting an inspection takes an account" with scenarios {
+test "an engineer loads a layout, and a technician can read it" with scenarios {
   with_server(() => {
-    expect anonymous().post("/inspections", `{"name":"Unit 2"}`).status() == 401
-    expect logged_in("root").post("/inspections", `{"name":"Unit 2"}`).text_at("name") == "Unit 2"
+    (eve, tom) = (hire("eve", :engineer), hire("tom", :technician))
+    expect anonymous().post("/inspections", five_by_five()).status() == 401
+    expect tom.post("/inspections", five_by_five()).status() == 403
+
+    path = start_inspection(eve, [])
+    expect tom.get("/inspections").text_at("items.0.name") == "Unit 2"
+    expect tom.get(path).int_at("tubes") == 25
+    expect tom.get("{path}/tubes/5/5").body == `{"row":5,"position":5,"status":"untested"}`
+    expect tom.get("{path}/tubes/5/6").text_at("error") == "no_such_tube"
+    expect tom.get("/inspections/nothing/tubes").status() == 404
+
+    next = tom.get("{path}/tubes?limit=20").text_at("next")
+    rest = tom.get("{path}/tubes?from={next}")
+    expect rest.int_at("items.size") == 5 and rest.int_at("items.0.row") == 5
+  })
+}
+
+test "an inspection that makes no sense is refused" with scenarios {
+  mistakes = [
+    (`"first":1`, `"first":6`),
+    (`"row":2`, `"row":1`),
+    (`"row":1`, `"row":0`),
+    (`"square"`, `"round"`),
+  ]
+
+  with_server(() => {
+    eve = hire("eve", :engineer)
+    for (right, wrong) in mistakes {
+      expect eve.post("/inspections", five_by_five().replace(right, wrong)).status() == 400
+    }
+
+    expect eve.get("/inspections").int_at("items.size") == 0
   })
 }

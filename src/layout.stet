@@ -9,6 +9,8 @@ pub type Ordinal = Int where 1 <= it <= 10_000
 pub data Place { row: Ordinal, position: Ordinal }
 pub Place is Ordered, Json
 
+pub type Places = List<Place> where it.size <= max_tubes
+
 // In the two triangular patterns, every other row sits half a tube toward the higher positions.
 pub type Pattern = square | even_rows_shifted | odd_rows_shifted
 pub Pattern is Json

@@ -2,6 +2,7 @@
 import json
 import server/scenarios { TestClient, anonymous, as_user }
 import ./access { Role }
+import ./layout { Ordinal, Place, Span }
 import ./main
 
 pub fn with_server(scene: fn()) {
@@ -18,4 +19,21 @@ pub fn hire(name: Str, role: Role) -> TestClient {
   person = json.object().put("name", name).put("password", "{name} password").put("role", role.name)
   expect logged_in("root").post("/people", person.finish()).status() == 201
   logged_in(name)
+}
+
+// A square sheet of five rows of five tubes.
+pub fn five_by_five() -> Text {
+  spans = List.filled_by(5, i => Span { row: i + 1, first: 1, last: 5 })
+  json.object().put("name", "Unit 2").put("pattern", "square").put("layout", spans).finish()
+}
+
+pub fn tube_list(places: [(Ordinal, Ordinal)]) -> Text {
+  json.object().put("tubes", places.map(((row, position)) => Place { row, position })).finish()
+}
+
+// Loads `five_by_five` with this sample, and returns the inspection's path.
+pub fn start_inspection(engineer: TestClient, sample: [(Ordinal, Ordinal)]) -> Text {
+  path = "/inspections/{engineer.post("/inspections", five_by_five()).text_at("id")}"
+  expect engineer.post("{path}/sample", tube_list(sample)).status() == 200
+  path
 }

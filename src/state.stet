@@ -1,28 +1,72 @@
 // The stored data, and the rules that every change to it has to pass.
+import error
 import server/saved_state { Tx }
 import server/store
 import ./access
+import ./layout { Pattern, Place }
+import ./tubes { Status, Tube }
 
 pub type Name = Text where 1 <= it.size <= 200
 
 // One condenser during one shutdown.
-pub data Inspection { name: Name }
+pub data Inspection { name: Name, pattern: Pattern }
 
-pub type State { pub inspections: store.Table<Text, Inspection> = store.Table() }
+// An inspection's id, and a place in its layout.
+pub type TubeKey = (Text, Place)
+
+// Each key begins with the inspection's id.
+pub data TubeIndexes { status: store.Index<(Text, Text)>, queue: store.Index<(Text, Int)> }
+
+pub TubeIndexes is store.Indexes<TubeKey, Tube> {
+  fn add_keys(edit self, key: TubeKey, tube: Tube) {
+    (id, _) = key
+    @status.add((id, tube.status().name))
+    if tube is :queued(reason) { @queue.add((id, Int(reason))) }
+  }
+}
+
+pub type State {
+  pub inspections: store.Table<Text, Inspection> = store.Table(),
+  pub tubes: store.Table<TubeKey, Tube, store.InMemory, TubeIndexes> = store.Table(),
+}
+
 pub State is store.Tables
 
 pub const database = saved_state.Database<State>.new()
+
+pub fn State.inspection(self, id: Str) -> Inspection {
+  @inspections.get(id) else fail error.not_found("There's no such inspection.")
+}
+
+pub fn State.tube(self, id: Str, place: Place) -> Tube {
+  @tubes.get((id, place)) else fail error.new(
+    404,
+    "Row {place.row} has no tube at position {place.position}.",
+    code: "no_such_tube",
+  )
+}
+
+pub fn State.count(self, id: Str, status: Status) -> Int {
+  @tubes.count_by(it => it.status, (id, status.name))
+}
 
 pub State is saved_state.Stored {
   keeps_members = true
 
   fn rules(before: State, after: State, edit tx: Tx) {
-    State { inspections } = after  // A new table won't compile until it's listed here.
+    // A new table won't compile until it's listed here.
+    State { inspections: _, tubes: _ } = after
 
-    set_once = inspections.all_changes(before.inspections, (_, was, _) => {
+    set_once = after.inspections.all_changes(before.inspections, (_, was, _) => {
       was is none and access.is_engineer(tx.role)
     })
 
     tx.guard_rule("an engineer sets an inspection's terms, once", set_once)
+
+    layout_is_fixed = after.tubes.all_changes(before.tubes, ((id, _), was, now) => {
+      now is not none and (was is not none or not before.inspections.has(id))
+    })
+
+    tx.guard_rule("a layout never changes once it's loaded", layout_is_fixed)
   }
 }
