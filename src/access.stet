@@ -2,7 +2,9 @@
 // inspection.
 import json { Json }
 import server/http
+import server/saved_state { Tx }
 import server/verbs
+import ./tubes { Hold, Signature }
 
 // Each role may do all that a lower rank may. Accounts store the rank.
 pub table Role | rank: Int {
@@ -23,3 +25,10 @@ pub type Engineer = verbs.HasRole<Text, 1>
 pub type Admin = http.Staff<Text>
 
 pub fn is_engineer(rank: Int) -> Bool { rank >= Role.engineer.rank }
+
+pub fn signature(tx: Tx) -> Signature { Signature { by: tx.user_id, at: tx.now } }
+
+// An engineer can take back the run of someone who has gone off shift.
+pub fn may_release(tx: Tx, hold: Hold) -> Bool {
+  hold.signed.by == tx.user_id or is_engineer(tx.role)
+}

@@ -69,6 +69,34 @@ fn along(row: Int, first: Int, last: Int) -> List<Place> {
   places
 }
 
+// Returns `start` and the places that can be reached from it through ones that `joins` accepts,
+// nearest first.
+pub fn Pattern.spread(
+  self,
+  start: Place,
+  joins: readonly fn(Place) -> Bool,
+  limit: Int = Int.max_value(),
+) -> List<Place> {
+  require limit >= 1
+  claim 1 <= result.size <= limit and result[0] == start
+  claim every place in result { place == start or joins(place) }
+
+  var reached: List<Place> = [start], seen = Set.of([start]), done = 0
+  while done < reached.size {
+    for next in @around(reached[done]) {
+      if reached.size == limit { return reached }
+      if not seen.has(next) and joins(next) {
+        seen.add(next)
+        reached.push(next)
+      }
+    }
+
+    done += 1
+  }
+
+  reached
+}
+
 // An unbroken stretch of tubes in a row. A row that has a gap in it takes several.
 pub data Span is Json { row: Ordinal, first: Ordinal, last: Ordinal }
   where first <= last, "can't have `first` after `last`"

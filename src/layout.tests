@@ -23,3 +23,10 @@ test "a layout has from 1 to 100,000 tubes" {
   expect places_in(full).size == 100_000
   expect places_in(full + [in_row(11, 1, 1)]) fails :too_many_tubes
 }
+
+test "spreading stops at a gap, or at its limit" {
+  start = Place { row: 1, position: 3 }
+  whole = Pattern.square.spread(start, it => it.row == 1 and it.position != 5)
+  expect whole.map(it => it.position) == [3, 2, 4, 1]
+  expect Pattern.square.spread(start, it => it.row == 1, limit: 3) == whole[..3]
+}

@@ -1,18 +1,25 @@
-// The queue of tubes to test.
+// The queue of tubes to test, and the runs that technicians claim from it.
+import error
 import json { Json }
-import server/http { Request, Response }
+import server/http { Created, Reply, Request, Response }
+import server/saved_state { Tx }
 import server/verbs { Verbs }
 import ./access { Engineer, Technician }
 import ./inspections
 import ./layout { Place, Places }
 import ./paging { Page, Paging }
 import ./state { database, State }
-import ./tubes { Reason }
+import ./tubes { Hold, Reason, Signature }
 import ./views { TubeView }
 
 pub fn add_routes(edit router: http.Router<Text>) {
+  // allow(mass-assignment): a Place is only a row and a position, which the sender chooses.
   router.with(inspections.bulk, group => group.write("POST /inspections/:id/sample", post_sample))
   router.read("GET /inspections/:id/queue", list)
+
+  // allow(mass-assignment): as above.
+  router.write("POST /inspections/:id/runs", post_run)
+  router.write("DELETE /inspections/:id/runs/:run", delete_run)
 }
 
 // Queues the untested tubes among these places, and returns them.
@@ -50,5 +57,71 @@ fn list(_: Technician, request: Request, id: Str, wanted: Paging) -> Page<TubeVi
     queued = state.tubes.all_by(it => it.queue).under(id)
     page = queued.page(wanted.from, wanted.limit, ((_, place), tube) => TubeView.of(place, tube))
     Page { items: page.items, next: page.next }
+  })
+}
+
+pub type RunSize = Int where 1 <= it <= 500
+
+pub data WantedRun is Json { max_tubes: RunSize = 20, start: Place? = none }
+
+// Claims a tube, and the queued tubes that are connected to it. Returns them, nearest first.
+pub fn claim_run(
+  edit state: State,
+  id: Str,
+  wanted: WantedRun,
+  run: Str,
+  signed: Signature,
+) -> List<Place> {
+  pattern = state.inspection(id).pattern
+  start = wanted.start else head_of_queue(state, id)
+  if state.tube(id, start) is not :queued(_) {
+    fail error.conflict("That tube isn't in the queue.", code: "not_queued")
+  }
+
+  places = pattern.spread(
+    start,
+    place => state.tubes.get((id, place)) is some(:queued(_)),
+    wanted.max_tubes,
+  )
+  for place in places {
+    :queued(reason) = state.tube(id, place) else panic("a run has only queued tubes, once each")
+    state.tubes.put((id, place), :claimed(Hold { run, reason, signed }))
+  }
+
+  places
+}
+
+fn head_of_queue(state: State, id: Str) -> Place {
+  [(_, place)] = state.tubes.all_by(it => it.queue).under(id).limit(1).keys()
+    else fail error.conflict("No tubes are waiting to be tested.", code: "queue_empty")
+  place
+}
+
+data RunView is Json { id: Text, tubes: List<Place> }
+
+fn post_run(caller: Technician, request: Request, id: Str, wanted: WantedRun) -> Response {
+  database.write(request, caller, (state, tx) => {
+    run = tx.new_id()
+    places = claim_run(edit state, id, wanted, run, access.signature(tx))
+    Created(RunView { id: run, tubes: places }).respond()
+  })
+}
+
+// Puts a run's unreported tubes back in the queue.
+pub fn release_run(edit state: State, tx: Tx, id: Str, run: Str) {
+  held = state.tubes.all_with_key(it => it.run, (id, run)).to_list()
+  if held.is_empty() { fail error.not_found("No tubes are held in that run.") }
+
+  for (key, tube) in held {
+    :claimed(hold) = tube else panic("only claimed tubes are in a run")
+    if not access.may_release(tx, hold) { fail error.forbidden("That's someone else's run.") }
+    state.tubes.put(key, :queued(hold.reason))
+  }
+}
+
+fn delete_run(caller: Technician, request: Request, id: Str, run: Str) -> Response {
+  database.write(request, caller, (state, tx) => {
+    release_run(edit state, tx, id, run)
+    http.empty(204)
   })
 }

@@ -1,3 +1,4 @@
+import tasks
 import server/scenarios
 import ./scenes { hire, start_inspection, tube_list, with_server }
 
@@ -22,5 +23,53 @@ test "a sample that names a missing tube is refused whole" with scenarios {
     refused = eve.post("{path}/sample", tube_list([(1, 1), (2, 6)]))
     expect refused.text_at("message") == "Row 2 has no tube at position 6."
     expect eve.get("{path}/queue").int_at("items.size") == 0
+  })
+}
+
+test "a run has only neighboring tubes, up to the number that was asked for" with scenarios {
+  with_server(() => {
+    path = start_inspection(hire("eve", :engineer), [(1, 1), (1, 2), (1, 3), (1, 5), (4, 4)])
+    tom = hire("tom", :technician)
+    expect tom.post("{path}/runs", `{"max_tubes":2}`).json_at("tubes")
+      == `[{"row":1,"position":1},{"row":1,"position":2}]`
+    expect tom.post("{path}/runs", `{}`).json_at("tubes") == `[{"row":1,"position":3}]`
+
+    chosen = `{"start":{"row":4,"position":4}}`
+    expect tom.post("{path}/runs", chosen).json_at("tubes") == `[{"row":4,"position":4}]`
+    expect tom.post("{path}/runs", chosen).text_at("error") == "not_queued"
+    expect tom.post("{path}/runs", `{}`).json_at("tubes") == `[{"row":1,"position":5}]`
+    expect tom.post("{path}/runs", `{}`).text_at("error") == "queue_empty"
+  })
+}
+
+test "a run is released by its holder or an engineer, and nobody else" with scenarios {
+  with_server(() => {
+    (eve, tom, una) = (hire("eve", :engineer), hire("tom", :technician), hire("una", :technician))
+    path = start_inspection(eve, [(1, 1), (1, 2)])
+    for releaser in [tom, eve] {
+      run = "{path}/runs/{tom.post("{path}/runs", `{}`).text_at("id")}"
+      expect una.delete(run).status() == 403
+      expect una.get("{path}/queue").int_at("items.size") == 0
+      expect releaser.delete(run).status() == 204
+      expect releaser.delete(run).status() == 404
+      expect una.get("{path}/queue").int_at("items.size") == 2
+    }
+  })
+}
+
+test "technicians who claim at the same time get different tubes" with scenarios {
+  with_server(() => {
+    path = start_inspection(hire("eve", :engineer), [(1, 1), (1, 2), (1, 3), (1, 4)])
+    crew = ["tom", "una", "vic"].map(name => hire(name, :technician))
+    replies = simulate(
+      only: [],
+      () => tasks.map_index(3, i => crew[i].post("{path}/runs", `{"max_tubes":2}`)),
+    )
+    expect replies.map(reply => reply.status()).sorted() == [201, 201, 409]
+
+    claimed = replies
+      .filter(reply => reply.status() == 201)
+      .flat_map(reply => json.decode<RunView>(reply.body).tubes)
+    expect claimed.map(place => place.position).sorted() == [1, 2, 3, 4]
   })
 }

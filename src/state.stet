@@ -15,13 +15,18 @@ pub data Inspection { name: Name, pattern: Pattern }
 pub type TubeKey = (Text, Place)
 
 // Each key begins with the inspection's id.
-pub data TubeIndexes { status: store.Index<(Text, Text)>, queue: store.Index<(Text, Int)> }
+pub data TubeIndexes {
+  status: store.Index<(Text, Text)>,
+  queue: store.Index<(Text, Int)>,
+  run: store.Index<(Text, Text)>,
+}
 
 pub TubeIndexes is store.Indexes<TubeKey, Tube> {
   fn add_keys(edit self, key: TubeKey, tube: Tube) {
     (id, _) = key
     @status.add((id, tube.status().name))
     if tube is :queued(reason) { @queue.add((id, Int(reason))) }
+    if tube is :claimed(hold) { @run.add((id, hold.run)) }
   }
 }
 
@@ -68,5 +73,19 @@ pub State is saved_state.Stored {
     })
 
     tx.guard_rule("a layout never changes once it's loaded", layout_is_fixed)
+
+    holds_are_kept =
+      after.tubes.all_changes(before.tubes, (_, was, now) => respects_hold(was, now, tx))
+    tx.guard_rule("a tube has one holder, who alone reports on it", holds_are_kept)
   }
+}
+
+fn respects_hold(was: Tube?, now: Tube?, tx: Tx) -> Bool {
+  if was == now { return true }
+  if now is some(:claimed(hold)) {
+    return was is some(:queued(_)) and hold.signed.by == tx.user_id
+  }
+
+  if was is some(:claimed(hold)) { return access.may_release(tx, hold) }
+  true
 }

@@ -5,15 +5,22 @@ import json { Json }
 pub type Reason = sample
 pub Reason is Json
 
-pub type Tube = untested | queued(Reason)
+// Who did something, by their account's id, and when.
+pub data Signature is Json { by: Text, at: Moment }
+
+// A technician's hold on a tube. A run is the tubes that were claimed together.
+pub data Hold { run: Text, reason: Reason, signed: Signature }
+
+pub type Tube = untested | queued(Reason) | claimed(Hold)
 
 // What a client is told that a tube is.
-pub type Status = untested | queued
+pub type Status = untested | queued | claimed
 pub Status is Json
 
 pub fn Tube.status(self) -> Status {
   match self {
     :untested => :untested
     :queued(_) => :queued
+    :claimed(_) => :claimed
   }
 }
