@@ -7,13 +7,14 @@ import ./access { Engineer, Technician }
 import ./layout { BadLayout, Ordinal, Pattern, Place, Span }
 import ./paging { Page, PageSize, Paging, usual_page_size }
 import ./state { database, Inspection, Name, State }
-import ./tubes { Status }
+import ./tubes { Status, Thresholds }
 import ./views { TubeView }
 
 // For a request that may list or change every tube of the largest layout.
 pub const bulk = http.Options { max_body: 8 << 20, time_limit: 60s }
 
 pub fn add_routes(edit router: http.Router<Text>) {
+  // allow(mass-assignment): the engineer chooses all of an inspection's terms.
   router.with(bulk, group => group.write("POST /inspections", create))
   router.read("GET /inspections", list)
   router.read("GET /inspections/:id", show)
@@ -21,14 +22,24 @@ pub fn add_routes(edit router: http.Router<Text>) {
   router.read("GET /inspections/:id/tubes/:row/:position", show_tube)
 }
 
-pub data NewInspection is Json { name: Name, pattern: Pattern, layout: List<Span> }
+pub data NewInspection is Json {
+  name: Name,
+  pattern: Pattern,
+  thresholds: Thresholds,
+  layout: List<Span>,
+}
 
 pub fn load(edit state: State, id: Str, new: NewInspection) {
   places = layout.places_in(new.layout) catch problem {
     fail error.with_field(refusal(problem), "layout")
   }
 
-  state.inspections.insert(id, Inspection { name: new.name, pattern: new.pattern })
+  state.inspections.insert(id, Inspection {
+    name: new.name,
+    pattern: new.pattern,
+    thresholds: new.thresholds,
+  })
+
   for place in places { state.tubes.insert((id, place), :untested) }
 }
 
@@ -40,11 +51,17 @@ fn refusal(problem: BadLayout) -> error.Error {
   }
 }
 
-data InspectionView is Json { id: Text, name: Text, pattern: Pattern, tubes: Int }
+data InspectionView is Json {
+  id: Text,
+  name: Text,
+  pattern: Pattern,
+  thresholds: Thresholds,
+  tubes: Int,
+}
 
 fn view(state: State, id: Str) -> InspectionView {
-  Inspection { name, pattern } = state.inspection(id)
-  InspectionView { id, name, pattern, tubes: state.tubes.count_under(id) }
+  Inspection { name, pattern, thresholds } = state.inspection(id)
+  InspectionView { id, name, pattern, thresholds, tubes: state.tubes.count_under(id) }
 }
 
 fn create(engineer: Engineer, request: Request, new: NewInspection) -> Response {

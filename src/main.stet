@@ -12,12 +12,14 @@ import ./access { Role }
 import ./accounts
 import ./inspections
 import ./queue
+import ./readings
 import ./state { database }
 
 fn add_routes(edit router: http.Router<Text>) {
   accounts.add_routes(edit router)
   inspections.add_routes(edit router)
   queue.add_routes(edit router)
+  readings.add_routes(edit router)
   router.health("/healthz", () => true)
 }
 

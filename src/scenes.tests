@@ -1,9 +1,10 @@
 // Helpers for the tests that run the real server on a simulated network, disk and clock.
 import json
-import server/scenarios { TestClient, anonymous, as_user }
+import server/scenarios { Reply, TestClient, anonymous, as_user }
 import ./access { Role }
 import ./layout { Ordinal, Place, Span }
 import ./main
+import ./tubes { Thresholds }
 
 pub fn with_server(scene: fn()) {
   scenarios.run(main.main, settings: ["ADMIN_NAME=root", "ADMIN_PASSWORD=root password"], scene)
@@ -24,7 +25,12 @@ pub fn hire(name: Str, role: Role) -> TestClient {
 // A square sheet of five rows of five tubes.
 pub fn five_by_five() -> Text {
   spans = List.filled_by(5, i => Span { row: i + 1, first: 1, last: 5 })
-  json.object().put("name", "Unit 2").put("pattern", "square").put("layout", spans).finish()
+  json.object()
+    .put("name", "Unit 2")
+    .put("pattern", "square")
+    .put("thresholds", Thresholds { worn_at: 20, plug_at: 60 })
+    .put("layout", spans)
+    .finish()
 }
 
 pub fn tube_list(places: [(Ordinal, Ordinal)]) -> Text {
@@ -36,4 +42,20 @@ pub fn start_inspection(engineer: TestClient, sample: [(Ordinal, Ordinal)]) -> T
   path = "/inspections/{engineer.post("/inspections", five_by_five()).text_at("id")}"
   expect engineer.post("{path}/sample", tube_list(sample)).status() == 200
   path
+}
+
+pub fn place_json(row: Int, position: Int) -> json.Writer {
+  json.object().put("row", row).put("position", position)
+}
+
+// Claims one queued tube, and reports its wall loss.
+pub fn probe(technician: TestClient, path: Str, row: Int, position: Int, wall_loss: Int) -> Reply {
+  run = json.object().put("max_tubes", 1).object("start", place_json(row, position))
+  expect technician.post("{path}/runs", run.finish()).status() == 201
+  reply = technician.post(
+    "{path}/readings",
+    place_json(row, position).put("wall_loss", wall_loss).finish(),
+  )
+  expect reply.status() == 201
+  reply
 }

@@ -4,12 +4,12 @@ import server/saved_state { Tx }
 import server/store
 import ./access
 import ./layout { Pattern, Place }
-import ./tubes { Status, Tube }
+import ./tubes { Status, Thresholds, Tube }
 
 pub type Name = Text where 1 <= it.size <= 200
 
 // One condenser during one shutdown.
-pub data Inspection { name: Name, pattern: Pattern }
+pub data Inspection { name: Name, pattern: Pattern, thresholds: Thresholds }
 
 // An inspection's id, and a place in its layout.
 pub type TubeKey = (Text, Place)
@@ -77,6 +77,13 @@ pub State is saved_state.Stored {
     holds_are_kept =
       after.tubes.all_changes(before.tubes, (_, was, now) => respects_hold(was, now, tx))
     tx.guard_rule("a tube has one holder, who alone reports on it", holds_are_kept)
+
+    search_widens = after.tubes.all_changes(before.tubes, ((id, place), was, now) => {
+      if now is some(:untested) { return was is none }
+      now?.is_damaged() != true or was?.is_damaged() == true or is_surrounded(after, id, place)
+    })
+
+    tx.guard_rule("no tube next to damage is forgotten", search_widens)
   }
 }
 
@@ -86,6 +93,18 @@ fn respects_hold(was: Tube?, now: Tube?, tx: Tx) -> Bool {
     return was is some(:queued(_)) and hold.signed.by == tx.user_id
   }
 
+  if now?.reading() is some(reading) and was?.reading() != reading {
+    return was is some(:claimed(hold))
+      and hold.signed.by == tx.user_id
+      and reading.signed.by == tx.user_id
+  }
+
   if was is some(:claimed(hold)) { return access.may_release(tx, hold) }
   true
+}
+
+// Whether every tube around a place is queued, claimed or tested.
+fn is_surrounded(state: State, id: Str, place: Place) -> Bool {
+  inspection = state.inspections.get(id) else return false
+  inspection.pattern.around(place).all(near => state.tubes.get((id, near)) is not some(:untested))
 }

@@ -1,7 +1,17 @@
 // How a tube is shown to clients.
 import json { Json }
 import ./layout { Place }
-import ./tubes { Reason, Signature, Status, Tube }
+import ./tubes { Reading, Reason, Signature, Status, Tube }
+
+pub data ReadingView is Json { wall_loss: Int?, blocked: Bool, by: Text, at: Moment }
+
+pub fn ReadingView.of(reading: Reading) -> ReadingView {
+  Signature { by, at } = reading.signed
+  match reading.finding {
+    :wall_loss(loss) => ReadingView { wall_loss: loss, blocked: false, by, at }
+    :blocked => ReadingView { wall_loss: none, blocked: true, by, at }
+  }
+}
 
 // A field that doesn't apply to the tube's status is left out.
 pub data TubeView is Json {
@@ -11,6 +21,7 @@ pub data TubeView is Json {
   reason: Reason? = none,
   run: Text? = none,
   claimed: Signature? = none,
+  reading: ReadingView? = none,
 }
 
 pub fn TubeView.of(place: Place, tube: Tube) -> TubeView {
@@ -19,5 +30,9 @@ pub fn TubeView.of(place: Place, tube: Tube) -> TubeView {
     :untested => view
     :queued(reason) => TubeView { ..view, reason }
     :claimed(hold) => TubeView { ..view, reason: hold.reason, run: hold.run, claimed: hold.signed }
+    :sound(reading) | :worn(reading) | :condemned(reading) => TubeView {
+      ..view,
+      reading: ReadingView.of(reading),
+    }
   }
 }

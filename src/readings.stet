@@ -1,0 +1,58 @@
+// Taking a technician's reading, and widening the search around a bad one.
+import error
+import json { Json }
+import server/http { Created, Reply, Request, Response }
+import server/verbs { Verbs }
+import ./access { Technician }
+import ./layout { Ordinal, Place }
+import ./queue
+import ./state { database, State }
+import ./tubes { Finding, Percent, Reading }
+import ./views { TubeView }
+
+pub fn add_routes(edit router: http.Router<Text>) {
+  router.write("POST /inspections/:id/readings", post_reading)
+}
+
+// Returns the tubes that this reading adds to the queue.
+pub fn record(edit state: State, id: Str, place: Place, reading: Reading) -> List<Place> {
+  inspection = state.inspection(id)
+  if not (state.tube(id, place) is :claimed(hold) and hold.signed.by == reading.signed.by) {
+    fail error.conflict("That tube isn't in a run of yours.", code: "not_held")
+  }
+
+  tube = inspection.thresholds.judge(reading)
+  state.tubes.put((id, place), tube)
+  if not tube.is_damaged() { return [] }
+
+  queue.enqueue(edit state, id, inspection.pattern.around(place), :widening)
+}
+
+data NewReading is Json {
+  row: Ordinal,
+  position: Ordinal,
+  wall_loss: Percent?,
+  blocked: Bool = false,
+}
+
+fn NewReading.finding(self) -> Finding {
+  match (@wall_loss, @blocked) {
+    (some(loss), false) => :wall_loss(loss)
+    (none, true) => :blocked
+    else => fail error.bad_request("Report either a wall loss or a blockage.")
+  }
+}
+
+data RecordedView is Json { tube: TubeView, queued: List<Place> }
+
+fn post_reading(caller: Technician, request: Request, id: Str, new: NewReading) -> Response {
+  place = Place { row: new.row, position: new.position }
+  finding = new.finding()
+  database.write(request, caller, (state, tx) => {
+    queued = record(edit state, id, place, Reading { finding, signed: access.signature(tx) })
+    Created(RecordedView {
+      tube: TubeView.of(place, state.tube(id, place)),
+      queued: queued.sorted(),
+    }).respond()
+  })
+}

@@ -1,0 +1,52 @@
+import server/scenarios
+import ./scenes { hire, probe, start_inspection, with_server }
+
+test "a reading on a threshold counts as the worse side" with scenarios {
+  with_server(() => {
+    eve = hire("eve", :engineer)
+    for (loss, status, queued) in [
+      (19, "sound", 0),
+      (20, "worn", 8),
+      (59, "worn", 8),
+      (60, "to_plug", 8),
+    ] {
+      reply = probe(eve, start_inspection(eve, [(3, 3)]), 3, 3, loss)
+      expect reply.text_at("tube.status") == status and reply.int_at("queued.size") == queued
+    }
+  })
+}
+
+test "the search widens to the untested neighbors, ahead of the sample" with scenarios {
+  with_server(() => {
+    path = start_inspection(hire("eve", :engineer), [(1, 1), (5, 4), (5, 5)])
+    tom = hire("tom", :technician)
+    _ = probe(tom, path, 5, 4, wall_loss: 0)
+    expect probe(tom, path, 5, 5, wall_loss: 30).json_at("queued")
+      == `[{"row":4,"position":4},{"row":4,"position":5}]`
+    expect tom.post("{path}/runs", `{}`).int_at("tubes.0.row") == 4
+  })
+}
+
+test "only the holder reports on a tube, once, and with one finding" with scenarios {
+  with_server(() => {
+    (eve, tom) = (hire("eve", :engineer), hire("tom", :technician))
+    path = start_inspection(eve, [(1, 1)])
+    blocked = `{"row":1,"position":1,"blocked":true}`
+    expect tom.post("{path}/readings", blocked).text_at("error") == "not_held"
+    expect tom.post("{path}/runs", `{}`).status() == 201
+    expect eve.post("{path}/readings", blocked).text_at("error") == "not_held"
+
+    for unclear in [
+      `false`,
+      `true,"wall_loss":5`,
+      `false,"wall_loss":101`,
+      `false,"wall_loss":-1`,
+    ] {
+      expect tom.post("{path}/readings", blocked.replace("true", unclear)).status() == 400
+    }
+
+    reply = tom.post("{path}/readings", blocked)
+    expect reply.text_at("tube.status") == "to_plug" and reply.int_at("queued.size") == 3
+    expect tom.post("{path}/readings", blocked).text_at("error") == "not_held"
+  })
+}
