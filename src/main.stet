@@ -11,6 +11,7 @@ import server/saved_state
 import ./access { Role }
 import ./accounts
 import ./inspections
+import ./plugs
 import ./queue
 import ./readings
 import ./state { database }
@@ -20,6 +21,7 @@ fn add_routes(edit router: http.Router<Text>) {
   inspections.add_routes(edit router)
   queue.add_routes(edit router)
   readings.add_routes(edit router)
+  plugs.add_routes(edit router)
   router.health("/healthz", () => true)
 }
 

@@ -4,7 +4,7 @@ import server/scenarios { Reply, TestClient, anonymous, as_user }
 import ./access { Role }
 import ./layout { Ordinal, Place, Span }
 import ./main
-import ./tubes { Thresholds }
+import ./tubes { End, Thresholds }
 
 pub fn with_server(scene: fn()) {
   scenarios.run(main.main, settings: ["ADMIN_NAME=root", "ADMIN_PASSWORD=root password"], scene)
@@ -58,4 +58,8 @@ pub fn probe(technician: TestClient, path: Str, row: Int, position: Int, wall_lo
   )
   expect reply.status() == 201
   reply
+}
+
+pub fn plug_end(technician: TestClient, path: Str, row: Int, position: Int, end: End) -> Reply {
+  technician.post("{path}/plugs", place_json(row, position).put("end", end.name).finish())
 }

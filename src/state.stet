@@ -51,6 +51,10 @@ pub fn State.tube(self, id: Str, place: Place) -> Tube {
   )
 }
 
+pub fn State.places_with(self, id: Str, status: Status) -> List<Place> {
+  @tubes.all_with_key(it => it.status, (id, status.name)).keys().map(((_, place)) => place)
+}
+
 pub fn State.count(self, id: Str, status: Status) -> Int {
   @tubes.count_by(it => it.status, (id, status.name))
 }

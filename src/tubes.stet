@@ -21,51 +21,93 @@ pub data Reading { finding: Finding, signed: Signature }
 pub data Thresholds is Json { worn_at: Percent, plug_at: Percent }
   where 0 < worn_at <= plug_at, "needs 0 < `worn_at` <= `plug_at`"
 
+pub type End = inlet | outlet
+pub End is Json
+
+// A condemned tube's two plugging jobs. Each end has a signature once its plug is confirmed.
+// They're kept with the tube, so ends that were confirmed at different places can't be taken for a
+// pair.
+pub data Plugging { inlet: Signature? = none, outlet: Signature? = none }
+
+pub fn Plugging.confirmation(self, end: End) -> Signature? {
+  match end {
+    :inlet => @inlet
+    :outlet => @outlet
+  }
+}
+
+pub type PlugRefusal = already_confirmed
+
+pub fn Plugging.confirmed(self, end: End, signed: Signature) -> Plugging {
+  claim fails == (@confirmation(end) is not none)
+  claim if succeeds {
+    every other: End {
+      result.confirmation(other) == if other == end { some(signed) } else { @confirmation(other) }
+    }
+  }
+
+  if @confirmation(end) is not none { fail PlugRefusal.already_confirmed }
+  match end {
+    :inlet => Plugging { ..self, inlet: signed }
+    :outlet => Plugging { ..self, outlet: signed }
+  }
+}
+
 pub type Tube =
   | untested
   | queued(Reason)
   | claimed(Hold)
   | sound(Reading)
   | worn(Reading)
-  | condemned(Reading)
+  | condemned(Reading, Plugging)
 
-pub fn Tube.is_damaged(self) -> Bool { self is :worn(_) | :condemned(_) }
+pub fn Tube.is_damaged(self) -> Bool { self is :worn(_) | :condemned(_, _) }
 
 pub fn Tube.reading(self) -> Reading? {
   match self {
     :untested | :queued(_) | :claimed(_) => none
-    :sound(reading) | :worn(reading) | :condemned(reading) => reading
+    :sound(reading) | :worn(reading) | :condemned(reading, _) => reading
   }
 }
 
 // Returns what a tube is, given its reading.
 pub fn Thresholds.judge(self, reading: Reading) -> Tube {
   claim (result is :sound(_)) == (reading.finding is :wall_loss(loss) and loss < @worn_at)
-  claim (result is :condemned(_)) == not (reading.finding is :wall_loss(loss) and loss < @plug_at)
+  claim (result is :condemned(_, _))
+    == not (reading.finding is :wall_loss(loss) and loss < @plug_at)
   claim result.reading() == reading
 
   // Whatever the thresholds, a perfect tube is never plugged, and a holed one always is.
   claim if reading.finding is :wall_loss(0) { result is :sound(_) }
-  claim if reading.finding is :wall_loss(100) { result is :condemned(_) }
+  claim if reading.finding is :wall_loss(100) { result is :condemned(_, _) }
 
   match reading.finding {
     :wall_loss(loss) if loss < @worn_at => :sound(reading)
     :wall_loss(loss) if loss < @plug_at => :worn(reading)
-    :wall_loss(_) | :blocked => :condemned(reading)
+    :wall_loss(_) | :blocked => :condemned(reading, Plugging {})
   }
 }
 
 // What a client is told that a tube is.
-pub type Status = untested | queued | claimed | sound | worn | to_plug
+pub type Status = untested | queued | claimed | sound | worn | to_plug | half_plugged | plugged
 pub Status is Json
 
 pub fn Tube.status(self) -> Status {
+  claim (result is :plugged)
+    == (self is :condemned(_, plugging)
+      and plugging.inlet is not none
+      and plugging.outlet is not none)
+
   match self {
     :untested => :untested
     :queued(_) => :queued
     :claimed(_) => :claimed
     :sound(_) => :sound
     :worn(_) => :worn
-    :condemned(_) => :to_plug
+    :condemned(_, plugging) => match (plugging.inlet, plugging.outlet) {
+      (none, none) => :to_plug
+      (some(_), none) | (none, some(_)) => :half_plugged
+      (some(_), some(_)) => :plugged
+    }
   }
 }

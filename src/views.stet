@@ -22,6 +22,8 @@ pub data TubeView is Json {
   run: Text? = none,
   claimed: Signature? = none,
   reading: ReadingView? = none,
+  inlet: Signature? = none,
+  outlet: Signature? = none,
 }
 
 pub fn TubeView.of(place: Place, tube: Tube) -> TubeView {
@@ -30,9 +32,12 @@ pub fn TubeView.of(place: Place, tube: Tube) -> TubeView {
     :untested => view
     :queued(reason) => TubeView { ..view, reason }
     :claimed(hold) => TubeView { ..view, reason: hold.reason, run: hold.run, claimed: hold.signed }
-    :sound(reading) | :worn(reading) | :condemned(reading) => TubeView {
+    :sound(reading) | :worn(reading) => TubeView { ..view, reading: ReadingView.of(reading) }
+    :condemned(reading, plugging) => TubeView {
       ..view,
       reading: ReadingView.of(reading),
+      inlet: plugging.inlet,
+      outlet: plugging.outlet,
     }
   }
 }
