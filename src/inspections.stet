@@ -6,7 +6,7 @@ import server/verbs { Verbs }
 import ./access { Engineer, Technician }
 import ./layout { BadLayout, Ordinal, Pattern, Place, Span }
 import ./paging { Page, PageSize, Paging, usual_page_size }
-import ./state { database, Inspection, Name, State }
+import ./state { database, Inspection, Name, State, TubeCount }
 import ./tubes { Status, Thresholds }
 import ./views { TubeView }
 
@@ -26,6 +26,7 @@ pub data NewInspection is Json {
   name: Name,
   pattern: Pattern,
   thresholds: Thresholds,
+  plug_limit: TubeCount,
   layout: List<Span>,
 }
 
@@ -38,6 +39,7 @@ pub fn load(edit state: State, id: Str, new: NewInspection) {
     name: new.name,
     pattern: new.pattern,
     thresholds: new.thresholds,
+    plug_limit: new.plug_limit,
   })
 
   for place in places { state.tubes.insert((id, place), :untested) }
@@ -56,12 +58,13 @@ data InspectionView is Json {
   name: Text,
   pattern: Pattern,
   thresholds: Thresholds,
+  plug_limit: Int,
   tubes: Int,
 }
 
 fn view(state: State, id: Str) -> InspectionView {
-  Inspection { name, pattern, thresholds } = state.inspection(id)
-  InspectionView { id, name, pattern, thresholds, tubes: state.tubes.count_under(id) }
+  Inspection { name, pattern, thresholds, plug_limit } = state.inspection(id)
+  InspectionView { id, name, pattern, thresholds, plug_limit, tubes: state.tubes.count_under(id) }
 }
 
 fn create(engineer: Engineer, request: Request, new: NewInspection) -> Response {

@@ -26,6 +26,9 @@ test "an inspection that makes no sense is refused" with scenarios {
     (`"row":2`, `"row":1`),
     (`"row":1`, `"row":0`),
     (`"square"`, `"round"`),
+    (`"worn_at":20`, `"worn_at":61`),
+    (`"worn_at":20`, `"worn_at":0`),
+    (`"plug_limit":2`, `"plug_limit":-1`),
   ]
 
   with_server(() => {

@@ -1,17 +1,24 @@
-// Plugging the condemned tubes, one end at a time.
+// Plugging the condemned tubes, one end at a time, and approving those beyond the limit.
 import error
 import json { Json }
 import server/http { Created, Reply, Request, Response }
 import server/verbs { Verbs }
-import ./access { Technician }
-import ./layout { Ordinal, Place }
+import ./access { Engineer, Technician }
+import ./inspections
+import ./layout { Ordinal, Place, Places }
 import ./state { database, State }
-import ./tubes { End, PlugRefusal, Signature }
+import ./tubes { End, Plugging, PlugRefusal, Signature }
 import ./views { TubeView }
 
 pub fn add_routes(edit router: http.Router<Text>) {
   router.read("GET /inspections/:id/plug-jobs", list_jobs)
   router.write("POST /inspections/:id/plugs", post_plug)
+
+  // allow(mass-assignment): a Place is only a row and a position, which the sender chooses.
+  router.with(
+    inspections.bulk,
+    group => group.write("POST /inspections/:id/approvals", post_approval),
+  )
 }
 
 // One end of one tube. It's both a job that's offered and a plug that's confirmed.
@@ -57,6 +64,7 @@ pub fn confirm(edit state: State, id: Str, place: Place, end: End, signed: Signa
 
 fn refusal(why: PlugRefusal) -> error.Error {
   match why {
+    :needs_approval => error.conflict("That tube needs an engineer's approval.", code: "{why}")
     :already_confirmed => error.conflict("That end is already confirmed.", code: "{why}")
   }
 }
@@ -66,5 +74,28 @@ fn post_plug(caller: Technician, request: Request, id: Str, plug: Plug) -> Respo
   database.write(request, caller, (state, tx) => {
     confirm(edit state, id, place, plug.end, access.signature(tx))
     Created(TubeView.of(place, state.tube(id, place))).respond()
+  })
+}
+
+pub fn approve(edit state: State, id: Str, place: Place, signed: Signature) {
+  match state.tube(id, place) {
+    :condemned(reading, Plugging { clearance: :awaited, .. }) => {
+      state.tubes.put((id, place), :condemned(reading, Plugging { clearance: :approved(signed) }))
+    }
+    else => fail error.conflict(
+      "Row {place.row}, position {place.position} isn't awaiting approval.",
+      code: "not_awaiting",
+    )
+  }
+}
+
+data Approval is Json { tubes: Places }
+
+fn post_approval(engineer: Engineer, request: Request, id: Str, approval: Approval) -> Response {
+  database.write(request, engineer.caller, (state, tx) => {
+    _ = state.inspection(id)
+    for place in approval.tubes { approve(edit state, id, place, access.signature(tx)) }
+
+    http.empty(204)
   })
 }

@@ -1,6 +1,6 @@
 import tasks
 import server/scenarios
-import ./scenes { hire, plug_end, probe, start_inspection, with_server }
+import ./scenes { hire, plug_end, probe, start_inspection, tube_list, with_server }
 
 test "a tube is plugged only when both ends are confirmed at the same place" with scenarios {
   with_server(() => {
@@ -31,5 +31,38 @@ test "two crews can confirm a tube's ends at the same time" with scenarios {
     replies =
       simulate(only: [], () => tasks.map_index(2, i => plug_end(crews[i], path, 2, 2, End.all[i])))
     expect replies.map(reply => reply.text_at("status")).sorted() == ["half_plugged", "plugged"]
+  })
+}
+
+test "plugging beyond the limit waits for an engineer to approve that tube" with scenarios {
+  with_server(() => {
+    (eve, tom) = (hire("eve", :engineer), hire("tom", :technician))
+    path = start_inspection(eve, [(1, 1)])
+    statuses =
+      [1, 2, 3, 4].map(position => probe(tom, path, 1, position, 80).text_at("tube.status"))
+    expect statuses == ["to_plug", "to_plug", "awaiting_approval", "awaiting_approval"]
+    expect tom.get("{path}/plug-jobs").int_at("items.size") == 4
+
+    approvals = "{path}/approvals"
+    expect tom.post(approvals, tube_list([(1, 3)])).status() == 403
+    expect eve.post(approvals, tube_list([(1, 3), (1, 1)])).text_at("error") == "not_awaiting"
+    expect plug_end(tom, path, 1, 3, :inlet).text_at("error") == "needs_approval"
+
+    expect eve.post(approvals, tube_list([(1, 3)])).status() == 204
+    expect tom.get("{path}/plug-jobs").int_at("items.size") == 6
+    expect plug_end(tom, path, 1, 3, :inlet).contains(`"approved":`)
+    expect plug_end(tom, path, 1, 4, :inlet).text_at("error") == "needs_approval"
+  })
+}
+
+test "readings that arrive together don't overshoot the limit" with scenarios {
+  with_server(() => {
+    eve = hire("eve", :engineer)
+    path = start_inspection(eve, [(1, 1), (1, 2), (1, 3)])
+    expect eve.post("{path}/runs", `{}`).int_at("tubes.size") == 3
+    blockages = [1, 2, 3].map(at => scenes.place_json(1, at).put("blocked", true).finish())
+    replies = simulate(only: [], () => tasks.map(blockages, it => eve.post("{path}/readings", it)))
+    expect replies.map(reply => reply.text_at("tube.status")).sorted()
+      == ["awaiting_approval", "to_plug", "to_plug"]
   })
 }

@@ -21,7 +21,8 @@ pub fn record(edit state: State, id: Str, place: Place, reading: Reading) -> Lis
     fail error.conflict("That tube isn't in a run of yours.", code: "not_held")
   }
 
-  tube = inspection.thresholds.judge(reading)
+  has_room = state.count_cleared(id) < inspection.plug_limit
+  tube = inspection.thresholds.judge(reading, if has_room { :within_limit } else { :awaited })
   state.tubes.put((id, place), tube)
   if not tube.is_damaged() { return [] }
 

@@ -29,6 +29,7 @@ pub fn five_by_five() -> Text {
     .put("name", "Unit 2")
     .put("pattern", "square")
     .put("thresholds", Thresholds { worn_at: 20, plug_at: 60 })
+    .put("plug_limit", 2)
     .put("layout", spans)
     .finish()
 }

@@ -8,8 +8,10 @@ import ./tubes { Status, Thresholds, Tube }
 
 pub type Name = Text where 1 <= it.size <= 200
 
-// One condenser during one shutdown.
-pub data Inspection { name: Name, pattern: Pattern, thresholds: Thresholds }
+pub type TubeCount = Int where 0 <= it <= layout.max_tubes
+
+// One condenser during one shutdown. Up to `plug_limit` tubes may be plugged without approval.
+pub data Inspection { name: Name, pattern: Pattern, thresholds: Thresholds, plug_limit: TubeCount }
 
 // An inspection's id, and a place in its layout.
 pub type TubeKey = (Text, Place)
@@ -19,6 +21,7 @@ pub data TubeIndexes {
   status: store.Index<(Text, Text)>,
   queue: store.Index<(Text, Int)>,
   run: store.Index<(Text, Text)>,
+  cleared: store.Index<Text>,
 }
 
 pub TubeIndexes is store.Indexes<TubeKey, Tube> {
@@ -27,6 +30,7 @@ pub TubeIndexes is store.Indexes<TubeKey, Tube> {
     @status.add((id, tube.status().name))
     if tube is :queued(reason) { @queue.add((id, Int(reason))) }
     if tube is :claimed(hold) { @run.add((id, hold.run)) }
+    if tube.is_cleared() { @cleared.add(id) }
   }
 }
 
@@ -59,6 +63,8 @@ pub fn State.count(self, id: Str, status: Status) -> Int {
   @tubes.count_by(it => it.status, (id, status.name))
 }
 
+pub fn State.count_cleared(self, id: Str) -> Int { @tubes.count_by(it => it.cleared, id) }
+
 pub State is saved_state.Stored {
   keeps_members = true
 
@@ -88,6 +94,22 @@ pub State is saved_state.Stored {
     })
 
     tx.guard_rule("no tube next to damage is forgotten", search_widens)
+
+    limit_is_kept = after.tubes.all_changes(before.tubes, ((id, _), was, now) => {
+      some(:condemned(_, plugging)) = now else return true
+      if was is some(:condemned(_, earlier)) and earlier.clearance == plugging.clearance {
+        return true
+      }
+
+      match plugging.clearance {
+        :awaited => true
+        :within_limit =>
+          after.inspections.get(id) is some(terms) and after.count_cleared(id) <= terms.plug_limit
+        :approved(signed) => access.is_engineer(tx.role) and signed.by == tx.user_id
+      }
+    })
+
+    tx.guard_rule("plugging beyond the limit waits for an engineer's approval", limit_is_kept)
   }
 }
 

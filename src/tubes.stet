@@ -24,10 +24,14 @@ pub data Thresholds is Json { worn_at: Percent, plug_at: Percent }
 pub type End = inlet | outlet
 pub End is Json
 
+// Whether a condemned tube may be plugged yet.
+pub type Clearance = awaited | within_limit | approved(Signature)
+
 // A condemned tube's two plugging jobs. Each end has a signature once its plug is confirmed.
 // They're kept with the tube, so ends that were confirmed at different places can't be taken for a
 // pair.
-pub data Plugging { inlet: Signature? = none, outlet: Signature? = none }
+pub data Plugging { clearance: Clearance, inlet: Signature? = none, outlet: Signature? = none }
+  where clearance is not :awaited or (inlet is none and outlet is none)
 
 pub fn Plugging.confirmation(self, end: End) -> Signature? {
   match end {
@@ -36,16 +40,17 @@ pub fn Plugging.confirmation(self, end: End) -> Signature? {
   }
 }
 
-pub type PlugRefusal = already_confirmed
+pub type PlugRefusal = needs_approval | already_confirmed
 
 pub fn Plugging.confirmed(self, end: End, signed: Signature) -> Plugging {
-  claim fails == (@confirmation(end) is not none)
+  claim fails == (@clearance is :awaited or @confirmation(end) is not none)
   claim if succeeds {
     every other: End {
       result.confirmation(other) == if other == end { some(signed) } else { @confirmation(other) }
     }
   }
 
+  if @clearance is :awaited { fail PlugRefusal.needs_approval }
   if @confirmation(end) is not none { fail PlugRefusal.already_confirmed }
   match end {
     :inlet => Plugging { ..self, inlet: signed }
@@ -63,6 +68,12 @@ pub type Tube =
 
 pub fn Tube.is_damaged(self) -> Bool { self is :worn(_) | :condemned(_, _) }
 
+// Whether it counts against the plugging limit. That starts as soon as its jobs are offered, so
+// that work under way can't overshoot the limit.
+pub fn Tube.is_cleared(self) -> Bool {
+  self is :condemned(_, plugging) and plugging.clearance is not :awaited
+}
+
 pub fn Tube.reading(self) -> Reading? {
   match self {
     :untested | :queued(_) | :claimed(_) => none
@@ -70,8 +81,8 @@ pub fn Tube.reading(self) -> Reading? {
   }
 }
 
-// Returns what a tube is, given its reading.
-pub fn Thresholds.judge(self, reading: Reading) -> Tube {
+// Returns what a tube is, given its reading. `clearance` applies if it's condemned.
+pub fn Thresholds.judge(self, reading: Reading, clearance: Clearance) -> Tube {
   claim (result is :sound(_)) == (reading.finding is :wall_loss(loss) and loss < @worn_at)
   claim (result is :condemned(_, _))
     == not (reading.finding is :wall_loss(loss) and loss < @plug_at)
@@ -84,12 +95,22 @@ pub fn Thresholds.judge(self, reading: Reading) -> Tube {
   match reading.finding {
     :wall_loss(loss) if loss < @worn_at => :sound(reading)
     :wall_loss(loss) if loss < @plug_at => :worn(reading)
-    :wall_loss(_) | :blocked => :condemned(reading, Plugging {})
+    :wall_loss(_) | :blocked => :condemned(reading, Plugging { clearance })
   }
 }
 
 // What a client is told that a tube is.
-pub type Status = untested | queued | claimed | sound | worn | to_plug | half_plugged | plugged
+pub type Status =
+  | untested
+  | queued
+  | claimed
+  | sound
+  | worn
+  | awaiting_approval
+  | to_plug
+  | half_plugged
+  | plugged
+
 pub Status is Json
 
 pub fn Tube.status(self) -> Status {
@@ -105,7 +126,7 @@ pub fn Tube.status(self) -> Status {
     :sound(_) => :sound
     :worn(_) => :worn
     :condemned(_, plugging) => match (plugging.inlet, plugging.outlet) {
-      (none, none) => :to_plug
+      (none, none) => if plugging.clearance is :awaited { :awaiting_approval } else { :to_plug }
       (some(_), none) | (none, some(_)) => :half_plugged
       (some(_), some(_)) => :plugged
     }

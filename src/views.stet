@@ -22,6 +22,7 @@ pub data TubeView is Json {
   run: Text? = none,
   claimed: Signature? = none,
   reading: ReadingView? = none,
+  approved: Signature? = none,
   inlet: Signature? = none,
   outlet: Signature? = none,
 }
@@ -36,6 +37,7 @@ pub fn TubeView.of(place: Place, tube: Tube) -> TubeView {
     :condemned(reading, plugging) => TubeView {
       ..view,
       reading: ReadingView.of(reading),
+      approved: if plugging.clearance is :approved(signed) { signed } else { none },
       inlet: plugging.inlet,
       outlet: plugging.outlet,
     }
