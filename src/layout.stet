@@ -97,6 +97,17 @@ pub fn Pattern.spread(
   reached
 }
 
+// Returns the places outside a group that border it, once each.
+pub fn Pattern.border(self, group: [Place]) -> List<Place> {
+  inside = Set.of(group)
+  var outside = Set<Place>()
+  for place in group {
+    outside.extend(@around(place).filter(near => not inside.has(near)))
+  }
+
+  outside.keys()
+}
+
 // An unbroken stretch of tubes in a row. A row that has a gap in it takes several.
 pub data Span is Json { row: Ordinal, first: Ordinal, last: Ordinal }
   where first <= last, "can't have `first` after `last`"

@@ -21,6 +21,7 @@ pub data TubeIndexes {
   status: store.Index<(Text, Text)>,
   queue: store.Index<(Text, Int)>,
   run: store.Index<(Text, Text)>,
+  damaged: store.Index<Text>,
   cleared: store.Index<Text>,
 }
 
@@ -30,6 +31,7 @@ pub TubeIndexes is store.Indexes<TubeKey, Tube> {
     @status.add((id, tube.status().name))
     if tube is :queued(reason) { @queue.add((id, Int(reason))) }
     if tube is :claimed(hold) { @run.add((id, hold.run)) }
+    if tube.is_damaged() { @damaged.add(id) }
     if tube.is_cleared() { @cleared.add(id) }
   }
 }
