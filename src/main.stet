@@ -15,6 +15,7 @@ import ./plugs
 import ./queue
 import ./readings
 import ./reports
+import ./retests
 import ./state { database }
 
 fn add_routes(edit router: http.Router<Text>) {
@@ -22,6 +23,7 @@ fn add_routes(edit router: http.Router<Text>) {
   inspections.add_routes(edit router)
   queue.add_routes(edit router)
   readings.add_routes(edit router)
+  retests.add_routes(edit router)
   plugs.add_routes(edit router)
   reports.add_routes(edit router)
   router.health("/healthz", () => true)

@@ -4,7 +4,7 @@ import server/saved_state { Tx }
 import server/store
 import ./access
 import ./layout { Pattern, Place }
-import ./tubes { Status, Thresholds, Tube }
+import ./tubes { Reading, Signature, Status, Thresholds, Tube }
 
 pub type Name = Text where 1 <= it.size <= 200
 
@@ -12,6 +12,9 @@ pub type TubeCount = Int where 0 <= it <= layout.max_tubes
 
 // One condenser during one shutdown. Up to `plug_limit` tubes may be plugged without approval.
 pub data Inspection { name: Name, pattern: Pattern, thresholds: Thresholds, plug_limit: TubeCount }
+
+// A reading that an engineer struck out, to have its tube tested again.
+pub data Retest { place: Place, struck: Reading, signed: Signature }
 
 // An inspection's id, and a place in its layout.
 pub type TubeKey = (Text, Place)
@@ -39,6 +42,7 @@ pub TubeIndexes is store.Indexes<TubeKey, Tube> {
 pub type State {
   pub inspections: store.Table<Text, Inspection> = store.Table(),
   pub tubes: store.Table<TubeKey, Tube, store.InMemory, TubeIndexes> = store.Table(),
+  pub retests: store.Table<(Text, Text), Retest> = store.Table(),  // By inspection and its own id.
 }
 
 pub State is store.Tables
@@ -72,7 +76,7 @@ pub State is saved_state.Stored {
 
   fn rules(before: State, after: State, edit tx: Tx) {
     // A new table won't compile until it's listed here.
-    State { inspections: _, tubes: _ } = after
+    State { inspections: _, tubes: _, retests: _ } = after
 
     set_once = after.inspections.all_changes(before.inspections, (_, was, _) => {
       was is none and access.is_engineer(tx.role)
@@ -112,6 +116,12 @@ pub State is saved_state.Stored {
     })
 
     tx.guard_rule("plugging beyond the limit waits for an engineer's approval", limit_is_kept)
+
+    retests_are_kept = after.retests.all_changes(before.retests, (_, was, _) => {
+      was is none and access.is_engineer(tx.role)
+    })
+
+    tx.guard_rule("only an engineer strikes out a reading, which stays on record", retests_are_kept)
   }
 }
 

@@ -2,7 +2,7 @@
 import json { Json }
 
 // Why a tube is to be tested. The queue is served in this order.
-pub type Reason = widening | sample
+pub type Reason = retest | widening | sample
 pub Reason is Json
 
 // Who did something, by their account's id, and when.
@@ -72,6 +72,10 @@ pub fn Tube.is_damaged(self) -> Bool { self is :worn(_) | :condemned(_, _) }
 // that work under way can't overshoot the limit.
 pub fn Tube.is_cleared(self) -> Bool {
   self is :condemned(_, plugging) and plugging.clearance is not :awaited
+}
+
+pub fn Tube.plug_at(self, end: End) -> Signature? {
+  if self is :condemned(_, plugging) { plugging.confirmation(end) } else { none }
 }
 
 pub fn Tube.reading(self) -> Reading? {

@@ -1,0 +1,53 @@
+// Testing a tube again, as after a mistyped reading or once a blockage has been cleared.
+import error
+import json { Json }
+import server/http { Created, Reply, Request, Response }
+import server/verbs { Verbs }
+import ./access { Engineer, Technician }
+import ./layout { Place }
+import ./paging { Page, Paging }
+import ./state { database, Retest, State }
+import ./tubes { Signature }
+import ./views { ReadingView, TubeView }
+
+pub fn add_routes(edit router: http.Router<Text>) {
+  // allow(mass-assignment): a Place is only a row and a position, which the sender chooses.
+  router.write("POST /inspections/:id/retests", post_retest)
+  router.read("GET /inspections/:id/retests", list)
+}
+
+// Sets a tube's reading aside, along with any plugging jobs, and queues the tube again.
+pub fn order(edit state: State, id: Str, place: Place, retest_id: Str, signed: Signature) {
+  _ = state.inspection(id)
+  tube = state.tube(id, place)
+  struck = tube.reading() else fail error.conflict("That tube has no reading.", code: "no_reading")
+  if tube.plug_at(:inlet) is not none or tube.plug_at(:outlet) is not none {
+    fail error.conflict("That tube already has a plug in it.", code: "has_plug")
+  }
+
+  state.retests.insert((id, retest_id), Retest { place, struck, signed })
+  state.tubes.put((id, place), :queued(:retest))
+}
+
+fn post_retest(engineer: Engineer, request: Request, id: Str, place: Place) -> Response {
+  database.write(request, engineer.caller, (state, tx) => {
+    order(edit state, id, place, tx.new_id(), access.signature(tx))
+    Created(TubeView.of(place, state.tube(id, place))).respond()
+  })
+}
+
+data RetestView is Json { row: Int, position: Int, struck: ReadingView, ordered: Signature }
+
+fn RetestView.of(retest: Retest) -> RetestView {
+  Place { row, position } = retest.place
+  RetestView { row, position, struck: ReadingView.of(retest.struck), ordered: retest.signed }
+}
+
+fn list(_: Technician, request: Request, id: Str, wanted: Paging) -> Page<RetestView> {
+  database.read(request, state => {
+    _ = state.inspection(id)
+    rows = state.retests.all().under(id)
+    page = rows.page(wanted.from, wanted.limit, (_, retest) => RetestView.of(retest))
+    Page { items: page.items, next: page.next }
+  })
+}

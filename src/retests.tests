@@ -1,0 +1,44 @@
+import server/scenarios
+import ./scenes { hire, plug_end, probe, start_inspection, with_server }
+
+const corner = `{"row":1,"position":1}`
+
+test "a retest withdraws a tube's plugging jobs, and keeps the old reading" with scenarios {
+  with_server(() => {
+    (eve, tom) = (hire("eve", :engineer), hire("tom", :technician))
+    path = start_inspection(eve, [(1, 1)])
+    expect eve.post("{path}/retests", corner).text_at("error") == "no_reading"
+    _ = probe(tom, path, 1, 1, wall_loss: 80)
+
+    expect tom.post("{path}/retests", corner).status() == 403
+    expect eve.post("{path}/retests", corner).text_at("reason") == "retest"
+    expect tom.get("{path}/plug-jobs").int_at("items.size") == 0
+    expect probe(tom, path, 1, 1, wall_loss: 8).text_at("tube.status") == "sound"
+    expect tom.get("{path}/retests").int_at("items.0.struck.wall_loss") == 80
+  })
+}
+
+test "retesting a bordering tube reopens its cluster" with scenarios {
+  with_server(() => {
+    eve = hire("eve", :engineer)
+    path = start_inspection(eve, [(1, 1)])
+    _ = probe(eve, path, 1, 1, wall_loss: 30)
+    for (row, position) in [(1, 2), (2, 1), (2, 2)] { _ = probe(eve, path, row, position, 0) }
+
+    expect eve.get("{path}/report").int_at("closed_clusters") == 1
+    expect eve.post("{path}/retests", `{"row":2,"position":2}`).status() == 201
+    expect eve.get("{path}/report").int_at("closed_clusters") == 0
+  })
+}
+
+test "a tube with a plug in either end can't be retested" with scenarios {
+  with_server(() => {
+    eve = hire("eve", :engineer)
+    for end in tubes.End.all {
+      path = start_inspection(eve, [(1, 1)])
+      _ = probe(eve, path, 1, 1, wall_loss: 80)
+      _ = plug_end(eve, path, 1, 1, end)
+      expect eve.post("{path}/retests", corner).text_at("error") == "has_plug"
+    }
+  })
+}
