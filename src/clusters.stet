@@ -25,7 +25,7 @@ pub fn find_all(state: State, id: Str) -> List<Cluster> {
 }
 
 fn cluster_at(state: State, id: Str, pattern: Pattern, start: Place) -> Cluster {
-  inside = pattern.spread(start, place => state.tubes.get((id, place))?.is_damaged() == true)
+  inside = pattern.spread(start, place => state.tubes.get((id, place))?.joins_cluster() == true)
   edge = pattern.border(inside)
     .filter(place => state.tubes.get((id, place)) is some(tube) and tube is not :sound(_))
   Cluster { is_closed: edge.is_empty(), tubes: inside.sorted(), untested_edge: edge.sorted() }

@@ -4,7 +4,7 @@ import json { Json }
 import server/http { Created, Reply, Request, Response }
 import server/verbs { Verbs }
 import ./access { Engineer, Technician }
-import ./layout { BadLayout, Ordinal, Pattern, Place, Span }
+import ./layout { BadLayout, Ordinal, Pattern, Place, Places, Span }
 import ./paging { Page, PageSize, Paging, usual_page_size }
 import ./state { database, Inspection, Name, State, TubeCount }
 import ./tubes { Status, Thresholds }
@@ -28,12 +28,16 @@ pub data NewInspection is Json {
   thresholds: Thresholds,
   plug_limit: TubeCount,
   layout: List<Span>,
+  plugged_earlier: Places = [],
 }
 
 pub fn load(edit state: State, id: Str, new: NewInspection) {
   places = layout.places_in(new.layout) catch problem {
     fail error.with_field(refusal(problem), "layout")
   }
+
+  plugged = Set.of(new.plugged_earlier)
+  error.check(places.has_all(plugged), "A tube in plugged_earlier isn't in the layout.")
 
   state.inspections.insert(id, Inspection {
     name: new.name,
@@ -42,7 +46,9 @@ pub fn load(edit state: State, id: Str, new: NewInspection) {
     plug_limit: new.plug_limit,
   })
 
-  for place in places { state.tubes.insert((id, place), :untested) }
+  for place in places {
+    state.tubes.insert((id, place), if plugged.has(place) { :plugged_earlier } else { :untested })
+  }
 }
 
 fn refusal(problem: BadLayout) -> error.Error {

@@ -29,6 +29,7 @@ test "an inspection that makes no sense is refused" with scenarios {
     (`"worn_at":20`, `"worn_at":61`),
     (`"worn_at":20`, `"worn_at":0`),
     (`"plug_limit":2`, `"plug_limit":-1`),
+    (`"layout"`, `"plugged_earlier":[{"row":6,"position":1}],"layout"`),
   ]
 
   with_server(() => {

@@ -11,7 +11,10 @@ import ./tubes { Finding, Percent, Reading }
 import ./views { TubeView }
 
 pub fn add_routes(edit router: http.Router<Text>) {
-  router.write("POST /inspections/:id/readings", post_reading)
+  // One reading can queue the whole border of a large block of old plugs.
+  router.with(http.Options { time_limit: 60s }, group => {
+    group.write("POST /inspections/:id/readings", post_reading)
+  })
 }
 
 // Returns the tubes that this reading adds to the queue.
@@ -26,7 +29,10 @@ pub fn record(edit state: State, id: Str, place: Place, reading: Reading) -> Lis
   state.tubes.put((id, place), tube)
   if not tube.is_damaged() { return [] }
 
-  queue.enqueue(edit state, id, inspection.pattern.around(place), :widening)
+  // Old plugs can't be tested, so the search goes through them to the tubes beyond.
+  core =
+    inspection.pattern.spread(place, near => state.tubes.get((id, near)) is some(:plugged_earlier))
+  queue.enqueue(edit state, id, inspection.pattern.border(core), :widening)
 }
 
 data NewReading is Json {

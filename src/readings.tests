@@ -50,3 +50,24 @@ test "only the holder reports on a tube, once, and with one finding" with scenar
     expect tom.post("{path}/readings", blocked).text_at("error") == "not_held"
   })
 }
+
+test "old plugs count against the limit, and the search goes through them" with scenarios {
+  with_server(() => {
+    eve = hire("eve", :engineer)
+    old_plugs = `"plugged_earlier":[{"row":1,"position":2},{"row":1,"position":3}],"layout"`
+    created = eve.post("/inspections", scenes.five_by_five().replace(`"layout"`, old_plugs))
+    path = "/inspections/{created.text_at("id")}"
+    expect eve.post("{path}/sample", scenes.tube_list([(1, 1), (1, 2)])).int_at("added") == 1
+    expect eve.get("{path}/clusters").int_at("items.size") == 0
+    expect eve.get("{path}/report").int_at("capacity_lost.tubes") == 2
+
+    reply = probe(eve, path, 1, 1, wall_loss: 80)
+    expect reply.text_at("tube.status") == "awaiting_approval"
+    expect reply.int_at("queued.size") == 5
+      and reply.json_at("queued.0") == `{"row":1,"position":4}`
+
+    found = eve.get("{path}/clusters")
+    expect found.int_at("items.0.tubes.size") == 3
+    expect found.json_at("items.0.untested_edge") == reply.json_at("queued")
+  })
+}

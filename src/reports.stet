@@ -48,7 +48,7 @@ pub data Report is Json {
 pub fn report(state: State, id: Str) -> Report {
   found = clusters.find_all(state, id)
   total = state.tubes.count_under(id)
-  plugged = state.count(id, :plugged)
+  plugged = state.count(id, :plugged) + state.count(id, :plugged_earlier)
   unplugged = [Status.awaiting_approval, :to_plug, :half_plugged].sum(it => state.count(id, it))
   Report {
     tubes: total,

@@ -65,13 +65,18 @@ pub type Tube =
   | sound(Reading)
   | worn(Reading)
   | condemned(Reading, Plugging)
+  | plugged_earlier  // In an earlier shutdown.
 
 pub fn Tube.is_damaged(self) -> Bool { self is :worn(_) | :condemned(_, _) }
+
+// An old plug can't be tested, so it can't be part of a sound ring. A cluster takes it in instead.
+pub fn Tube.joins_cluster(self) -> Bool { @is_damaged() or self is :plugged_earlier }
 
 // Whether it counts against the plugging limit. That starts as soon as its jobs are offered, so
 // that work under way can't overshoot the limit.
 pub fn Tube.is_cleared(self) -> Bool {
-  self is :condemned(_, plugging) and plugging.clearance is not :awaited
+  self is :plugged_earlier
+    or (self is :condemned(_, plugging) and plugging.clearance is not :awaited)
 }
 
 pub fn Tube.plug_at(self, end: End) -> Signature? {
@@ -80,7 +85,7 @@ pub fn Tube.plug_at(self, end: End) -> Signature? {
 
 pub fn Tube.reading(self) -> Reading? {
   match self {
-    :untested | :queued(_) | :claimed(_) => none
+    :untested | :queued(_) | :claimed(_) | :plugged_earlier => none
     :sound(reading) | :worn(reading) | :condemned(reading, _) => reading
   }
 }
@@ -114,6 +119,7 @@ pub type Status =
   | to_plug
   | half_plugged
   | plugged
+  | plugged_earlier
 
 pub Status is Json
 
@@ -134,5 +140,6 @@ pub fn Tube.status(self) -> Status {
       (some(_), none) | (none, some(_)) => :half_plugged
       (some(_), some(_)) => :plugged
     }
+    :plugged_earlier => :plugged_earlier
   }
 }

@@ -30,7 +30,7 @@ pub data TubeView is Json {
 pub fn TubeView.of(place: Place, tube: Tube) -> TubeView {
   view = TubeView { row: place.row, position: place.position, status: tube.status() }
   match tube {
-    :untested => view
+    :untested | :plugged_earlier => view
     :queued(reason) => TubeView { ..view, reason }
     :claimed(hold) => TubeView { ..view, reason: hold.reason, run: hold.run, claimed: hold.signed }
     :sound(reading) | :worn(reading) => TubeView { ..view, reading: ReadingView.of(reading) }
