@@ -1,0 +1,129 @@
+#!/usr/bin/env python3
+"""Takes the built server through the largest layout, several crews at once, and a kill."""
+import json
+import os
+import subprocess
+import time
+import urllib.error
+import urllib.request
+from concurrent.futures import ThreadPoolExecutor
+
+ROWS, POSITIONS = 250, 400
+PLACES = [{"row": r, "position": p} for r in range(1, ROWS + 1) for p in range(1, POSITIONS + 1)]
+PASSWORD = "a long password"
+opener = urllib.request.build_opener(urllib.request.ProxyHandler({}))
+
+
+def start():
+    settings = dict(os.environ, ADMIN_NAME="root", ADMIN_PASSWORD=PASSWORD)
+    server = subprocess.Popen([os.environ["PROGRAM"]], env=settings, stdout=subprocess.PIPE)
+    assert server.stdout.readline(), "the server didn't start"
+    return server
+
+
+def call(token, path, body=None):
+    headers = {"Content-Type": "application/json"}
+    if token:
+        headers["Authorization"] = f"Bearer {token}"
+    data = None if body is None else json.dumps(body).encode()
+    began = time.monotonic()
+    with opener.open(urllib.request.Request(os.environ["URL"] + path, data, headers)) as reply:
+        text = reply.read()
+    if (seconds := time.monotonic() - began) > 0.1:
+        print(f"{seconds:.2f} s for {path}")
+    return json.loads(text) if text else None
+
+
+def log_in(name):
+    return call(None, "/login", {"name": name, "password": PASSWORD})["token"]
+
+
+def hire(admin, name):
+    call(admin, "/people", {"name": name, "password": PASSWORD, "role": "technician"})
+    return log_in(name)
+
+
+def load(engineer, plugged_earlier):
+    inspection = call(engineer, "/inspections", {
+        "name": "Unit 1",
+        "pattern": "even_rows_shifted",
+        "thresholds": {"worn_at": 20, "plug_at": 60},
+        "plug_limit": 100,
+        "layout": [{"row": it["row"], "first": it["position"], "last": it["position"]} for it in PLACES],
+        "plugged_earlier": plugged_earlier,
+    })
+    assert inspection["tubes"] == 100_000
+    return f"/inspections/{inspection['id']}"
+
+
+def empty_the_queue(technician, path):
+    """Reports a patch of 20 by 20 ruined tubes, with sound ones all around."""
+    while True:
+        try:
+            run = call(technician, f"{path}/runs", {"max_tubes": 3})
+        except urllib.error.HTTPError as refusal:
+            assert json.load(refusal)["error"] == "queue_empty"
+            return
+        for tube in run["tubes"]:
+            is_ruined = 100 <= tube["row"] < 120 and 100 <= tube["position"] < 120
+            call(technician, f"{path}/readings", {**tube, "wall_loss": 80 if is_ruined else 5})
+
+
+def ring_a_patch(admin):
+    path = load(admin, [])
+    call(admin, f"{path}/sample", {"tubes": [{"row": n, "position": n} for n in range(100, 120, 5)]})
+    crew = [hire(admin, f"tech{n}") for n in range(4)]
+    with ThreadPoolExecutor(len(crew)) as pool:
+        list(pool.map(lambda technician: empty_the_queue(technician, path), crew))
+
+    [cluster] = call(admin, f"{path}/clusters")["items"]
+    assert cluster["is_closed"] and len(cluster["tubes"]) == 400
+    waiting = call(admin, f"{path}/tubes?status=awaiting_approval&limit=1000")["items"]
+    assert len(waiting) == 300
+    places = [{"row": tube["row"], "position": tube["position"]} for tube in waiting]
+    call(admin, f"{path}/approvals", {"tubes": places})
+    for job in call(admin, f"{path}/plug-jobs")["items"]:
+        call(crew[0], f"{path}/plugs", job)
+
+    report = call(admin, f"{path}/report")
+    assert report["capacity_lost"] == {"tubes": 400, "percent": 0.4}
+    assert report["by_status"]["sound"] == 2 * 20 + 2 * 21  # The ring, and not a tube more.
+    return path
+
+
+def sample_everything(admin):
+    path = load(admin, [])
+    assert call(admin, f"{path}/sample", {"tubes": PLACES})["added"] == 100_000
+    assert len(call(admin, f"{path}/runs", {"max_tubes": 500})["tubes"]) == 500
+    assert len(call(admin, f"{path}/queue?limit=1000")["items"]) == 1000
+    return path
+
+
+def widen_everywhere(admin):
+    """Old plugs in the shape of a comb make one reading queue every other tube."""
+    comb = [it for it in PLACES if it["row"] % 3 == 1 or it["position"] == 1]
+    path = load(admin, comb)
+    tube = {"row": 2, "position": 2}
+    call(admin, f"{path}/sample", {"tubes": [tube]})
+    call(admin, f"{path}/runs", {})
+    queued = call(admin, f"{path}/readings", {**tube, "blocked": True})["queued"]
+    assert len(queued) == 100_000 - len(comb) - 1
+    assert call(admin, f"{path}/clusters")["items"][0]["untested_edge"] == queued
+    return path
+
+
+server = start()
+try:
+    admin = log_in("root")
+    paths = [ring_a_patch(admin), sample_everything(admin), widen_everywhere(admin)]
+    reports = [call(admin, f"{path}/report") for path in paths]
+
+    server.kill()
+    server.wait()
+    server = start()
+    assert [call(admin, f"{path}/report") for path in paths] == reports
+
+    server.terminate()
+    assert server.wait(60) == 0
+finally:
+    server.kill()
