@@ -80,10 +80,30 @@ pub fn Pattern.spread(
   require limit >= 1
   claim 1 <= result.size <= limit and result[0] == start
   claim every place in result { place == start or joins(place) }
+  claim if result.size < limit {
+    every place in result {
+      every near: Place {
+        if @borders(place, near) and joins(near) { result.has(near) }
+      }
+    }
+  }
 
   var reached: List<Place> = [start], seen = Set.of([start]), done = 0
   while done < reached.size {
-    for next in @around(reached[done]) {
+    invariant every place: Place { seen.has(place) == reached.has(place) }
+    invariant every i in 0..done {
+      every near: Place {
+        if @borders(reached[i], near) and joins(near) { seen.has(near) }
+      }
+    }
+
+    neighbors = @around(reached[done])
+    for at, next in neighbors {
+      invariant every place: Place { seen.has(place) == reached.has(place) }
+      invariant every near in neighbors[..at] {
+        if joins(near) { seen.has(near) }
+      }
+
       if reached.size == limit { return reached }
       if not seen.has(next) and joins(next) {
         seen.add(next)
@@ -97,11 +117,21 @@ pub fn Pattern.spread(
   reached
 }
 
+pub spec fn Pattern.is_on_border(self, group: [Place], near: Place) -> Bool {
+  not group.has(near) and any place in group { @borders(place, near) }
+}
+
 // Returns the places outside a group that border it, once each.
 pub fn Pattern.border(self, group: [Place]) -> List<Place> {
+  claim every near: Place { result.has(near) == @is_on_border(group, near) }
+
   inside = Set.of(group)
   var outside = Set<Place>()
-  for place in group {
+  for done, place in group {
+    invariant every near: Place {
+      outside.has(near) == (not group.has(near) and any i in 0..done { @borders(group[i], near) })
+    }
+
     outside.extend(@around(place).filter(near => not inside.has(near)))
   }
 

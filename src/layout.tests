@@ -1,13 +1,13 @@
-fn neighbors(pattern: Pattern, row: Ordinal, position: Ordinal) -> Text {
+fn bordering(pattern: Pattern, row: Ordinal, position: Ordinal) -> Text {
   pattern.around(Place { row, position }).sorted().map(it => "{it.row}/{it.position}").join(" ")
 }
 
-expect neighbors(:square, 2, 5) == "1/4 1/5 1/6 2/4 2/6 3/4 3/5 3/6"
-expect neighbors(:even_rows_shifted, 2, 5) == "1/5 1/6 2/4 2/6 3/5 3/6"
-expect neighbors(:even_rows_shifted, 3, 5) == "2/4 2/5 3/4 3/6 4/4 4/5"
-expect neighbors(:odd_rows_shifted, 2, 5) == "1/4 1/5 2/4 2/6 3/4 3/5"
-expect neighbors(:square, 1, 1) == "1/2 2/1 2/2"
-expect neighbors(:square, 10_000, 10_000) == "9999/9999 9999/10000 10000/9999"
+expect bordering(:square, 2, 5) == "1/4 1/5 1/6 2/4 2/6 3/4 3/5 3/6"
+expect bordering(:even_rows_shifted, 2, 5) == "1/5 1/6 2/4 2/6 3/5 3/6"
+expect bordering(:even_rows_shifted, 3, 5) == "2/4 2/5 3/4 3/6 4/4 4/5"
+expect bordering(:odd_rows_shifted, 2, 5) == "1/4 1/5 2/4 2/6 3/4 3/5"
+expect bordering(:square, 1, 1) == "1/2 2/1 2/2"
+expect bordering(:square, 10_000, 10_000) == "9999/9999 9999/10000 10000/9999"
 
 fn in_row(row: Ordinal, first: Ordinal, last: Ordinal) -> Span { Span { row, first, last } }
 
