@@ -1,5 +1,5 @@
 // A testing queue for a power station's condenser. NOTES.md lists what must always hold, and
-// `State.rules` in state.stet holds every change to that.
+// safeguards.stet holds every change to that.
 import cores
 import settings
 import system

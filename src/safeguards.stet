@@ -1,0 +1,105 @@
+// The rules that every change to the stored data has to pass, whichever route makes it. Routes give
+// their own refusals, so only a bug could break one of these, and then nothing would be saved.
+import server/saved_state { Tx }
+import ./access
+import ./state { State, TubeKey }
+import ./tubes { Tube }
+
+pub fn enforce(before: State, after: State, edit tx: Tx) {
+  is_engineer = access.is_engineer(tx.role)
+
+  terms =
+    after.inspections.all_changes(before.inspections, (_, was, _) => was is none and is_engineer)
+  tx.guard_rule("an engineer sets an inspection's terms, once", terms)
+
+  retests = after.retests.all_changes(before.retests, (_, was, _) => was is none and is_engineer)
+  tx.guard_rule("an engineer orders a retest, and it stays on record", retests)
+
+  layout = after.tubes.all_changes(before.tubes, ((id, _), was, now) => {
+    if was is not none { return now is not none }
+    now is some(:untested | :plugged_earlier) and not before.inspections.has(id)
+  })
+
+  tx.guard_rule("a layout never changes once it's loaded", layout)
+
+  holds = all_edits(before, after, (_, was, now) => respects_hold(tx, was, now))
+  tx.guard_rule("a tube has one holder, who alone reports on it", holds)
+
+  search = all_edits(before, after, (key, was, now) => widens_search(after, key, was, now))
+  tx.guard_rule("no tube next to damage is forgotten", search)
+
+  verdicts = all_edits(before, after, ((id, _), was, now) => fits_reading(after, id, was, now))
+  tx.guard_rule("a tube is sound, worn or condemned as its reading says", verdicts)
+
+  limit = all_edits(before, after, ((id, _), was, now) => respects_limit(after, tx, id, was, now))
+  tx.guard_rule("plugging beyond the limit waits for approval", limit)
+
+  work = all_edits(before, after, (_, was, now) => keeps_work(is_engineer, was, now))
+  tx.guard_rule("a plug is final, and only an engineer strikes out a reading", work)
+}
+
+// Tests each tube that was there before the change and is still there, if it's different now.
+inline fn all_edits(
+  before: State,
+  after: State,
+  rule: readonly fn(TubeKey, Tube, Tube) -> Bool,
+) -> Bool {
+  after.tubes.all_changes(before.tubes, (key, old_row, new_row) => match (old_row, new_row) {
+    (some(was), some(now)) => was == now or rule(key, was, now)
+    else => true
+  })
+}
+
+fn respects_hold(tx: Tx, was: Tube, now: Tube) -> Bool {
+  if now is :claimed(hold) { return was is :queued(_) and hold.signed.by == tx.user_id }
+  if now.reading() is some(reading) and was.reading() != reading {
+    return was is :claimed(hold)
+      and hold.signed.by == tx.user_id
+      and reading.signed.by == tx.user_id
+  }
+
+  if was is :claimed(hold) { return access.may_release(tx, hold) }
+  true
+}
+
+// New damage has no untested neighbor, and no tube ever goes back to being untested or is passed
+// off as an old plug.
+fn widens_search(after: State, key: TubeKey, was: Tube, now: Tube) -> Bool {
+  if now is :untested | :plugged_earlier { return false }
+  if now is not :worn(_) | :condemned(_, _) or was is :worn(_) | :condemned(_, _) { return true }
+
+  (id, place) = key
+  terms = after.inspections.get(id) else return false
+  terms.pattern.around(place).all(near => after.tubes.get((id, near)) is not some(:untested))
+}
+
+// This doesn't call `Thresholds.judge`, so that a mistake there can't pass here too.
+fn fits_reading(after: State, id: Str, was: Tube, now: Tube) -> Bool {
+  reading = now.reading() else return true
+  if was.reading() == reading { return was is :condemned(_, _) and now is :condemned(_, _) }
+
+  terms = after.inspections.get(id) else return false
+  :wall_loss(loss) = reading.finding else return now is :condemned(_, _)
+  (now is :sound(_)) == (loss < terms.thresholds.worn_at)
+    and (now is :condemned(_, _)) == (loss >= terms.thresholds.plug_at)
+}
+
+fn respects_limit(after: State, tx: Tx, id: Str, was: Tube, now: Tube) -> Bool {
+  :condemned(_, plugging) = now else return true
+  if was is :condemned(_, earlier) and earlier.clearance == plugging.clearance { return true }
+
+  match plugging.clearance {
+    :awaited => true
+    :within_limit =>
+      after.inspections.get(id) is some(terms) and after.count_cleared(id) <= terms.plug_limit
+    :approved(signed) => access.is_engineer(tx.role) and signed.by == tx.user_id
+  }
+}
+
+fn keeps_work(is_engineer: Bool, was: Tube, now: Tube) -> Bool {
+  (was.plug_at(:inlet) is none or now.plug_at(:inlet) == was.plug_at(:inlet))
+    and (was.plug_at(:outlet) is none or now.plug_at(:outlet) == was.plug_at(:outlet))
+    and (was.reading() is none
+      or now.reading() == was.reading()
+      or (is_engineer and now is :queued(:retest)))
+}

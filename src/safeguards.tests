@@ -1,0 +1,90 @@
+// These break each rule on purpose. The routes never do, so nothing else would notice if a rule
+// were weakened.
+import ./access { Role }
+import ./layout { Ordinal, Place }
+import ./state { Inspection, Retest }
+import ./tubes { Clearance, Hold, Percent, Plugging, Reading, Signature, Thresholds }
+
+const by_tom = Signature { by: "tom", at: Moment.epoch() }
+const by_una = Signature { by: "una", at: Moment.epoch() }
+
+fn key_at(position: Ordinal) -> TubeKey { ("unit", Place { row: 1, position }) }
+fn loss_of(percent: Percent) -> Reading { Reading { finding: :wall_loss(percent), signed: by_tom } }
+fn held(signed: Signature) -> Tube { :claimed(Hold { run: "run", reason: :sample, signed }) }
+fn ruined(clearance: Clearance) -> Tube { :condemned(loss_of(80), Plugging { clearance }) }
+
+// Whether Tom may make this edit to one row of tubes, of which one may be plugged without approval.
+fn may_edit(row: [Tube], role: Role, make_edit: fn(edit State)) -> Bool {
+  var before = State {}
+  thresholds = Thresholds { worn_at: 20, plug_at: 60 }
+  before.inspections.insert("unit", Inspection {
+    name: "Unit",
+    pattern: :square,
+    thresholds,
+    plug_limit: 1,
+  })
+
+  for i, tube in row { before.tubes.insert(key_at(i + 1), tube) }
+
+  var after = copy before, tx = saved_state.fake_tx("tom", Moment.epoch(), role.rank)
+  make_edit(edit after)
+  saved_state.run_rules(before, after, edit tx)
+  tx.broken_rule is none
+}
+
+// Whether Tom may turn the row's first tube into this one.
+fn may_set(row: [Tube], first: Tube, role: Role = :technician) -> Bool {
+  may_edit(row, role, it => it.tubes.put(key_at(1), first))
+}
+
+test "an inspection's terms and layout are fixed" {
+  expect not may_edit([], :admin, it => it.inspections.remove("unit"))
+  expect not may_edit([:untested], :admin, it => it.tubes.remove(key_at(1)))
+  expect not may_set([], :untested, :admin)
+}
+
+test "a tube has one holder, who alone reports on it" {
+  expect may_set([:queued(:sample)], held(by_tom))
+  expect not may_set([held(by_una)], held(by_tom), :engineer)
+  expect may_set([held(by_tom)], :sound(loss_of(0)))
+  expect not may_set([held(by_una)], :sound(loss_of(0)), :engineer)
+  expect may_set([held(by_una)], :queued(:sample), :engineer)
+  expect not may_set([held(by_una)], :queued(:sample))
+}
+
+test "no tube next to damage is forgotten" {
+  expect may_set([held(by_tom), :queued(:widening)], :worn(loss_of(30)))
+  expect not may_set([held(by_tom), :untested], :worn(loss_of(30)))
+  expect not may_set([held(by_tom), :untested], ruined(:awaited))
+  expect not may_set([:queued(:widening)], :untested)
+}
+
+test "a tube is what its reading says" {
+  expect not may_set([held(by_tom)], :sound(loss_of(20)))
+  expect not may_set([held(by_tom)], :worn(loss_of(60)))
+  expect not may_set([held(by_tom)], :condemned(loss_of(59), Plugging { clearance: :awaited }))
+  expect not may_set([held(by_tom)], :worn(Reading { finding: :blocked, signed: by_tom }))
+  expect not may_set([:worn(loss_of(30))], :sound(loss_of(30)), :engineer)
+}
+
+test "plugging beyond the limit waits for approval" {
+  expect may_set([held(by_tom)], ruined(:within_limit))
+  for other in [ruined(:within_limit), ruined(:approved(by_una)), :plugged_earlier] {
+    expect not may_set([held(by_tom), other], ruined(:within_limit))
+  }
+
+  expect may_set([ruined(:awaited)], ruined(:approved(by_tom)), :engineer)
+  expect not may_set([ruined(:awaited)], ruined(:approved(by_tom)))
+}
+
+test "a plug is final, and only an engineer strikes out a reading" {
+  cleared = Plugging { clearance: :within_limit }
+  half_plugged = Tube.condemned(loss_of(80), cleared.confirmed(each(:inlet, :outlet), by_tom))
+  expect may_set([ruined(:within_limit)], half_plugged)
+  expect not may_set([half_plugged], :queued(:retest), :engineer)
+  expect may_set([ruined(:within_limit)], :queued(:retest), :engineer)
+  expect not may_set([ruined(:within_limit)], :queued(:retest))
+
+  retest = Retest { place: key_at(1).1, struck: loss_of(80), signed: by_tom }
+  expect not may_edit([], :technician, it => it.retests.insert(("unit", "1"), retest))
+}
