@@ -1,5 +1,6 @@
 // Who may do what. One server serves one station, so everyone who's signed in sees every
 // inspection.
+import error
 import json { Json }
 import server/http
 import server/saved_state { Tx }
@@ -25,6 +26,11 @@ pub type Engineer = verbs.HasRole<Text, 1>
 pub type Admin = http.Staff<Text>
 
 pub fn is_engineer(rank: Int) -> Bool { rank >= Role.engineer.rank }
+
+// The route has already admitted only engineers. Testing it in the change lets proofs rely on it.
+pub fn check_engineer(tx: Tx) {
+  if not is_engineer(tx.role) { fail error.forbidden("Only an engineer can do that.") }
+}
 
 pub fn signature(tx: Tx) -> Signature { Signature { by: tx.user_id, at: tx.now } }
 

@@ -6,7 +6,7 @@ import server/verbs { Verbs }
 import ./access { Engineer, Technician }
 import ./layout { BadLayout, Ordinal, Pattern, Place, Places, Span }
 import ./paging { Page, PageSize, Paging, usual_page_size }
-import ./state { database, Inspection, Name, State, TubeCount }
+import ./state { database, Inspection, Name, State, TubeCount, TubeKey }
 import ./tubes { Status, Thresholds }
 import ./views { TubeView }
 
@@ -47,6 +47,13 @@ pub fn load(edit state: State, id: Str, new: NewInspection) {
   })
 
   for place in places {
+    invariant every key: TubeKey {
+      state.tubes.row(key) == (old state).tubes.row(key)
+        or (key.0 == id
+          and (old state).tubes.row(key) is none
+          and state.tubes.row(key) is some(:untested | :plugged_earlier))
+    }
+
     state.tubes.insert((id, place), if plugged.has(place) { :plugged_earlier } else { :untested })
   }
 }
@@ -75,6 +82,7 @@ fn view(state: State, id: Str) -> InspectionView {
 
 fn create(engineer: Engineer, request: Request, new: NewInspection) -> Response {
   database.write(request, engineer.caller, (state, tx) => {
+    access.check_engineer(tx)
     id = tx.new_id()
     load(edit state, id, new)
     Created(view(state, id)).respond()

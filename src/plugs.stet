@@ -6,8 +6,8 @@ import server/verbs { Verbs }
 import ./access { Engineer, Technician }
 import ./inspections
 import ./layout { Ordinal, Place, Places }
-import ./state { database, State }
-import ./tubes { End, Plugging, PlugRefusal, Signature }
+import ./state { database, State, TubeKey }
+import ./tubes { End, Plugging, PlugRefusal, Signature, Tube }
 import ./views { TubeView }
 
 pub fn add_routes(edit router: http.Router<Text>) {
@@ -77,15 +77,23 @@ fn post_plug(caller: Technician, request: Request, id: Str, plug: Plug) -> Respo
   })
 }
 
-pub fn approve(edit state: State, id: Str, place: Place, signed: Signature) {
-  match state.tube(id, place) {
-    :condemned(reading, Plugging { clearance: :awaited, .. }) => {
-      state.tubes.put((id, place), :condemned(reading, Plugging { clearance: :approved(signed) }))
+pub fn approve(edit state: State, id: Str, places: [Place], signed: Signature) {
+  _ = state.inspection(id)
+  approved = Plugging { clearance: :approved(signed) }
+  for place in places {
+    invariant every key: TubeKey {
+      state.tubes.row(key) == (old state).tubes.row(key)
+        or ((old state).tubes.row(key) is some(:condemned(was, plugging))
+          and plugging.clearance is :awaited
+          and state.tubes.row(key) == Tube.condemned(was, approved))
     }
-    else => fail error.conflict(
-      "Row {place.row}, position {place.position} isn't awaiting approval.",
-      code: "not_awaiting",
-    )
+
+    :condemned(reading, Plugging { clearance: :awaited, .. }) = state.tube(id, place)
+      else fail error.conflict(
+        "Row {place.row}, position {place.position} isn't awaiting approval.",
+        code: "not_awaiting",
+      )
+    state.tubes.put((id, place), :condemned(reading, approved))
   }
 }
 
@@ -93,9 +101,8 @@ data Approval is Json { tubes: Places }
 
 fn post_approval(engineer: Engineer, request: Request, id: Str, approval: Approval) -> Response {
   database.write(request, engineer.caller, (state, tx) => {
-    _ = state.inspection(id)
-    for place in approval.tubes { approve(edit state, id, place, access.signature(tx)) }
-
+    access.check_engineer(tx)
+    approve(edit state, id, approval.tubes, access.signature(tx))
     http.empty(204)
   })
 }

@@ -8,8 +8,8 @@ import ./access { Engineer, Technician }
 import ./inspections
 import ./layout { Place, Places }
 import ./paging { Page, Paging }
-import ./state { database, State }
-import ./tubes { Hold, Reason, Signature }
+import ./state { database, State, TubeKey }
+import ./tubes { Hold, Reason, Signature, Tube }
 import ./views { TubeView }
 
 pub fn add_routes(edit router: http.Router<Text>) {
@@ -25,7 +25,20 @@ pub fn add_routes(edit router: http.Router<Text>) {
 // Queues the untested tubes among these places, and returns them.
 pub fn enqueue(edit state: State, id: Str, places: [Place], reason: Reason) -> List<Place> {
   var added = List<Place>()
-  for place in places {
+  for done, place in places {
+    invariant state.tubes.rows_with(it => it.cleared, id).size()
+      == (old state).tubes.rows_with(it => it.cleared, id).size()
+    invariant every key: TubeKey {
+      state.tubes.row(key)
+        == if key.0 == id
+            and places[..done].has(key.1)
+            and (old state).tubes.row(key) is some(:untested) {
+              some(Tube.queued(reason))
+            } else {
+              (old state).tubes.row(key)
+            }
+    }
+
     if state.tubes.get((id, place)) is some(:untested) {
       state.tubes.put((id, place), :queued(reason))
       added.push(place)
@@ -84,6 +97,13 @@ pub fn claim_run(
     wanted.max_tubes,
   )
   for place in places {
+    invariant every key: TubeKey {
+      state.tubes.row(key) == (old state).tubes.row(key)
+        or ((old state).tubes.row(key) is some(:queued(_))
+          and state.tubes.row(key) is some(:claimed(hold))
+          and hold.signed == signed)
+    }
+
     :queued(reason) = state.tube(id, place) else panic("a run has only queued tubes, once each")
     state.tubes.put((id, place), :claimed(Hold { run, reason, signed }))
   }
@@ -109,11 +129,18 @@ fn post_run(caller: Technician, request: Request, id: Str, wanted: WantedRun) ->
 
 // Puts a run's unreported tubes back in the queue.
 pub fn release_run(edit state: State, tx: Tx, id: Str, run: Str) {
-  held = state.tubes.all_with_key(it => it.run, (id, run)).to_list()
+  held = state.tubes.all_with_key(it => it.run, (id, run)).keys()
   if held.is_empty() { fail error.not_found("No tubes are held in that run.") }
 
-  for (key, tube) in held {
-    :claimed(hold) = tube else panic("only claimed tubes are in a run")
+  for key in held {
+    invariant every other: TubeKey {
+      state.tubes.row(other) == (old state).tubes.row(other)
+        or ((old state).tubes.row(other) is some(:claimed(was))
+          and access.may_release(tx, was)
+          and state.tubes.row(other) is some(:queued(_)))
+    }
+
+    some(:claimed(hold)) = state.tubes.get(key) else panic("only claimed tubes are in a run")
     if not access.may_release(tx, hold) { fail error.forbidden("That's someone else's run.") }
     state.tubes.put(key, :queued(hold.reason))
   }

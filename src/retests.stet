@@ -31,6 +31,7 @@ pub fn order(edit state: State, id: Str, place: Place, retest_id: Str, signed: S
 
 fn post_retest(engineer: Engineer, request: Request, id: Str, place: Place) -> Response {
   database.write(request, engineer.caller, (state, tx) => {
+    access.check_engineer(tx)
     order(edit state, id, place, tx.new_id(), access.signature(tx))
     Created(TubeView.of(place, state.tube(id, place))).respond()
   })

@@ -1,41 +1,54 @@
 // The rules that every change to the stored data has to pass, whichever route makes it. Routes give
-// their own refusals, so only a bug could break one of these, and then nothing would be saved.
-import server/saved_state { Tx }
-import ./access
-import ./state { State, TubeKey }
-import ./tubes { Tube }
+// their own refusals, and are proved never to break one of these. Each is checked at every change
+// too.
+part of state
 
-pub fn enforce(before: State, after: State, edit tx: Tx) {
-  is_engineer = access.is_engineer(tx.role)
+pub State is saved_state.Stored {
+  keeps_members = true
 
-  terms =
-    after.inspections.all_changes(before.inspections, (_, was, _) => was is none and is_engineer)
-  tx.guard_rule("an engineer sets an inspection's terms, once", terms)
+  fn rules(before: State, after: State, edit tx: Tx) {
+    // A new table won't compile until it's listed here.
+    State { inspections: _, tubes: _, retests: _ } = after
+    is_engineer = access.is_engineer(tx.role)
 
-  retests = after.retests.all_changes(before.retests, (_, was, _) => was is none and is_engineer)
-  tx.guard_rule("an engineer orders a retest, and it stays on record", retests)
+    terms =
+      after.inspections.all_changes(before.inspections, (_, was, _) => was is none and is_engineer)
+    kept_terms = tx.keeps_rule("an engineer sets an inspection's terms, once", terms)
+    proved require kept_terms
 
-  layout = after.tubes.all_changes(before.tubes, ((id, _), was, now) => {
-    if was is not none { return now is not none }
-    now is some(:untested | :plugged_earlier) and not before.inspections.has(id)
-  })
+    retests = after.retests.all_changes(before.retests, (_, was, _) => was is none and is_engineer)
+    kept_retests = tx.keeps_rule("an engineer orders a retest, and it stays on record", retests)
+    proved require kept_retests
 
-  tx.guard_rule("a layout never changes once it's loaded", layout)
+    places = after.tubes.all_changes(before.tubes, ((id, _), was, now) => {
+      if was is not none { return now is not none }
+      now is some(:untested | :plugged_earlier) and not before.inspections.has(id)
+    })
 
-  holds = all_edits(before, after, (_, was, now) => respects_hold(tx, was, now))
-  tx.guard_rule("a tube has one holder, who alone reports on it", holds)
+    kept_places = tx.keeps_rule("a layout never changes once it's loaded", places)
+    proved require kept_places
 
-  search = all_edits(before, after, (key, was, now) => widens_search(after, key, was, now))
-  tx.guard_rule("no tube next to damage is forgotten", search)
+    holds = all_edits(before, after, (_, was, now) => respects_hold(tx, was, now))
+    kept_holds = tx.keeps_rule("a tube has one holder, who alone reports on it", holds)
+    proved require kept_holds
 
-  verdicts = all_edits(before, after, ((id, _), was, now) => fits_reading(after, id, was, now))
-  tx.guard_rule("a tube is sound, worn or condemned as its reading says", verdicts)
+    search = all_edits(before, after, (key, was, now) => widens_search(after, key, was, now))
+    kept_search = tx.keeps_rule("no tube next to damage is forgotten", search)
+    proved require kept_search
 
-  limit = all_edits(before, after, ((id, _), was, now) => respects_limit(after, tx, id, was, now))
-  tx.guard_rule("plugging beyond the limit waits for approval", limit)
+    verdicts = all_edits(before, after, ((id, _), was, now) => fits_reading(after, id, was, now))
+    kept_verdicts =
+      tx.keeps_rule("a tube is sound, worn or condemned as its reading says", verdicts)
+    proved require kept_verdicts
 
-  work = all_edits(before, after, (_, was, now) => keeps_work(is_engineer, was, now))
-  tx.guard_rule("a plug is final, and only an engineer strikes out a reading", work)
+    limit = all_edits(before, after, ((id, _), was, now) => respects_limit(after, tx, id, was, now))
+    kept_limit = tx.keeps_rule("plugging beyond the limit waits for approval", limit)
+    proved require kept_limit
+
+    work = all_edits(before, after, (_, was, now) => keeps_work(is_engineer, was, now))
+    kept_work = tx.keeps_rule("a plug is final, and only an engineer strikes out a reading", work)
+    proved require kept_work
+  }
 }
 
 // Tests each tube that was there before the change and is still there, if it's different now.

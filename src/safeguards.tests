@@ -1,9 +1,8 @@
 // These break each rule on purpose. The routes never do, so nothing else would notice if a rule
 // were weakened.
 import ./access { Role }
-import ./layout { Ordinal, Place }
-import ./state { Inspection, Retest }
-import ./tubes { Clearance, Hold, Percent, Plugging, Reading, Signature, Thresholds }
+import ./layout { Ordinal }
+import ./tubes { Clearance, Hold, Percent, Plugging }
 
 const by_tom = Signature { by: "tom", at: Moment.epoch() }
 const by_una = Signature { by: "una", at: Moment.epoch() }

@@ -1,9 +1,11 @@
-// The stored data, and the rules that every change to it has to pass.
+// The stored data. safeguards.stet has the rules that every change to it has to pass.
+part safeguards
+
 import error
 import server/saved_state { Tx }
 import server/store
+import ./access
 import ./layout { Pattern, Place }
-import ./safeguards
 import ./tubes { Reading, Signature, Status, Thresholds, Tube }
 
 pub type Name = Text where 1 <= it.size <= 200
@@ -70,13 +72,3 @@ pub fn State.count(self, id: Str, status: Status) -> Int {
 }
 
 pub fn State.count_cleared(self, id: Str) -> Int { @tubes.count_by(it => it.cleared, id) }
-
-pub State is saved_state.Stored {
-  keeps_members = true
-
-  fn rules(before: State, after: State, edit tx: Tx) {
-    // A new table won't compile until it's listed here.
-    State { inspections: _, tubes: _, retests: _ } = after
-    safeguards.enforce(before, after, edit tx)
-  }
-}
