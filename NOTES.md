@@ -10,6 +10,7 @@ SPEC.md is silent on these. Each has the answer that the program gives today.
 - **Do diagonal tubes border each other on a square pattern?** Yes, since that's the safer reading.
 - **Does the search cross a gap in the layout, such as a steam lane?** No. A gap ends a cluster just
   as the rim of the tube sheet does.
+- **Can a plug that was confirmed by mistake be taken back?** No, a confirmation is final.
 
 ## Rules that must always hold
 1. A cluster is closed only when every tube that borders it has tested sound.
@@ -19,3 +20,25 @@ SPEC.md is silent on these. Each has the answer that the program gives today.
 5. Each of the worst tubes gets a plugging job at both ends, and no other tube gets one.
 6. Two technicians never hold the same tube, and only the one who holds it reports on it.
 7. A reading or a plug that was accepted is never lost.
+
+## Other rules
+- One server serves one station. Everyone who's signed in sees every inspection.
+- An inspection's layout, thresholds and limit are fixed once it's loaded, and it's never deleted.
+- Rows and positions run from 1 to 10,000, and a tube has the same numbers at both ends.
+- A sample skips tubes that are already queued, claimed, tested or plugged. A sample or an approval
+  that names a tube outside the layout is refused whole, as is an approval of one that isn't waiting.
+- The queue serves retests, then tubes that bad readings added, then the sample, each by row and
+  position. A tube that's already queued keeps its turn.
+- A run is a queued tube and those connected to it through queued neighbors, so a lone sample tube is
+  a run of one. A technician may hold several runs, and a run doesn't expire.
+- Plugging jobs aren't claimed, and one person may confirm both ends.
+- A plug that's reported in a tube that isn't condemned is refused as `wrong_tube`, and isn't stored.
+- A tube counts against the limit as soon as its plugging jobs are offered. So do approved tubes and
+  old plugs. Room under the limit goes to tubes in the order that they're condemned.
+- A tube that awaits approval goes on waiting even if a retest frees room under the limit.
+- A retest withdraws the tube's reading, plugging jobs and approval, but not the jobs that it made
+  for its neighbors. It's refused once either end is plugged.
+- An old plug can't be tested. If it touches a cluster it becomes part of it, and the search goes on
+  around it. By itself it starts no cluster.
+- Capacity lost is the share of tubes that are plugged, old plugs included. A blocked or half-plugged
+  tube counts only in the forecast.

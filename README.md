@@ -1,3 +1,93 @@
 # Condenser Tube Testing
 
-An HTTP service that keeps the testing queue for a power station's condenser. See SPEC.md.
+An HTTP service that keeps the testing queue for a power station's condenser. Each bad reading
+queues the tubes around it, until the damage is ringed by sound ones. The worst tubes get a plugging
+job at each end. [NOTES.md](NOTES.md) has the decisions that [SPEC.md](SPEC.md) left open.
+
+## Running it
+
+    stet build
+    ADMIN_NAME=root ADMIN_PASSWORD='a long password' tmp/main
+
+It listens on `HOST` and `PORT` (127.0.0.1:8080), and keeps its data in the folder `DATA` (data/).
+This takes one tube from the sample to plugged:
+
+```sh
+field() { python3 -c "import json, sys; print(json.load(sys.stdin)['$1'])"; }
+TOKEN=$(curl -s 127.0.0.1:8080/login --json '{"name":"root","password":"a long password"}' | field token)
+api() { curl -s -w '\n' -H "Authorization: Bearer $TOKEN" "127.0.0.1:8080$@"; }
+
+UNIT=/inspections/$(api /inspections --json '{
+  "name": "Unit 2, spring shutdown",
+  "pattern": "even_rows_shifted",
+  "thresholds": {"worn_at": 20, "plug_at": 60},
+  "plug_limit": 5,
+  "layout": [{"row":1,"first":1,"last":40}, {"row":2,"first":1,"last":40}, {"row":3,"first":3,"last":22}],
+  "plugged_earlier": [{"row":1,"position":30}]
+}' | field id)
+api $UNIT/sample --json '{"tubes":[{"row":2,"position":7}]}'
+api $UNIT/runs --json '{}'
+api $UNIT/readings --json '{"row":2,"position":7,"wall_loss":72}'  # queues its six neighbors
+api $UNIT/plugs --json '{"row":2,"position":7,"end":"inlet"}'
+api $UNIT/plugs --json '{"row":2,"position":7,"end":"outlet"}'
+api $UNIT/clusters                                                 # one, still open
+api $UNIT/report                                                   # 2% of capacity lost
+```
+
+A `pattern` is `square` (eight neighbors), or triangular (six): `even_rows_shifted` or
+`odd_rows_shifted` says which rows sit half a tube toward the higher positions. Wall loss is a whole
+percentage. A tube is worn from `worn_at`, and condemned from `plug_at` or if it's blocked.
+`plug_limit` is a number of tubes.
+
+## Routes
+
+An engineer may do all that a technician may, and an admin all that an engineer may. `…` stands for
+`/inspections/:id`.
+
+| Route | Who | What it does |
+|-|-|-|
+| `POST /login`, `GET /healthz` | anyone | `{name, password}` gives a bearer token |
+| `POST /logout`, `PUT /me/password` | technician | The second takes `{old_password, password}` |
+| `POST /people`, `DELETE /people/:id` | admin | Adds `{name, password, role}`, or disables an account |
+| `GET /people` ¹ | technician | The names behind the ids that sign readings and plugs |
+| `POST /inspections` | engineer | Loads a layout of up to 100,000 tubes |
+| `GET /inspections` ¹, `GET …` | technician | Inspections and their terms |
+| `GET …/tubes?status=` ¹, `GET …/tubes/:row/:position` | technician | Tubes, with their runs, readings and plugs |
+| `POST …/sample` | engineer | Queues `{tubes}`, at any time |
+| `GET …/queue` ¹ | technician | The unclaimed tubes, most urgent first |
+| `POST …/runs` | technician | Claims a run. `max_tubes` (20, up to 500) and a `start` tube are optional |
+| `DELETE …/runs/:run` | its holder, or an engineer | Puts its unreported tubes back |
+| `POST …/readings` | the tube's holder | `{row, position}`, with `wall_loss` or `"blocked": true` |
+| `POST …/retests` | engineer | Strikes out the reading at `{row, position}`, and queues the tube |
+| `GET …/retests` ¹ | technician | The readings that were struck out |
+| `GET …/plug-jobs?end=` | technician | The ends to plug, half-plugged tubes first |
+| `POST …/plugs` | technician | Confirms `{row, position, end}`, as read off the tube sheet |
+| `POST …/approvals` | engineer | Approves `{tubes}` that are beyond the limit |
+| `GET …/clusters` | technician | Each cluster's tubes and untested edge, and whether it's closed |
+| `GET …/report` | technician | Counts, and the capacity lost now and once every condemned tube is plugged |
+
+¹ In pages: pass `limit`, and each reply's `next` as `from`.
+
+A tube's status is `untested`, `queued`, `claimed`, `sound`, `worn`, `awaiting_approval`, `to_plug`,
+`half_plugged`, `plugged` or `plugged_earlier`. A refusal is `{error, message}`. Send an
+`Idempotency-Key` header to make a write safe to repeat.
+
+## How it's checked
+
+**Proved,** trusting the library's store and sign-in:
+- A cluster is closed only when every tube that borders it is sound. Its untested edge is exactly
+  the bordering tubes that await a reading, and every worn or condemned tube is in a cluster.
+- A tube's status is `plugged` exactly when both of its own ends are confirmed.
+- No route can leave a tube next to new damage out of the search, give a held tube to someone else,
+  take a reading from anyone but the holder, or judge a reading against the thresholds wrongly.
+- No route can clear a tube for plugging beyond the limit without an engineer's approval, or undo a
+  confirmed plug. A plug is refused while its tube awaits approval.
+- Turning a count of lost tubes into a percentage rounds up, by less than 0.001.
+
+The rules about routes are also checked at every change, before it's saved.
+
+**Only tested:** reading a layout's spans; filing a request under the row and position that it
+names; the queue's order; that a run's tubes are neighbors; widening through old plugs; that
+clusters don't overlap; the list of plugging jobs; the report's counts; the other roles of routes;
+and that accepted work survives crashes and disk faults. Whole searches are compared with a slow
+model, and test/largest.py runs the built server on 100,000 tubes.
