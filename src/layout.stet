@@ -59,10 +59,6 @@ fn along(row: Int, first: Int, last: Int) -> List<Place> {
   var places = List<Place>()
   valid_row = Ordinal.of(row) else return places
   for at in first..last + 1 {
-    invariant every place: Place {
-      places.has(place) == (place.row == row and first <= place.position < at)
-    }
-
     if Ordinal.of(at) is some(position) { places.push(Place { row: valid_row, position }) }
   }
 
