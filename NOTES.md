@@ -23,6 +23,7 @@ SPEC.md is silent on these. Each has the answer that the program gives today.
 
 ## Other rules
 - One server serves one station. Everyone who's signed in sees every inspection.
+- An admin can't disable an admin, and a disabled account stays disabled.
 - An inspection's layout, thresholds and limit are fixed once it's loaded, and it's never deleted.
 - Rows and positions run from 1 to 10,000, and a tube has the same numbers at both ends.
 - A sample skips tubes that are already queued, claimed, tested or plugged. A sample or an approval

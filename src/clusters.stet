@@ -17,6 +17,15 @@ spec fn Cluster.is_ringed(self, state: State, id: Str, pattern: Pattern) -> Bool
   }
 }
 
+// It's open just while a bordering tube awaits its reading, and it lists all of those.
+spec fn Cluster.has_exact_edge(self, state: State, id: Str, pattern: Pattern) -> Bool {
+  @is_closed == @untested_edge.is_empty() and every near: Place {
+    @untested_edge.has(near)
+      == (pattern.is_on_border(@tubes, near)
+        and state.tubes.row((id, near)) is some(:untested | :queued(_) | :claimed(_)))
+  }
+}
+
 // Returns an inspection's clusters, in the order of their first damaged tubes.
 pub fn find_all(state: State, id: Str) -> List<Cluster> {
   claim succeeds == state.inspections.has(id)
@@ -24,6 +33,10 @@ pub fn find_all(state: State, id: Str) -> List<Cluster> {
     every cluster in result {
       if cluster.is_closed { cluster.is_ringed(state, id, terms.pattern) }
     }
+  }
+
+  claim if succeeds and state.inspections.row(id) is some(terms) {
+    every cluster in result { cluster.has_exact_edge(state, id, terms.pattern) }
   }
 
   // No damage is left out of the report.
@@ -57,14 +70,7 @@ pub fn find_all(state: State, id: Str) -> List<Cluster> {
 
 fn cluster_at(state: State, id: Str, pattern: Pattern, start: Place) -> Cluster {
   claim if result.is_closed { result.is_ringed(state, id, pattern) }
-
-  // It stays open only for bordering tubes that have no reading, and it lists all of those.
-  claim result.is_closed == result.untested_edge.is_empty()
-  claim every near: Place {
-    result.untested_edge.has(near)
-      == (pattern.is_on_border(result.tubes, near)
-        and state.tubes.row((id, near)) is some(:untested | :queued(_) | :claimed(_)))
-  }
+  claim result.has_exact_edge(state, id, pattern)
 
   // An untested tube can't be hidden by counting it as part of the cluster.
   claim result.tubes.has(start)

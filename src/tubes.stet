@@ -75,11 +75,17 @@ pub fn Tube.joins_cluster(self) -> Bool { @is_damaged() or self is :plugged_earl
 // Whether it counts against the plugging limit. That starts as soon as its jobs are offered, so
 // that work under way can't overshoot the limit.
 pub fn Tube.is_cleared(self) -> Bool {
+  claim result == (@status() is :to_plug | :half_plugged | :plugged | :plugged_earlier)
+
   self is :plugged_earlier
     or (self is :condemned(_, plugging) and plugging.clearance is not :awaited)
 }
 
 pub fn Tube.plug_at(self, end: End) -> Signature? {
+  claim if self is :condemned(_, ends) {
+    result == if end is :inlet { ends.inlet } else { ends.outlet }
+  }
+
   if self is :condemned(_, plugging) { plugging.confirmation(end) } else { none }
 }
 
