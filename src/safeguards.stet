@@ -48,6 +48,15 @@ pub State is saved_state.Stored {
     work = all_edits(before, after, (_, was, now) => keeps_work(is_engineer, was, now))
     kept_work = tx.keeps_rule("a plug is final, and only an engineer strikes out a reading", work)
     proved require kept_work
+
+    plugs =
+      all_edits(before, after, (_, was, now) => End.all.all(end => fits_job(tx, was, now, end)))
+    kept_plugs = tx.keeps_rule("a plug answers an open job, in its sender's name", plugs)
+    proved require kept_plugs
+
+    one_end = after.tubes.total_change(before.tubes, plug_count) <= 1
+    kept_one_end = tx.keeps_rule("a request confirms one end of one tube", one_end)
+    proved require kept_one_end
   }
 }
 
@@ -115,4 +124,17 @@ fn keeps_work(is_engineer: Bool, was: Tube, now: Tube) -> Bool {
     and (was.reading() is none
       or now.reading() == was.reading()
       or (is_engineer and now is :queued(:retest)))
+}
+
+// The tube was cleared before this change, so a plug can't come with its own reading or approval.
+fn fits_job(tx: Tx, was: Tube, now: Tube, end: End) -> Bool {
+  signed = now.plug_at(end) else return true
+  was.plug_at(end) == signed
+    or (was.status() is :to_plug | :half_plugged
+      and signed.by == tx.user_id
+      and signed.at == tx.now)
+}
+
+fn plug_count(tube: Tube) -> Int {
+  Int(tube.plug_at(:inlet) is not none) + Int(tube.plug_at(:outlet) is not none)
 }

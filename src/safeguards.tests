@@ -87,3 +87,29 @@ test "a plug is final, and only an engineer strikes out a reading" {
   retest = Retest { place: key_at(1).1, struck: loss_of(80), signed: by_tom }
   expect not may_edit([], :technician, it => it.retests.insert(("unit", "1"), retest))
 }
+
+fn with_plugs(ends: [End], signed: Signature = by_tom) -> Tube {
+  var plugging = Plugging { clearance: :approved(by_tom) }
+  for end in ends { plugging = plugging.confirmed(end, signed) }
+
+  :condemned(loss_of(80), plugging)
+}
+
+test "a plug answers an open job, in its sender's name" {
+  end = each(End.all)
+  cleared = with_plugs([])
+  expect may_set([cleared], with_plugs([end]))
+  expect not may_set([cleared], with_plugs([end], by_una), :admin)
+  expect not may_set([cleared], with_plugs([end], Signature { ..by_tom, at: by_tom.at + 1s }))
+  expect not may_set([each(ruined(:awaited), held(by_tom))], with_plugs([end]), :engineer)
+}
+
+test "a request confirms one end of one tube" {
+  cleared = with_plugs([])
+  expect may_set([with_plugs([each(End.all)])], with_plugs(End.all))
+  expect not may_set([cleared], with_plugs(End.all), :admin)
+  expect not may_edit([cleared, cleared], :admin, it => {
+    it.tubes.put(key_at(1), with_plugs([:inlet]))
+    it.tubes.put(key_at(2), with_plugs([:outlet]))
+  })
+}

@@ -84,6 +84,8 @@ pub fn Tube.is_cleared(self) -> Bool {
 pub fn Tube.plug_at(self, end: End) -> Signature? {
   claim if self is :condemned(_, ends) {
     result == if end is :inlet { ends.inlet } else { ends.outlet }
+  } else {
+    result is none
   }
 
   if self is :condemned(_, plugging) { plugging.confirmation(end) } else { none }
