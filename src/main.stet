@@ -18,6 +18,13 @@ import ./reports
 import ./retests
 import ./state { database }
 
+// Whichever route confirms a plug, it's at the inspection, row, position and end that were sent.
+claim before plugs.confirm(_, id, place, end, _) inside http.run_route {
+  http.has_read<Text>(_, "id", id) called and any http.has_read<plugs.Plug>(_, _, sent) returned _ {
+    place.row == sent.row and place.position == sent.position and end == sent.end
+  }
+}
+
 fn add_routes(edit router: http.Router<Text>) {
   accounts.add_routes(edit router)
   inspections.add_routes(edit router)

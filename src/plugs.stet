@@ -24,6 +24,13 @@ pub fn add_routes(edit router: http.Router<Text>) {
 // One end of one tube. It's both a job that's offered and a plug that's confirmed.
 pub data Plug is Json { row: Ordinal, position: Ordinal, end: End }
 
+// The tube is condemned and isn't awaiting approval, and this end of it has no plug yet.
+spec fn is_open_job(state: State, id: Str, place: Place, end: End) -> Bool {
+  state.tubes.row((id, place)) is some(:condemned(_, plugging))
+    and plugging.clearance is not :awaited
+    and (if end is :inlet { plugging.inlet } else { plugging.outlet }) is none
+}
+
 // Half-plugged tubes come first, since one that's left so still leaks from its open end.
 pub fn open_jobs(state: State, id: Str) -> List<Plug> {
   var jobs = List<Plug>()
@@ -52,6 +59,17 @@ fn list_jobs(_: Technician, request: Request, id: Str, wanted: JobSearch) -> Job
 }
 
 pub fn confirm(edit state: State, id: Str, place: Place, end: End, signed: Signature) {
+  claim succeeds == (state.inspections.has(id) and is_open_job(old state, id, place, end))
+  claim if succeeds { state.tubes.row((id, place))?.plug_at(end) == signed }
+
+  // No other end of any tube gains or loses a plug.
+  claim every key: TubeKey {
+    every other: End {
+      (succeeds and key.0 == id and key.1 == place and other == end)
+        or state.tubes.row(key)?.plug_at(other) == (old state).tubes.row(key)?.plug_at(other)
+    }
+  }
+
   _ = state.inspection(id)
   :condemned(reading, plugging) = state.tube(id, place) else fail error.conflict(
     "That tube isn't to be plugged. Check the row and position, and take out any plug that's there.",
