@@ -49,6 +49,17 @@ pub State is saved_state.Stored {
     kept_work = tx.keeps_rule("a plug is final, and only an engineer strikes out a reading", work)
     proved require kept_work
 
+    struck = all_edits(before, after, (key, was, now) => keeps_struck(before, after, key, was, now))
+    kept_struck = tx.keeps_rule("a reading that's struck out goes on record", struck)
+    proved require kept_struck
+
+    records = after.retests.all_changes(before.retests, ((id, _), _, now) => {
+      now is some(retest) and is_true_record(before, after, tx, id, retest)
+    })
+
+    kept_records = tx.keeps_rule("a retest records what was struck out, and by whom", records)
+    proved require kept_records
+
     plugs =
       all_edits(before, after, (_, was, now) => End.all.all(end => fits_job(tx, was, now, end)))
     kept_plugs = tx.keeps_rule("a plug answers an open job, in its sender's name", plugs)
@@ -126,13 +137,33 @@ fn keeps_work(is_engineer: Bool, was: Tube, now: Tube) -> Bool {
       or (is_engineer and now is :queued(:retest)))
 }
 
+// The retest has to be added by this same change.
+fn keeps_struck(before: State, after: State, key: TubeKey, was: Tube, now: Tube) -> Bool {
+  reading = was.reading() else return true
+  if now.reading() == reading { return true }
+
+  is_missing = after.retests.all_changes(before.retests, ((id, _), _, added) => {
+    not (added is some(retest) and (id, retest.place) == key and retest.struck == reading)
+  })
+
+  not is_missing
+}
+
+fn is_true_record(before: State, after: State, tx: Tx, id: Str, retest: Retest) -> Bool {
+  is_signed_now(tx, retest.signed)
+    and before.tubes.get((id, retest.place))?.reading() == retest.struck
+    and after.tubes.get((id, retest.place)) is some(:queued(:retest))
+}
+
+fn is_signed_now(tx: Tx, signed: Signature) -> Bool {
+  signed.by == tx.user_id and signed.at == tx.now
+}
+
 // The tube was cleared before this change, so a plug can't come with its own reading or approval.
 fn fits_job(tx: Tx, was: Tube, now: Tube, end: End) -> Bool {
   signed = now.plug_at(end) else return true
   was.plug_at(end) == signed
-    or (was.status() is :to_plug | :half_plugged
-      and signed.by == tx.user_id
-      and signed.at == tx.now)
+    or (was.status() is :to_plug | :half_plugged and is_signed_now(tx, signed))
 }
 
 fn plug_count(tube: Tube) -> Int {

@@ -36,6 +36,23 @@ fn may_set(row: [Tube], first: Tube, role: Role = :technician) -> Bool {
   may_edit(row, role, it => it.tubes.put(key_at(1), first))
 }
 
+fn true_record() -> Retest {
+  Retest { place: key_at(1).1, struck: loss_of(80), signed: by_tom }
+}
+
+// Whether Tom may send the row's first tube for a retest, and leave this record of it.
+fn may_strike(
+  row: [Tube],
+  role: Role,
+  record: Retest = true_record(),
+  filed_under: Str = "unit",
+) -> Bool {
+  may_edit(row, role, it => {
+    it.tubes.put(key_at(1), :queued(:retest))
+    it.retests.insert((filed_under, "1"), record)
+  })
+}
+
 test "an inspection's terms and layout are fixed" {
   expect not may_edit([], :admin, it => it.inspections.remove("unit"))
   expect not may_edit([:untested], :admin, it => it.tubes.remove(key_at(1)))
@@ -80,12 +97,27 @@ test "a plug is final, and only an engineer strikes out a reading" {
   cleared = Plugging { clearance: :within_limit }
   half_plugged = Tube.condemned(loss_of(80), cleared.confirmed(each(:inlet, :outlet), by_tom))
   expect may_set([ruined(:within_limit)], half_plugged)
-  expect not may_set([half_plugged], :queued(:retest), :engineer)
-  expect may_set([ruined(:within_limit)], :queued(:retest), :engineer)
-  expect not may_set([ruined(:within_limit)], :queued(:retest))
+  expect not may_strike([half_plugged], :engineer)
+  expect may_strike([ruined(:within_limit)], :engineer)
+  expect not may_strike([ruined(:within_limit)], :technician)
+  expect not may_edit([], :technician, it => it.retests.insert(("unit", "1"), true_record()))
+}
 
-  retest = Retest { place: key_at(1).1, struck: loss_of(80), signed: by_tom }
-  expect not may_edit([], :technician, it => it.retests.insert(("unit", "1"), retest))
+test "a reading that's struck out goes on record, as it was" {
+  row = [ruined(:within_limit), ruined(:awaited)]
+  expect may_strike(row, :engineer)
+  expect not may_set(row, :queued(:retest), :admin)
+  expect not may_strike(row, :admin, Retest { ..true_record(), struck: loss_of(8) })
+  expect not may_strike(row, :admin, Retest { ..true_record(), place: key_at(2).1 })
+  expect not may_strike(row, :admin, Retest { ..true_record(), signed: by_una })
+  expect not may_strike(row, :admin, filed_under: "another unit")
+
+  // A record of a reading that still stands, and one record for two readings.
+  expect not may_edit(row, :admin, it => it.retests.insert(("unit", "1"), true_record()))
+  expect not may_edit(row, :admin, it => {
+    it.retests.insert(("unit", "1"), true_record())
+    for position in [1, 2] { it.tubes.put(key_at(position), :queued(:retest)) }
+  })
 }
 
 fn with_plugs(ends: [End], signed: Signature = by_tom) -> Tube {
