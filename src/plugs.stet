@@ -24,6 +24,8 @@ pub fn add_routes(edit router: http.Router<Text>) {
 // One end of one tube. It's both a job that's offered and a plug that's confirmed.
 pub data Plug is Json { row: Ordinal, position: Ordinal, end: End }
 
+fn Plug.place(self) -> Place { Place { row: @row, position: @position } }
+
 // The tube is condemned and isn't awaiting approval, and this end of it has no plug yet.
 spec fn is_open_job(state: State, id: Str, place: Place, end: End) -> Bool {
   state.tubes.row((id, place)) is some(:condemned(_, plugging))
@@ -31,19 +33,51 @@ spec fn is_open_job(state: State, id: Str, place: Place, end: End) -> Bool {
     and (if end is :inlet { plugging.inlet } else { plugging.outlet }) is none
 }
 
-// Half-plugged tubes come first, since one that's left so still leaks from its open end.
-pub fn open_jobs(state: State, id: Str) -> List<Plug> {
-  var jobs = List<Plug>()
-  for place in state.places_with(id, :half_plugged) + state.places_with(id, :to_plug) {
-    :condemned(_, plugging) = state.tube(id, place) else panic("only condemned tubes are plugged")
-    for end in End.all {
-      if plugging.confirmation(end) is none {
-        jobs.push(Plug { row: place.row, position: place.position, end })
-      }
+// Returns the jobs at one end, or at both. Half-plugged tubes come first, since one that's left so
+// still leaks from its open end.
+pub fn open_jobs(state: State, id: Str, only: End? = none) -> List<Plug> {
+  claim succeeds
+  claim if succeeds {
+    every job: Plug {
+      result.has(job)
+        == (is_open_job(state, id, job.place(), job.end) and (only is none or only == job.end))
     }
   }
 
-  jobs
+  claim if succeeds { result.all_distinct(job => job) }
+
+  var jobs = List<Plug>()
+  places = state.places_with(id, :half_plugged) + state.places_with(id, :to_plug)
+  prove places.all_distinct(place => place)
+  for done, place in places {
+    invariant jobs.all_distinct(job => job)
+    invariant every job in jobs {
+      places[..done].has(job.place()) and is_open_job(state, id, job.place(), job.end)
+    }
+
+    invariant every job: Plug {
+      if places[..done].has(job.place()) and is_open_job(state, id, job.place(), job.end) {
+        jobs.has(job)
+      }
+    }
+
+    :condemned(_, plugging) = state.tube(id, place) else panic("only condemned tubes are plugged")
+    jobs += unconfirmed_ends(place, plugging)
+  }
+
+  jobs.filter(job => only is none or only == job.end)
+}
+
+fn unconfirmed_ends(place: Place, plugging: Plugging) -> List<Plug> {
+  claim every job: Plug {
+    result.has(job) == (job.place() == place and plugging.confirmation(job.end) is none)
+  }
+
+  claim result.all_distinct(job => job)
+
+  End.all
+    .filter(end => plugging.confirmation(end) is none)
+    .map(end => Plug { row: place.row, position: place.position, end })
 }
 
 data JobSearch is http.Query { end: End? }
@@ -52,9 +86,7 @@ data JobsView is Json { items: List<Plug> }
 fn list_jobs(_: Technician, request: Request, id: Str, wanted: JobSearch) -> JobsView {
   database.read(request, state => {
     _ = state.inspection(id)
-    JobsView {
-      items: open_jobs(state, id).filter(job => wanted.end is none or wanted.end == job.end),
-    }
+    JobsView { items: open_jobs(state, id, wanted.end) }
   })
 }
 
@@ -88,7 +120,7 @@ fn refusal(why: PlugRefusal) -> error.Error {
 }
 
 fn post_plug(caller: Technician, request: Request, id: Str, plug: Plug) -> Response {
-  place = Place { row: plug.row, position: plug.position }
+  place = plug.place()
   database.write(request, caller, (state, tx) => {
     confirm(edit state, id, place, plug.end, access.signature(tx))
     Created(TubeView.of(place, state.tube(id, place))).respond()

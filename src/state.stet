@@ -64,6 +64,12 @@ pub fn State.tube(self, id: Str, place: Place) -> Tube {
 }
 
 pub fn State.places_with(self, id: Str, status: Status) -> List<Place> {
+  claim every place: Place {
+    result.has(place) == (@tubes.row((id, place))?.status() == status)
+  }
+
+  claim result.all_distinct(place => place)
+
   @tubes.all_with_key(it => it.status, (id, status.name)).keys().map(((_, place)) => place)
 }
 
