@@ -26,6 +26,31 @@ spec fn Cluster.has_exact_edge(self, state: State, id: Str, pattern: Pattern) ->
   }
 }
 
+// It's one connected patch of damaged tubes and old plugs, with some damage in it.
+spec fn Cluster.is_one_patch(self, state: State, id: Str, pattern: Pattern) -> Bool {
+  pattern.is_connected(@tubes)
+    and @tubes.all_distinct(place => place)
+    and (any place in @tubes {
+      state.tubes.row((id, place)) is some(:worn(_) | :condemned(_, _))
+    })
+    and every place in @tubes {
+      state.tubes.row((id, place)) is some(:worn(_) | :condemned(_, _) | :plugged_earlier)
+    }
+}
+
+// No damaged tube or old plug that borders it is left out of it.
+spec fn Cluster.is_whole(self, state: State, id: Str, pattern: Pattern) -> Bool {
+  every near: Place {
+    if pattern.is_on_border(@tubes, near) {
+      state.tubes.row((id, near)) is not some(:worn(_) | :condemned(_, _) | :plugged_earlier)
+    }
+  }
+}
+
+spec fn Cluster.is_apart_from(self, other: Cluster) -> Bool {
+  every place in @tubes { not other.tubes.has(place) }
+}
+
 // Returns an inspection's clusters, in the order of their first damaged tubes.
 pub fn find_all(state: State, id: Str) -> List<Cluster> {
   claim succeeds == state.inspections.has(id)
@@ -37,6 +62,19 @@ pub fn find_all(state: State, id: Str) -> List<Cluster> {
 
   claim if succeeds and state.inspections.row(id) is some(terms) {
     every cluster in result { cluster.has_exact_edge(state, id, terms.pattern) }
+  }
+
+  // An untested tube can't be hidden by counting it as part of a cluster.
+  claim if succeeds and state.inspections.row(id) is some(terms) {
+    every cluster in result {
+      cluster.is_one_patch(state, id, terms.pattern) and cluster.is_whole(state, id, terms.pattern)
+    }
+  }
+
+  claim if succeeds {
+    every i in 0..result.size {
+      every j in 0..i { result[i].is_apart_from(result[j]) }
+    }
   }
 
   // No damage is left out of the report.
@@ -59,8 +97,25 @@ pub fn find_all(state: State, id: Str) -> List<Cluster> {
       }
     }
 
+    invariant every earlier in found {
+      earlier.is_one_patch(state, id, pattern) and earlier.is_whole(state, id, pattern)
+    }
+
+    invariant every earlier in found {
+      every seen in earlier.tubes { covered.has(seen) }
+    }
+
+    invariant every i in 0..found.size {
+      every j in 0..i { found[i].is_apart_from(found[j]) }
+    }
+
     if covered.has(place) { continue }
     cluster = cluster_at(state, id, pattern, place)
+    prove cluster.is_one_patch(state, id, pattern)
+    prove every earlier in found { cluster.is_apart_from(earlier) } by {
+      patches_do_not_overlap(state, id, pattern, cluster, earlier, place)
+    }
+
     covered.extend(cluster.tubes)
     found.push(cluster)
   }
@@ -72,7 +127,8 @@ fn cluster_at(state: State, id: Str, pattern: Pattern, start: Place) -> Cluster 
   claim if result.is_closed { result.is_ringed(state, id, pattern) }
   claim result.has_exact_edge(state, id, pattern)
 
-  // An untested tube can't be hidden by counting it as part of the cluster.
+  claim result.is_whole(state, id, pattern)
+  claim pattern.is_connected(result.tubes) and result.tubes.all_distinct(place => place)
   claim result.tubes.has(start)
   claim every place in result.tubes {
     place == start
@@ -82,5 +138,23 @@ fn cluster_at(state: State, id: Str, pattern: Pattern, start: Place) -> Cluster 
   inside = pattern.spread(start, place => state.tubes.get((id, place))?.joins_cluster() == true)
   edge = pattern.border(inside)
     .filter(place => state.tubes.get((id, place)) is some(tube) and tube is not :sound(_))
-  Cluster { is_closed: edge.is_empty(), tubes: inside.sorted(), untested_edge: edge.sorted() }
+  spec chain = inside
+  tubes = inside.sorted()
+  proof layout.chain_is_connected(pattern, chain, tubes)
+  proof permutation_distinct(chain, tubes, place => place)
+  Cluster { is_closed: edge.is_empty(), tubes, untested_edge: edge.sorted() }
+}
+
+// A patch that has a tube outside a whole cluster has none inside it.
+proof fn patches_do_not_overlap(
+  state: State,
+  id: Str,
+  pattern: Pattern,
+  patch: Cluster,
+  whole: Cluster,
+  outside: Place,
+) {
+  require patch.is_one_patch(state, id, pattern), whole.is_whole(state, id, pattern)
+  require patch.tubes.has(outside), not whole.tubes.has(outside)
+  claim patch.is_apart_from(whole)
 }

@@ -65,6 +65,52 @@ fn along(row: Int, first: Int, last: Int) -> List<Place> {
   places
 }
 
+// Each place after the first borders one that comes before it.
+pub spec fn Pattern.is_chain(self, group: [Place]) -> Bool {
+  every i in 1..group.size {
+    any j in 0..i { @borders(group[j], group[i]) }
+  }
+}
+
+// However a group is split in two, the parts border each other.
+pub spec fn Pattern.is_connected(self, group: [Place]) -> Bool {
+  every part: List<Place> {
+    if (any place in group { part.has(place) }) and (any place in group { not part.has(place) }) {
+      any a in group {
+        any b in group { part.has(a) and not part.has(b) and @borders(a, b) }
+      }
+    }
+  }
+}
+
+pub proof fn chain_is_connected(pattern: Pattern, chain: [Place], group: [Place]) {
+  require pattern.is_chain(chain), every place: Place { group.has(place) == chain.has(place) }
+  claim pattern.is_connected(group)
+
+  prove every part: List<Place> {
+    if not (any a in group {
+      any b in group { part.has(a) and not part.has(b) and pattern.borders(a, b) }
+    }) {
+      every place in chain { part.has(place) == part.has(chain[0]) }
+    }
+  } by {
+    stays_on_one_side(pattern, chain, part, chain.size)
+  }
+}
+
+proof fn stays_on_one_side(pattern: Pattern, chain: [Place], part: [Place], count: Int) {
+  require pattern.is_chain(chain), 0 <= count <= chain.size
+  require every a in chain {
+    every b in chain {
+      if pattern.borders(a, b) { part.has(a) == part.has(b) }
+    }
+  }
+
+  claim every i in 0..count { part.has(chain[i]) == part.has(chain[0]) }
+
+  if count > 0 { stays_on_one_side(pattern, chain, part, count - 1) }
+}
+
 // Returns `start` and the places that can be reached from it through ones that `joins` accepts,
 // nearest first.
 pub fn Pattern.spread(
@@ -76,6 +122,7 @@ pub fn Pattern.spread(
   require limit >= 1
   claim 1 <= result.size <= limit and result[0] == start
   claim every place in result { place == start or joins(place) }
+  claim @is_chain(result) and result.all_distinct(place => place)
   claim if result.size < limit {
     every place in result {
       every near: Place {
@@ -86,6 +133,7 @@ pub fn Pattern.spread(
 
   var reached: List<Place> = [start], seen = Set.of([start]), done = 0
   while done < reached.size {
+    invariant @is_chain(reached) and reached.all_distinct(place => place)
     invariant every place: Place { seen.has(place) == reached.has(place) }
     invariant every i in 0..done {
       every near: Place {
@@ -95,6 +143,7 @@ pub fn Pattern.spread(
 
     neighbors = @around(reached[done])
     for at, next in neighbors {
+      invariant @is_chain(reached) and reached.all_distinct(place => place)
       invariant every place: Place { seen.has(place) == reached.has(place) }
       invariant every near in neighbors[..at] {
         if joins(near) { seen.has(near) }
