@@ -2,7 +2,7 @@
 // stored, so they merge, split and reopen with nothing to keep in step.
 import json { Json }
 import ./layout { Pattern, Place }
-import ./state { State }
+import ./state { State, chain_has_ring_queued }
 
 pub data Cluster is Json {
   is_closed: Bool,
@@ -47,6 +47,12 @@ spec fn Cluster.is_whole(self, state: State, id: Str, pattern: Pattern) -> Bool 
   }
 }
 
+spec fn Cluster.has_edge_in_hand(self, state: State, id: Str) -> Bool {
+  every near in @untested_edge {
+    state.tubes.row((id, near)) is some(:queued(_) | :claimed(_))
+  }
+}
+
 spec fn Cluster.is_apart_from(self, other: Cluster) -> Bool {
   every place in @tubes { not other.tubes.has(place) }
 }
@@ -77,6 +83,12 @@ pub fn find_all(state: State, id: Str) -> List<Cluster> {
     }
   }
 
+  // No cluster stays open for want of a job. safeguards.stet proves that the condition always
+  // holds.
+  claim if succeeds and state.forgets_no_tube() {
+    every cluster in result { cluster.has_edge_in_hand(state, id) }
+  }
+
   // No damage is left out of the report.
   claim if succeeds {
     every place: Place {
@@ -89,6 +101,10 @@ pub fn find_all(state: State, id: Str) -> List<Cluster> {
   pattern = state.inspection(id).pattern
   var found = List<Cluster>(), covered = Set<Place>()
   damaged = state.tubes.all_with_key(it => it.damaged, id).keys()
+  prove every (_, place) in damaged {
+    state.tubes.row((id, place)) is some(:worn(_) | :condemned(_, _))
+  }
+
   for done, (_, place) in damaged {
     invariant every i in 0..done { covered.has(damaged[i].1) }
     invariant every seen: Place {
@@ -105,12 +121,18 @@ pub fn find_all(state: State, id: Str) -> List<Cluster> {
       every seen in earlier.tubes { covered.has(seen) }
     }
 
+    invariant if state.is_searched(id) {
+      every earlier in found { earlier.has_edge_in_hand(state, id) }
+    }
+
     invariant every i in 0..found.size {
       every j in 0..i { found[i].is_apart_from(found[j]) }
     }
 
     if covered.has(place) { continue }
+    prove state.tubes.row((id, place)) is some(:worn(_) | :condemned(_, _))
     cluster = cluster_at(state, id, pattern, place)
+    prove if state.is_searched(id) { cluster.has_edge_in_hand(state, id) }
     prove cluster.is_one_patch(state, id, pattern)
     prove every earlier in found { cluster.is_apart_from(earlier) } by {
       patches_do_not_overlap(state, id, pattern, cluster, earlier, place)
@@ -127,6 +149,12 @@ fn cluster_at(state: State, id: Str, pattern: Pattern, start: Place) -> Cluster 
   claim if result.is_closed { result.is_ringed(state, id, pattern) }
   claim result.has_exact_edge(state, id, pattern)
 
+  claim if state.is_searched(id)
+      and state.inspections.row(id)?.pattern == pattern
+      and state.tubes.row((id, start)) is some(:worn(_) | :condemned(_, _)) {
+    result.has_edge_in_hand(state, id)
+  }
+
   claim result.is_whole(state, id, pattern)
   claim pattern.is_connected(result.tubes) and result.tubes.all_distinct(place => place)
   claim result.tubes.has(start)
@@ -141,6 +169,7 @@ fn cluster_at(state: State, id: Str, pattern: Pattern, start: Place) -> Cluster 
   spec chain = inside
   tubes = inside.sorted()
   proof layout.chain_is_connected(pattern, chain, tubes)
+  proof chain_has_ring_queued(state, id, pattern, chain)
   proof permutation_distinct(chain, tubes, place => place)
   Cluster { is_closed: edge.is_empty(), tubes, untested_edge: edge.sorted() }
 }

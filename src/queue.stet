@@ -24,6 +24,18 @@ pub fn add_routes(edit router: http.Router<Text>) {
 
 // Queues the untested tubes among these places, and returns them.
 pub fn enqueue(edit state: State, id: Str, places: [Place], reason: Reason) -> List<Place> {
+  claim every key: TubeKey {
+    state.tubes.row(key)
+      == if key.0 == id and places.has(key.1) and (old state).tubes.row(key) is some(:untested) {
+        some(Tube.queued(reason))
+      } else {
+        (old state).tubes.row(key)
+      }
+  }
+
+  claim state.tubes.rows_with(it => it.cleared, id).size()
+    == (old state).tubes.rows_with(it => it.cleared, id).size()
+
   var added = List<Place>()
   for done, place in places {
     invariant state.tubes.rows_with(it => it.cleared, id).size()

@@ -6,7 +6,7 @@ import server/verbs { Verbs }
 import ./access { Technician }
 import ./layout { Ordinal, Place }
 import ./queue
-import ./state { database, State }
+import ./state { database, State, widening_keeps_search, widens_around }
 import ./tubes { Finding, Percent, Reading }
 import ./views { TubeView }
 
@@ -19,6 +19,8 @@ pub fn add_routes(edit router: http.Router<Text>) {
 
 // Returns the tubes that this reading adds to the queue.
 pub fn record(edit state: State, id: Str, place: Place, reading: Reading) -> List<Place> {
+  claim if succeeds and (old state).is_searched(id) { state.is_searched(id) }
+
   inspection = state.inspection(id)
   if not (state.tube(id, place) is :claimed(hold) and hold.signed.by == reading.signed.by) {
     fail error.conflict("That tube isn't in a run of yours.", code: "not_held")
@@ -27,12 +29,25 @@ pub fn record(edit state: State, id: Str, place: Place, reading: Reading) -> Lis
   has_room = state.count_cleared(id) < inspection.plug_limit
   tube = inspection.thresholds.judge(reading, if has_room { :within_limit } else { :awaited })
   state.tubes.put((id, place), tube)
-  if not tube.is_damaged() { return [] }
+  if not tube.is_damaged() {
+    proof widening_keeps_search(old state, state, id, [])
+    return []
+  }
 
   // Old plugs can't be tested, so the search goes through them to the tubes beyond.
   core =
     inspection.pattern.spread(place, near => state.tubes.get((id, near)) is some(:plugged_earlier))
-  queue.enqueue(edit state, id, inspection.pattern.border(core), :widening)
+  queued = queue.enqueue(edit state, id, inspection.pattern.border(core), :widening)
+  prove core.has(place)
+  prove every near: Place {
+    (state.tubes.row((id, near)) is some(:plugged_earlier))
+      == ((old state).tubes.row((id, near)) is some(:plugged_earlier))
+  }
+
+  prove every inside in core { state.is_ring_queued(id, inspection.pattern, inside) }
+  prove widens_around(old state, state, id, inspection.pattern, core)
+  proof widening_keeps_search(old state, state, id, core)
+  queued
 }
 
 data NewReading is Json {

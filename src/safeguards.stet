@@ -68,6 +68,12 @@ pub State is saved_state.Stored {
     one_end = after.tubes.total_change(before.tubes, plug_count) <= 1
     kept_one_end = tx.keeps_rule("a request confirms one end of one tube", one_end)
     proved require kept_one_end
+
+    // Only the tests that break a rule on purpose skip this.
+    if not tx.skips_proof {
+      proof quiet_change_keeps_search(before, after)
+      proved require if before.forgets_no_tube() { after.forgets_no_tube() }
+    }
   }
 }
 
