@@ -57,6 +57,19 @@ spec fn Cluster.is_apart_from(self, other: Cluster) -> Bool {
   every place in @tubes { not other.tubes.has(place) }
 }
 
+// Every tube beside damage has a reading, or is an old plug.
+pub spec fn is_all_ringed(state: State, id: Str) -> Bool {
+  every place: Place {
+    every near: Place {
+      if state.tubes.row((id, place)) is some(:worn(_) | :condemned(_, _))
+          and state.inspections.row(id) is some(terms)
+          and terms.pattern.borders(place, near) {
+        state.tubes.row((id, near)) is not some(:untested | :queued(_) | :claimed(_))
+      }
+    }
+  }
+}
+
 // Returns an inspection's clusters, in the order of their first damaged tubes.
 pub fn find_all(state: State, id: Str) -> List<Cluster> {
   claim succeeds == state.inspections.has(id)
@@ -97,6 +110,8 @@ pub fn find_all(state: State, id: Str) -> List<Cluster> {
       }
     }
   }
+
+  claim if succeeds and result.all(cluster => cluster.is_closed) { is_all_ringed(state, id) }
 
   pattern = state.inspection(id).pattern
   var found = List<Cluster>(), covered = Set<Place>()

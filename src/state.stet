@@ -73,8 +73,51 @@ pub fn State.places_with(self, id: Str, status: Status) -> List<Place> {
   @tubes.all_with_key(it => it.status, (id, status.name)).keys().map(((_, place)) => place)
 }
 
-pub fn State.count(self, id: Str, status: Status) -> Int {
-  @tubes.count_by(it => it.status, (id, status.name))
+// How many of an inspection's tubes have one of these statuses. It reads the rows, and no index.
+pub spec fn State.tally(self, id: Str, statuses: [Status]) -> Int {
+  @tubes.entries().count(((key, tube)) => key.0 == id and statuses.has(tube.status()))
 }
 
-pub fn State.count_cleared(self, id: Str) -> Int { @tubes.count_by(it => it.cleared, id) }
+pub fn State.count(self, id: Str, status: Status) -> Int {
+  claim result == min(@tally(id, [status]), 1 << 50)  // The store counts no higher.
+
+  count = @tubes.count_by(it => it.status, (id, status.name))
+  proof size_is_tally(self, id, [status], @tubes.rows_with(it => it.status, (id, status.name)))
+  count
+}
+
+pub fn State.count_cleared(self, id: Str) -> Int {
+  // The routes and the rule on the plugging limit share this count, so a slip in it would pass
+  // both.
+  spec cleared = [Status.to_plug, :half_plugged, :plugged, :plugged_earlier]
+  claim result == min(@tally(id, cleared), 1 << 50)
+
+  count = @tubes.count_by(it => it.cleared, id)
+  proof size_is_tally(self, id, cleared, @tubes.rows_with(it => it.cleared, id))
+  count
+}
+
+proof fn size_is_tally(state: State, id: Str, statuses: [Status], rows: SpecMap<TubeKey, Tube>) {
+  require every key: TubeKey {
+    rows.has(key)
+      == (key.0 == id and state.tubes.row(key) is some(tube) and statuses.has(tube.status()))
+  }
+
+  claim rows.size() == state.tally(id, statuses)
+
+  spec counted =
+    state.tubes.entries().filter(((key, tube)) => key.0 == id and statuses.has(tube.status()))
+  prove state.tubes.entries().all_distinct(entry => entry.0)
+  prove counted.all_distinct(entry => entry.0)
+  prove every entry in counted { rows.has(entry.0) }
+  pigeonhole(counted, entry => entry.0, rows.keys())
+  prove every key in rows.keys() {
+    any entry in state.tubes.entries() { entry.0 == key and statuses.has(entry.1.status()) }
+  }
+
+  prove every key in rows.keys() {
+    any entry in counted { entry.0 == key }
+  }
+
+  pigeonhole(rows.keys(), key => key, counted.map(entry => entry.0))
+}
