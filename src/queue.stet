@@ -8,7 +8,7 @@ import ./access { Engineer, Technician }
 import ./inspections
 import ./layout { Place, Places }
 import ./paging { Page, Paging }
-import ./state { database, State, TubeKey }
+import ./state { database, plug_count, State, TubeKey }
 import ./tubes { Hold, Reason, Signature, Tube }
 import ./views { TubeView }
 
@@ -35,6 +35,8 @@ pub fn enqueue(edit state: State, id: Str, places: [Place], reason: Reason) -> L
 
   claim state.tubes.rows_with(it => it.cleared, id).size()
     == (old state).tubes.rows_with(it => it.cleared, id).size()
+
+  claim state.tubes.sum_change((old state).tubes, plug_count) == 0
 
   var added = List<Place>()
   for done, place in places {
@@ -97,6 +99,10 @@ pub fn claim_run(
   run: Str,
   signed: Signature,
 ) -> List<Place> {
+  claim if succeeds and state.inspections.row(id) is some(terms) {
+    terms.pattern.is_chain(result) and 1 <= result.size <= wanted.max_tubes
+  }
+
   pattern = state.inspection(id).pattern
   start = wanted.start else head_of_queue(state, id)
   if state.tube(id, start) is not :queued(_) {

@@ -6,7 +6,7 @@ import server/verbs { Verbs }
 import ./access { Technician }
 import ./layout { Ordinal, Place }
 import ./queue
-import ./state { database, State, widening_keeps_search, widens_around }
+import ./state { database, plug_count, State, widening_keeps_search, widens_around }
 import ./tubes { Finding, Percent, Reading }
 import ./views { TubeView }
 
@@ -19,6 +19,22 @@ pub fn add_routes(edit router: http.Router<Text>) {
 
 // Returns the tubes that this reading adds to the queue.
 pub fn record(edit state: State, id: Str, place: Place, reading: Reading) -> List<Place> {
+  claim succeeds
+    == (state.inspections.has(id)
+      and (old state).tubes.row((id, place)) is some(:claimed(hold))
+      and hold.signed.by == reading.signed.by)
+  claim if succeeds { state.tubes.row((id, place))?.reading() == reading }
+  claim state.tubes.sum_change((old state).tubes, plug_count) == 0
+  claim if succeeds
+      and state.tubes.row((id, place)) is some(:condemned(_, plugging))
+      and state.inspections.row(id) is some(terms) {
+    if plugging.clearance is :awaited {
+      state.count_cleared(id) >= terms.plug_limit
+    } else {
+      state.count_cleared(id) <= terms.plug_limit
+    }
+  }
+
   claim if succeeds and (old state).is_searched(id) { state.is_searched(id) }
 
   inspection = state.inspection(id)
@@ -68,6 +84,16 @@ fn NewReading.finding(self) -> Finding {
 data RecordedView is Json { tube: TubeView, queued: List<Place> }
 
 fn post_reading(caller: Technician, request: Request, id: Str, new: NewReading) -> Response {
+  claim before record(_, inspection, at, reading) {
+    inspection == id
+      and at.row == new.row
+      and at.position == new.position
+      and match reading.finding {
+        :wall_loss(loss) => new.wall_loss == loss and not new.blocked
+        :blocked => new.wall_loss is none and new.blocked
+      }
+  }
+
   place = Place { row: new.row, position: new.position }
   finding = new.finding()
   database.write(request, caller, (state, tx) => {

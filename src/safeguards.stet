@@ -45,6 +45,10 @@ pub State is saved_state.Stored {
     kept_limit = tx.keeps_rule("plugging beyond the limit waits for approval", limit)
     proved require kept_limit
 
+    waits = all_edits(before, after, ((id, _), was, now) => waits_for_cause(after, id, was, now))
+    kept_waits = tx.keeps_rule("a condemned tube's jobs are held back only by the limit", waits)
+    proved require kept_waits
+
     work = all_edits(before, after, (_, was, now) => keeps_work(is_engineer, was, now))
     kept_work = tx.keeps_rule("a plug is final, and only an engineer strikes out a reading", work)
     proved require kept_work
@@ -135,6 +139,17 @@ fn respects_limit(after: State, tx: Tx, id: Str, was: Tube, now: Tube) -> Bool {
   }
 }
 
+// A tube starts to wait only if there's no room for it, and a clearance stands until a retest.
+fn waits_for_cause(after: State, id: Str, was: Tube, now: Tube) -> Bool {
+  :condemned(_, plugging) = now else return true
+  if was is :condemned(_, earlier) {
+    return earlier.clearance is :awaited or earlier.clearance == plugging.clearance
+  }
+
+  plugging.clearance is not :awaited
+    or (after.inspections.get(id) is some(terms) and after.count_cleared(id) >= terms.plug_limit)
+}
+
 fn keeps_work(is_engineer: Bool, was: Tube, now: Tube) -> Bool {
   (was.plug_at(:inlet) is none or now.plug_at(:inlet) == was.plug_at(:inlet))
     and (was.plug_at(:outlet) is none or now.plug_at(:outlet) == was.plug_at(:outlet))
@@ -172,6 +187,6 @@ fn fits_job(tx: Tx, was: Tube, now: Tube, end: End) -> Bool {
     or (was.status() is :to_plug | :half_plugged and is_signed_now(tx, signed))
 }
 
-fn plug_count(tube: Tube) -> Int {
+pub fn plug_count(tube: Tube) -> Int {
   Int(tube.plug_at(:inlet) is not none) + Int(tube.plug_at(:outlet) is not none)
 }

@@ -71,14 +71,14 @@ test "a tube has one holder, who alone reports on it" {
 test "no tube next to damage is forgotten" {
   expect may_set([held(by_tom), :queued(:widening)], :worn(loss_of(30)))
   expect not may_set([held(by_tom), :untested], :worn(loss_of(30)))
-  expect not may_set([held(by_tom), :untested], ruined(:awaited))
+  expect not may_set([held(by_tom), :untested], ruined(:within_limit))
   expect not may_set([:queued(:widening)], :untested)
 }
 
 test "a tube is what its reading says" {
   expect not may_set([held(by_tom)], :sound(loss_of(20)))
   expect not may_set([held(by_tom)], :worn(loss_of(60)))
-  expect not may_set([held(by_tom)], :condemned(loss_of(59), Plugging { clearance: :awaited }))
+  expect not may_set([held(by_tom)], :condemned(loss_of(59), Plugging { clearance: :within_limit }))
   expect not may_set([held(by_tom)], :worn(Reading { finding: :blocked, signed: by_tom }))
   expect not may_set([:worn(loss_of(30))], :sound(loss_of(30)), :engineer)
 }
@@ -91,6 +91,15 @@ test "plugging beyond the limit waits for approval" {
 
   expect may_set([ruined(:awaited)], ruined(:approved(by_tom)), :engineer)
   expect not may_set([ruined(:awaited)], ruined(:approved(by_tom)))
+  expect not may_set([ruined(:awaited)], ruined(:approved(by_una)), :engineer)
+}
+
+test "a condemned tube's jobs are held back only by the limit" {
+  expect may_set([held(by_tom), :plugged_earlier], ruined(:awaited))
+  expect not may_set([held(by_tom)], ruined(:awaited))
+  for later in [ruined(:awaited), ruined(:approved(by_tom))] {
+    expect not may_set([ruined(:approved(by_una)), :plugged_earlier], later, :admin)
+  }
 }
 
 test "a plug is final, and only an engineer strikes out a reading" {
