@@ -23,6 +23,7 @@ fn may_edit(row: [Tube], role: Role, make_edit: fn(edit State)) -> Bool {
     plug_limit: 1,
   })
 
+  before.retests.insert(("unit", "earlier"), Retest { ..true_record(), struck: loss_of(5) })
   for i, tube in row { before.tubes.insert(key_at(i + 1), tube) }
 
   var after = copy before, tx = saved_state.fake_tx("tom", Moment.epoch(), role.rank)
@@ -57,12 +58,23 @@ test "an inspection's terms and layout are fixed" {
   expect not may_edit([], :admin, it => it.inspections.remove("unit"))
   expect not may_edit([:untested], :admin, it => it.tubes.remove(key_at(1)))
   expect not may_set([], :untested, :admin)
+  expect not may_edit([], :admin, it => it.inspections.put("unit", Inspection {
+    ..it.inspection("unit"),
+    plug_limit: 9,
+  }))
+
+  role = each(Role.all)
+  expect may_edit([], role, it => it.inspections.insert("next", it.inspection("unit")))
+    == (role is not :technician)
 }
 
 test "a tube has one holder, who alone reports on it" {
   expect may_set([:queued(:sample)], held(by_tom))
   expect not may_set([held(by_una)], held(by_tom), :engineer)
+  expect not may_set([:queued(:sample)], held(by_una), :engineer)
   expect may_set([held(by_tom)], :sound(loss_of(0)))
+  expect not may_set([held(by_tom)], :sound(Reading { ..loss_of(0), signed: by_una }))
+  expect not may_set([:queued(:sample)], :sound(loss_of(0)))
   expect not may_set([held(by_una)], :sound(loss_of(0)), :engineer)
   expect may_set([held(by_una)], :queued(:sample), :engineer)
   expect not may_set([held(by_una)], :queued(:sample))
@@ -106,6 +118,7 @@ test "a plug is final, and only an engineer strikes out a reading" {
   cleared = Plugging { clearance: :within_limit }
   half_plugged = Tube.condemned(loss_of(80), cleared.confirmed(each(:inlet, :outlet), by_tom))
   expect may_set([ruined(:within_limit)], half_plugged)
+  expect not may_set([half_plugged], ruined(:within_limit), :admin)
   expect not may_strike([half_plugged], :engineer)
   expect may_strike([ruined(:within_limit)], :engineer)
   expect not may_strike([ruined(:within_limit)], :technician)
@@ -126,6 +139,14 @@ test "a reading that's struck out goes on record, as it was" {
   expect not may_edit(row, :admin, it => {
     it.retests.insert(("unit", "1"), true_record())
     for position in [1, 2] { it.tubes.put(key_at(position), :queued(:retest)) }
+  })
+}
+
+test "a retest stays on record" {
+  expect not may_edit([], :admin, it => it.retests.remove(("unit", "earlier")))
+  expect not may_edit([ruined(:within_limit)], :admin, it => {
+    it.tubes.put(key_at(1), :queued(:retest))
+    it.retests.put(("unit", "earlier"), true_record())
   })
 }
 
