@@ -153,17 +153,6 @@ pub proof fn quiet_change_keeps_search(before: State, after: State) {
   }
 }
 
-proof fn reach_grows_with_steps(state: State, id: Str, pattern: Pattern, steps: Int) {
-  require steps >= 0
-  claim every place: Place {
-    if state.is_in_reach(id, pattern, place, steps) {
-      state.is_in_reach(id, pattern, place, steps + 1)
-    }
-  }
-
-  if steps > 0 { reach_grows_with_steps(state, id, pattern, steps - 1) }
-}
-
 // A chain of damaged tubes and old plugs that begins with damage.
 pub spec fn State.is_damage_chain(self, id: Str, pattern: Pattern, chain: [Place]) -> Bool {
   chain.size > 0
@@ -178,10 +167,7 @@ proof fn chain_is_in_reach(state: State, id: Str, pattern: Pattern, chain: [Plac
   require state.is_damage_chain(id, pattern, chain), 0 <= count <= chain.size
   claim every i in 0..count { state.is_in_reach(id, pattern, chain[i], count) }
 
-  if count > 0 {
-    chain_is_in_reach(state, id, pattern, chain, count - 1)
-    reach_grows_with_steps(state, id, pattern, count - 1)
-  }
+  if count > 0 { chain_is_in_reach(state, id, pattern, chain, count - 1) }
 }
 
 pub proof fn chain_has_ring_queued(state: State, id: Str, pattern: Pattern, chain: [Place]) {

@@ -108,16 +108,7 @@ proof fn size_is_tally(state: State, id: Str, statuses: [Status], rows: SpecMap<
   spec counted =
     state.tubes.entries().filter(((key, tube)) => key.0 == id and statuses.has(tube.status()))
   prove state.tubes.entries().all_distinct(entry => entry.0)
-  prove counted.all_distinct(entry => entry.0)
-  prove every entry in counted { rows.has(entry.0) }
   pigeonhole(counted, entry => entry.0, rows.keys())
-  prove every key in rows.keys() {
-    any entry in state.tubes.entries() { entry.0 == key and statuses.has(entry.1.status()) }
-  }
-
-  prove every key in rows.keys() {
-    any entry in counted { entry.0 == key }
-  }
 
   pigeonhole(rows.keys(), key => key, counted.map(entry => entry.0))
 }
