@@ -24,6 +24,8 @@ pub fn record(edit state: State, id: Str, place: Place, reading: Reading) -> Lis
       and (old state).tubes.row((id, place)) is some(:claimed(hold))
       and hold.signed.by == reading.signed.by)
   claim if succeeds { state.tubes.row((id, place))?.reading() == reading }
+
+  // The rest are for the proof of the rules in safeguards.stet.
   claim state.tubes.sum_change((old state).tubes, plug_count) == 0
   claim if succeeds
       and state.tubes.row((id, place)) is some(:condemned(_, plugging))

@@ -129,8 +129,8 @@ proof fn undamaged_is_searched(state: State, id: Str) {
   }
 }
 
-// The change leaves an inspection's pattern alone, and brings it no new damage. If it has any
-// damage at all, it gets no new untested tube or old plug either.
+// The change brings an inspection no new damage. Unless it's the one that loads it, it also leaves
+// its pattern alone, and adds no untested tube or old plug.
 pub spec fn is_quiet(before: State, after: State, id: Str) -> Bool {
   if not before.inspections.has(id) {
     return every place: Place {

@@ -137,6 +137,11 @@ pub fn Tube.status(self) -> Status {
       and plugging.inlet is not none
       and plugging.outlet is not none)
 
+  // The report's claims count tubes by status, and rely on these.
+  claim (result is :awaiting_approval | :to_plug | :half_plugged | :plugged)
+    == (self is :condemned(_, _))
+  claim (result is :plugged_earlier) == (self is :plugged_earlier)
+
   match self {
     :untested => :untested
     :queued(_) => :queued
