@@ -14,12 +14,14 @@ SPEC.md is silent on these. Each has the answer that the program gives today.
 
 ## Rules that must always hold
 1. A cluster is closed only when every tube that borders it has tested sound.
-2. No tube next to damage is forgotten: it's in the queue, claimed or tested.
-3. A tube counts as plugged only when both ends are confirmed at the same row and position.
+2. No tube next to damage is forgotten: it's in the queue, claimed or tested. That includes the tubes
+   beyond an old plug, so every open cluster's edge is queued or claimed.
+3. A tube counts as plugged only when both ends are confirmed at the same row and position. Each end
+   takes a request of its own, and is signed by its sender.
 4. No tube is plugged beyond the engineer's limit until an engineer approves it.
 5. Each of the worst tubes gets a plugging job at both ends, and no other tube gets one.
 6. Two technicians never hold the same tube, and only the one who holds it reports on it.
-7. A reading or a plug that was accepted is never lost.
+7. A reading or a plug that was accepted is never lost. A reading that's struck out stays on record.
 
 ## Other rules
 - One server serves one station. Everyone who's signed in sees every inspection.

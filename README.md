@@ -74,20 +74,42 @@ A tube's status is `untested`, `queued`, `claimed`, `sound`, `worn`, `awaiting_a
 
 ## How it's checked
 
-**Proved,** trusting the library's store and sign-in:
+**Proved of every route,** trusting the library's store, sign-in and JSON reader:
+- Every tube beside damage, or beside old plugs that lead to damage, is queued, claimed or tested. So
+  the edge of every open cluster is queued or claimed.
+- A held tube isn't given to someone else, only its holder reports on it, and the reading is judged
+  by the inspection's thresholds.
+- No tube is cleared for plugging beyond the limit without an engineer's approval. A tube starts to
+  wait for approval only when the limit is reached.
+- A request confirms at most one end of one tube, in its sender's name, and only on a tube that was
+  already cleared. A confirmed plug is never changed or undone.
+- Only an engineer strikes out a reading. The same change records the reading, its tube and the
+  engineer in a retest, which is never changed or removed.
+
+These are also **checked at every change,** before it's saved, except for the first. Of that, only
+the tubes right beside new damage are checked. The rest is proved from an empty store onward, and
+nothing tests it of data that's already on disk.
+
+**Proved of the functions that today's routes call:**
 - A cluster is closed only when every tube that borders it is sound. Its untested edge is exactly
-  the bordering tubes that await a reading, and every worn or condemned tube is in a cluster.
+  the bordering tubes that await a reading.
+- A cluster is one connected patch of damaged tubes and old plugs, with some damage in it. Every
+  damaged tube is in exactly one cluster, and no two clusters overlap or touch.
+- A run's tubes are connected, and there are no more than were asked for.
+- A holder's reading is accepted, and is filed with the finding, row and position that were sent.
+- The plugging jobs are exactly the unconfirmed ends of the cleared tubes, once each, and a plug is
+  accepted just when it answers one. It lands on the inspection, row, position and end that were
+  sent, and on no other.
 - A tube's status is `plugged` exactly when both of its own ends are confirmed.
-- No route can leave a tube next to new damage out of the search, give a held tube to someone else,
-  take a reading from anyone but the holder, or judge a reading against the thresholds wrongly.
-- No route can clear a tube for plugging beyond the limit without an engineer's approval, or undo a
-  confirmed plug. A plug is refused while its tube awaits approval.
-- Turning a count of lost tubes into a percentage rounds up, by less than 0.001.
+- The report counts the open and closed clusters, and shows none open only if no tube beside damage
+  awaits a reading. Its capacity lost counts exactly the plugged tubes and old plugs, and its forecast
+  adds the other condemned tubes. Each percentage is rounded up, by less than 0.001.
 
-The rules about routes are also checked at every change, before it's saved.
+These proofs are about calls that return, and they stop at the function's answer. They don't show
+that a route calls it, or what goes into the reply.
 
-**Only tested:** reading a layout's spans; filing a request under the row and position that it
-names; the queue's order; that a run's tubes are neighbors; widening through old plugs; that
-clusters don't overlap; the list of plugging jobs; the report's counts; the other roles of routes;
-and that accepted work survives crashes and disk faults. Whole searches are compared with a slow
-model, and test/largest.py runs the built server on 100,000 tubes.
+**Only tested:** the replies; reading a layout's spans; that a sample, a claim, a release, a retest or
+an approval is accepted, and acts on the tubes that it names; the order of the queue and of the
+plugging jobs; the report's `by_status` and `untested_edge`; the other roles of routes; and that
+accepted work survives crashes and disk faults. Whole searches, and whole shifts through the routes,
+are compared with slow models. test/largest.py runs the built server on 100,000 tubes.
