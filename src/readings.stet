@@ -6,7 +6,7 @@ import server/verbs { Verbs }
 import ./access { Technician }
 import ./layout { Ordinal, Place }
 import ./queue
-import ./state { database, plug_count, State, widening_keeps_search, widens_around }
+import ./state { database, plug_count, State, TubeKey, widening_keeps_search, widens_around }
 import ./tubes { Finding, Percent, Reading }
 import ./views { TubeView }
 
@@ -35,6 +35,19 @@ pub fn record(edit state: State, id: Str, place: Place, reading: Reading) -> Lis
     } else {
       state.count_cleared(id) <= terms.plug_limit
     }
+  }
+
+  claim if succeeds
+      and state.tubes.row((id, place)) is some(:worn(_) | :condemned(_, _))
+      and state.inspections.row(id) is some(terms) {
+    state.is_ring_queued(id, terms.pattern, place)
+  }
+
+  claim every key: TubeKey {
+    (key.0 == id and key.1 == place)
+      or state.tubes.row(key) == (old state).tubes.row(key)
+      or ((old state).tubes.row(key) is some(:untested)
+        and state.tubes.row(key) is some(:queued(:widening)))
   }
 
   claim if succeeds and (old state).is_searched(id) { state.is_searched(id) }
