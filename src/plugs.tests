@@ -55,6 +55,17 @@ test "plugging beyond the limit waits for an engineer to approve that tube" with
   })
 }
 
+test "an approval may name a tube twice, as a sample may" with scenarios {
+  with_server(() => {
+    eve = hire("eve", :engineer)
+    path = start_inspection(eve, [(1, 1)])
+    for position in 1..=4 { _ = probe(eve, path, 1, position, wall_loss: 80) }
+
+    expect eve.post("{path}/approvals", tube_list([(1, 3), (1, 4), (1, 3)])).status() == 204
+    expect eve.get("{path}/plug-jobs").int_at("items.size") == 8
+  })
+}
+
 test "readings that arrive together don't overshoot the limit" with scenarios {
   with_server(() => {
     eve = hire("eve", :engineer)
