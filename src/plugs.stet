@@ -7,7 +7,7 @@ import ./access { Engineer, Technician }
 import ./inspections
 import ./layout { Ordinal, Place, Places }
 import ./state { database, State, TubeKey }
-import ./tubes { End, Plugging, PlugRefusal, Signature, Tube }
+import ./tubes { End, Plugging, PlugRefusal, Signature, Status, Tube }
 import ./views { TubeView }
 
 pub fn add_routes(edit router: http.Router<Text>) {
@@ -128,6 +128,24 @@ fn post_plug(caller: Technician, request: Request, id: Str, plug: Plug) -> Respo
 }
 
 pub fn approve(edit state: State, id: Str, places: [Place], signed: Signature) {
+  claim succeeds
+    == (state.inspections.has(id) and every place in places {
+      (old state).tubes.row((id, place))?.status() == Status.awaiting_approval
+    })
+
+  // It clears the tubes that were named, and changes no other.
+  claim if succeeds {
+    every key: TubeKey {
+      if key.0 == id and places.has(key.1) {
+        (old state).tubes.row(key) is some(:condemned(reading, _))
+          and state.tubes.row(key)
+            == Tube.condemned(reading, Plugging { clearance: :approved(signed) })
+      } else {
+        state.tubes.row(key) == (old state).tubes.row(key)
+      }
+    }
+  }
+
   _ = state.inspection(id)
   approved = Plugging { clearance: :approved(signed) }
   for place in places {
