@@ -147,6 +147,15 @@ pub fn approve(edit state: State, id: Str, places: [Place], signed: Signature) {
   }
 
   _ = state.inspection(id)
+  for place in places {
+    if state.tube(id, place).status() is not :awaiting_approval {
+      fail error.conflict(
+        "Row {place.row}, position {place.position} isn't awaiting approval.",
+        code: "not_awaiting",
+      )
+    }
+  }
+
   approved = Plugging { clearance: :approved(signed) }
   for place in places {
     invariant every key: TubeKey {
@@ -156,11 +165,7 @@ pub fn approve(edit state: State, id: Str, places: [Place], signed: Signature) {
           and state.tubes.row(key) == Tube.condemned(was, approved))
     }
 
-    :condemned(reading, Plugging { clearance: :awaited, .. }) = state.tube(id, place)
-      else fail error.conflict(
-        "Row {place.row}, position {place.position} isn't awaiting approval.",
-        code: "not_awaiting",
-      )
+    :condemned(reading, _) = state.tube(id, place) else panic("only condemned tubes wait")
     state.tubes.put((id, place), :condemned(reading, approved))
   }
 }
