@@ -18,6 +18,22 @@ test "a retest withdraws a tube's plugging jobs, and keeps the old reading" with
   })
 }
 
+test "room that a retest frees goes to the tube that has waited longest" with scenarios {
+  with_server(() => {
+    eve = hire("eve", :engineer)
+    path = start_inspection(eve, [(1, 1)])
+    for (row, position) in [(1, 1), (1, 2), (2, 2), (2, 1)] {
+      _ = probe(eve, path, row, position, wall_loss: 80)
+      scenarios.wait(1m)
+    }
+
+    expect eve.post("{path}/retests", corner).status() == 201
+    expect eve.get("{path}/plug-jobs?end=inlet").json_at("items")
+      == `[{"row":1,"position":2,"end":"inlet"},{"row":2,"position":2,"end":"inlet"}]`
+    expect probe(eve, path, 1, 3, wall_loss: 80).text_at("tube.status") == "awaiting_approval"
+  })
+}
+
 test "retesting a bordering tube reopens its cluster" with scenarios {
   with_server(() => {
     eve = hire("eve", :engineer)
