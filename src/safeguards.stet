@@ -49,6 +49,11 @@ pub State is saved_state.Stored {
     kept_waits = tx.keeps_rule("a condemned tube's jobs are held back only by the limit", waits)
     proved require kept_waits
 
+    room =
+      all_edits(before, after, ((id, _), was, now) => passes_room_on(before, after, id, was, now))
+    kept_room = tx.keeps_rule("no tube is left waiting beside room that's freed", room)
+    proved require kept_room
+
     work = all_edits(before, after, (_, was, now) => keeps_work(is_engineer, was, now))
     kept_work = tx.keeps_rule("a plug is final, and only an engineer strikes out a reading", work)
     proved require kept_work
@@ -148,6 +153,15 @@ fn waits_for_cause(after: State, id: Str, was: Tube, now: Tube) -> Bool {
 
   plugging.clearance is not :awaited
     or (after.inspections.get(id) is some(terms) and after.count_cleared(id) >= terms.plug_limit)
+}
+
+// With `waits_for_cause`, this leaves no way for a tube to wait while there's room for it.
+fn passes_room_on(before: State, after: State, id: Str, was: Tube, now: Tube) -> Bool {
+  if now.is_cleared() or not was.is_cleared() { return true }
+
+  terms = after.inspections.get(id) else return false
+  after.count(id, :awaiting_approval) == 0
+    or after.count_cleared(id) >= min(terms.plug_limit, before.count_cleared(id))
 }
 
 fn keeps_work(is_engineer: Bool, was: Tube, now: Tube) -> Bool {

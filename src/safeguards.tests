@@ -114,6 +114,17 @@ test "a condemned tube's jobs are held back only by the limit" {
   }
 }
 
+test "no tube is left waiting beside room that's freed" {
+  row: List<Tube> = [ruined(each(Clearance.within_limit, :approved(by_una))), ruined(:awaited)]
+  expect not may_strike(row, :engineer)
+  expect may_strike(row + [:plugged_earlier], :engineer)
+  expect may_edit(row, :engineer, it => {
+    it.tubes.put(key_at(1), :queued(:retest))
+    it.retests.insert(("unit", "1"), true_record())
+    it.tubes.put(key_at(2), ruined(:within_limit))
+  })
+}
+
 test "a plug is final, and only an engineer strikes out a reading" {
   cleared = Plugging { clearance: :within_limit }
   half_plugged = Tube.condemned(loss_of(80), cleared.confirmed(each(:inlet, :outlet), by_tom))
@@ -126,7 +137,7 @@ test "a plug is final, and only an engineer strikes out a reading" {
 }
 
 test "a reading that's struck out goes on record, as it was" {
-  row = [ruined(:within_limit), ruined(:awaited)]
+  row = [ruined(:within_limit), ruined(:approved(by_una))]
   expect may_strike(row, :engineer)
   expect not may_set(row, :queued(:retest), :admin)
   expect not may_strike(row, :admin, Retest { ..true_record(), struck: loss_of(8) })
