@@ -18,7 +18,8 @@ SPEC.md is silent on these. Each has the answer that the program gives today.
    beyond an old plug, so every open cluster's edge is queued or claimed.
 3. A tube counts as plugged only when both ends are confirmed at the same row and position. Each end
    takes a request of its own, and is signed by its sender.
-4. No tube is plugged beyond the engineer's limit until an engineer approves it.
+4. No tube is plugged beyond the engineer's limit until an engineer approves it, and none waits for
+   approval while the limit has room.
 5. Each of the worst tubes gets a plugging job at both ends, and no other tube gets one.
 6. Two technicians never hold the same tube, and only the one who holds it reports on it.
 7. A reading or a plug that was accepted is never lost. A reading that's struck out stays on record.
@@ -38,7 +39,8 @@ SPEC.md is silent on these. Each has the answer that the program gives today.
 - A plug that's reported in a tube that isn't condemned is refused as `wrong_tube`, and isn't stored.
 - A tube counts against the limit as soon as its plugging jobs are offered. So do approved tubes and
   old plugs. Room under the limit goes to tubes in the order that they're condemned.
-- A tube that awaits approval goes on waiting even if a retest frees room under the limit.
+- Room that a retest frees goes at once to the tube that has waited longest, by the time of its
+  reading. If the retested tube is condemned again, it joins the back of the line.
 - A retest withdraws the tube's reading, plugging jobs and approval, but not the jobs that it made
   for its neighbors. It's refused once either end is plugged.
 - An old plug can't be tested. If it touches a cluster it becomes part of it, and the search goes on

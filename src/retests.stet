@@ -7,7 +7,7 @@ import ./access { Engineer, Technician }
 import ./layout { Place }
 import ./paging { Page, Paging }
 import ./state { database, Retest, State }
-import ./tubes { Signature }
+import ./tubes { Plugging, Signature, Status }
 import ./views { ReadingView, TubeView }
 
 pub fn add_routes(edit router: http.Router<Text>) {
@@ -18,7 +18,13 @@ pub fn add_routes(edit router: http.Router<Text>) {
 
 // Sets a tube's reading aside, along with any plugging jobs, and queues the tube again.
 pub fn order(edit state: State, id: Str, place: Place, retest_id: Str, signed: Signature) {
-  _ = state.inspection(id)
+  claim if succeeds
+      and state.inspections.row(id) is some(terms)
+      and state.count(id, :awaiting_approval) > 0 {
+    state.count_cleared(id) >= min(terms.plug_limit, (old state).count_cleared(id))
+  }
+
+  plug_limit = state.inspection(id).plug_limit
   tube = state.tube(id, place)
   struck = tube.reading() else fail error.conflict("That tube has no reading.", code: "no_reading")
   if tube.plug_at(:inlet) is not none or tube.plug_at(:outlet) is not none {
@@ -27,6 +33,26 @@ pub fn order(edit state: State, id: Str, place: Place, retest_id: Str, signed: S
 
   state.retests.insert((id, retest_id), Retest { place, struck, signed })
   state.tubes.put((id, place), :queued(:retest))
+
+  // A cleared tube gives up its room under the limit.
+  if state.count_cleared(id) < plug_limit and longest_waiting(state, id) is some(next) {
+    :condemned(reading, _) = state.tube(id, next) else panic("only condemned tubes wait")
+    state.tubes.put((id, next), :condemned(reading, Plugging { clearance: :within_limit }))
+  }
+}
+
+// Of the tubes that await approval, returns the one that was condemned first.
+fn longest_waiting(state: State, id: Str) -> Place? {
+  claim if result is some(place) {
+    state.tubes.row((id, place))?.status() == Status.awaiting_approval
+  } else {
+    state.count(id, :awaiting_approval) == 0
+  }
+
+  waiting = state.places_with(id, :awaiting_approval)
+  waiting.min_by(place => {
+    state.tubes.get((id, place))?.reading()?.signed.at else panic("a waiting tube has a reading")
+  })
 }
 
 fn post_retest(engineer: Engineer, request: Request, id: Str, place: Place) -> Response {

@@ -1,7 +1,7 @@
 // A shift's work on one row of tubes, done through the routes and compared after each request with
 // a plain model of NOTES.md. It covers what proofs can't see: the replies, and power failures.
 import json { Json }
-import server/scenarios { TestClient, power_loss, start }
+import server/scenarios { TestClient, power_loss, start, wait }
 import ./scenes { hire, place_json, tube_list, with_server }
 
 const row_json = """
@@ -57,6 +57,8 @@ type Shift {
   ids: List<Text>,
   tubes: List<Shown>,
   struck: List<Struck> = [],
+  // The tubes that await approval, in the order that they were condemned.
+  waiting: List<Position> = [],
 }
 
 fn items<T: Json + Owned>(client: TestClient, path: Str) -> List<T> {
@@ -139,15 +141,15 @@ fn Shift.report(edit self, person: Person, position: Position, wear: Wear) {
     return
   }
 
-  has_room = @count(["to_plug", "half_plugged", "plugged", "plugged_earlier"]) < 2
   status = match wear {
     :light => "sound"
     :heavy => "worn"
-    :severe | :holed => if has_room { "to_plug" } else { "awaiting_approval" }
+    :severe | :holed => "awaiting_approval"
   }
 
   reading = Measured { wall_loss: wear.loss, by: @signed(person).by }
   @tubes[position - 1] = Shown { position, status, reading }
+  if status == "awaiting_approval" { @waiting.push(position) }
   if wear is :light { return }
 
   // Positions 1 and 3 are neighbors through the old plug.
@@ -201,6 +203,16 @@ fn Shift.plug(edit self, person: Person, position: Position, side: Side) {
   if side is :inlet { tube.inlet = signed } else { tube.outlet = signed }
 }
 
+// After any step, tubes are cleared in their turn for as long as the limit has room.
+fn Shift.fill_room(edit self) {
+  @waiting = @waiting.filter(position => @tubes[position - 1].status == "awaiting_approval")
+  while not @waiting.is_empty()
+      and @count(["to_plug", "half_plugged", "plugged", "plugged_earlier"]) < 2 {
+    position = @waiting.remove(0)
+    @tubes[position - 1].status = "to_plug"
+  }
+}
+
 fn Shift.apply(edit self, step: Step) {
   match step {
     :sample(position) => {
@@ -252,7 +264,9 @@ fn work_shift(steps: [Step]) {
     (eve, untouched) = (shift.clients[0], copy shift.tubes)
     other = "/inspections/{eve.post("/inspections", row_json).text_at("id")}"
     for step in steps {
+      wait(1s)
       shift.apply(step)
+      shift.fill_room()
       shift.compare()
     }
 
@@ -277,13 +291,26 @@ test "a shift with every kind of step agrees with the model" with scenarios {
     :plug(:tom, 4, :outlet),  // Its inlet now comes before the jobs at position 3.
     :cut_power,
     :probe(:tom, 1, :holed),
-    :retest(3),  // Position 1 goes on waiting.
+    :retest(3),  // The approved tube still fills the limit, so position 1 goes on waiting.
     :plug(:una, 4, :inlet),
     :retest(4),
     :approve(1),
     :retest(1),  // The approval goes with the reading.
     :probe(:una, 1, :holed),
     :cut_power,
+  ])
+}
+
+test "a shift whose retests pass room from tube to tube agrees with the model" with scenarios {
+  work_shift([
+    :probe(:tom, 3, :holed),
+    :probe(:tom, 4, :holed),
+    :probe(:tom, 1, :holed),
+    :cut_power,
+    :retest(3),
+    :probe(:tom, 3, :holed),
+    :retest(4),
+    :retest(1),
   ])
 }
 
