@@ -165,7 +165,8 @@ fn passes_room_on(before: State, after: State, id: Str, was: Tube, now: Tube) ->
 }
 
 fn keeps_work(is_engineer: Bool, was: Tube, now: Tube) -> Bool {
-  (was.plug_at(:inlet) is none or now.plug_at(:inlet) == was.plug_at(:inlet))
+  was is not :plugged_earlier
+    and (was.plug_at(:inlet) is none or now.plug_at(:inlet) == was.plug_at(:inlet))
     and (was.plug_at(:outlet) is none or now.plug_at(:outlet) == was.plug_at(:outlet))
     and (was.reading() is none
       or now.reading() == was.reading()

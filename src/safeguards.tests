@@ -2,7 +2,7 @@
 // were weakened.
 import ./access { Role }
 import ./layout { Ordinal }
-import ./tubes { Clearance, Hold, Percent, Plugging }
+import ./tubes { Clearance, Hold, Percent, Plugging, Reason }
 
 const by_tom = Signature { by: "tom", at: Moment.epoch() }
 const by_una = Signature { by: "una", at: Moment.epoch() }
@@ -134,6 +134,10 @@ test "a plug is final, and only an engineer strikes out a reading" {
   expect may_strike([ruined(:within_limit)], :engineer)
   expect not may_strike([ruined(:within_limit)], :technician)
   expect not may_edit([], :technician, it => it.retests.insert(("unit", "1"), true_record()))
+}
+
+test "an old plug is final too" {
+  expect not may_set([:plugged_earlier], :queued(each(Reason.all)), :admin)
 }
 
 test "a reading that's struck out goes on record, as it was" {
