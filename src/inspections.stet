@@ -7,7 +7,7 @@ import ./access { Engineer, Technician }
 import ./layout { BadLayout, Ordinal, Pattern, Place, Places, Span }
 import ./paging { Page, PageSize, Paging, usual_page_size }
 import ./state { database, Inspection, Name, State, TubeCount, TubeKey }
-import ./tubes { Status, Thresholds }
+import ./tubes { Status, Thresholds, Tube }
 import ./views { TubeView }
 
 // For a request that may list or change every tube of the largest layout.
@@ -32,6 +32,28 @@ pub data NewInspection is Json {
 }
 
 pub fn load(edit state: State, id: Str, new: NewInspection) {
+  // Every rule reads these terms, so a slip here would pass them all.
+  claim if succeeds {
+    state.inspections.row(id) is some(terms)
+      and terms.pattern == new.pattern
+      and terms.thresholds == new.thresholds
+      and terms.plug_limit == new.plug_limit
+  }
+
+  // A tube that was left out would be taken for a gap, and a cluster would close beside it.
+  claim if succeeds {
+    every place: Place {
+      state.tubes.row((id, place))
+        == if not layout.covers(new.layout, place) {
+          (old state).tubes.row((id, place))
+        } else if new.plugged_earlier.has(place) {
+          some(Tube.plugged_earlier)
+        } else {
+          some(Tube.untested)
+        }
+    }
+  }
+
   places = layout.places_in(new.layout) catch problem {
     fail error.with_field(refusal(problem), "layout")
   }

@@ -189,7 +189,17 @@ pub data Span is Json { row: Ordinal, first: Ordinal, last: Ordinal }
 
 pub type BadLayout = no_tubes | too_many_tubes | overlapping_spans
 
+pub spec fn covers(spans: [Span], place: Place) -> Bool {
+  any span in spans {
+    span.row == place.row and span.first <= place.position <= span.last
+  }
+}
+
 pub fn places_in(spans: [Span]) -> Set<Place> {
+  claim if succeeds {
+    every place: Place { result.has(place) == covers(spans, place) }
+  }
+
   if spans.is_empty() { fail BadLayout.no_tubes }
   if spans.sum(span => span.last - span.first + 1) > max_tubes { fail BadLayout.too_many_tubes }
 
