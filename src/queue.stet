@@ -63,6 +63,13 @@ pub fn enqueue(edit state: State, id: Str, places: [Place], reason: Reason) -> L
 }
 
 pub fn add_sample(edit state: State, id: Str, places: [Place]) -> List<Place> {
+  claim succeeds
+    == (state.inspections.has(id)
+      and every place in places { (old state).tubes.row((id, place)) is not none })
+  claim if succeeds {
+    every place in places { state.tubes.row((id, place)) is not some(:untested) }
+  }
+
   _ = state.inspection(id)
   for place in places { _ = state.tube(id, place) }
 
@@ -101,6 +108,17 @@ pub fn claim_run(
 ) -> List<Place> {
   claim if succeeds and state.inspections.row(id) is some(terms) {
     terms.pattern.is_chain(result) and 1 <= result.size <= wanted.max_tubes
+  }
+
+  // The technician holds the tubes that they're told of, and no other tube changes.
+  claim if succeeds {
+    every key: TubeKey {
+      if key.0 == id and result.has(key.1) {
+        state.tubes.row(key) is some(:claimed(hold)) and hold.run == run and hold.signed == signed
+      } else {
+        state.tubes.row(key) == (old state).tubes.row(key)
+      }
+    }
   }
 
   pattern = state.inspection(id).pattern
@@ -147,15 +165,33 @@ fn post_run(caller: Technician, request: Request, id: Str, wanted: WantedRun) ->
 
 // Puts a run's unreported tubes back in the queue.
 pub fn release_run(edit state: State, tx: Tx, id: Str, run: Str) {
+  claim if succeeds {
+    every key: TubeKey {
+      if key.0 == id and (old state).tubes.row(key) is some(:claimed(hold)) and hold.run == run {
+        state.tubes.row(key) == Tube.queued(hold.reason)
+      } else {
+        state.tubes.row(key) == (old state).tubes.row(key)
+      }
+    }
+  }
+
   held = state.tubes.all_with_key(it => it.run, (id, run)).keys()
   if held.is_empty() { fail error.not_found("No tubes are held in that run.") }
 
-  for key in held {
+  prove every key: TubeKey {
+    held.has(key)
+      == (key.0 == id and state.tubes.row(key) is some(:claimed(hold)) and hold.run == run)
+  }
+
+  for done, key in held {
     invariant every other: TubeKey {
-      state.tubes.row(other) == (old state).tubes.row(other)
-        or ((old state).tubes.row(other) is some(:claimed(was))
+      if held[..done].has(other) {
+        (old state).tubes.row(other) is some(:claimed(was))
           and access.may_release(tx, was)
-          and state.tubes.row(other) is some(:queued(_)))
+          and state.tubes.row(other) == Tube.queued(was.reason)
+      } else {
+        state.tubes.row(other) == (old state).tubes.row(other)
+      }
     }
 
     some(:claimed(hold)) = state.tubes.get(key) else panic("only claimed tubes are in a run")

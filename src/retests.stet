@@ -18,6 +18,13 @@ pub fn add_routes(edit router: http.Router<Text>) {
 
 // Sets a tube's reading aside, along with any plugging jobs, and queues the tube again.
 pub fn order(edit state: State, id: Str, place: Place, retest_id: Str, signed: Signature) {
+  claim succeeds
+    == (state.inspections.has(id)
+      and (old state).tubes.row((id, place))?.status()
+        is some(:sound | :worn | :awaiting_approval | :to_plug))
+  claim if succeeds { state.tubes.row((id, place)) is some(:queued(:retest)) }
+
+  // This is for the proof of the rule on freed room, in safeguards.stet.
   claim if succeeds
       and state.inspections.row(id) is some(terms)
       and state.count(id, :awaiting_approval) > 0 {
