@@ -11,6 +11,21 @@ SPEC.md is silent on these. Each has the answer that the program gives today.
 - **Does the search cross a gap in the layout, such as a steam lane?** No. A gap ends a cluster just
   as the rim of the tube sheet does.
 - **Can a plug that was confirmed by mistake be taken back?** No, a confirmation is final.
+- **Should a sample tube move up the queue once it borders damage?** It doesn't: a tube that's already
+  queued keeps its turn. Its cluster stays open until the sample reaches it, or it's asked for by
+  `start`. The alternative is to serve it with the rest of that cluster's edge.
+- **How does an admin lose access?** They can't: no admin can disable one, not even a new one from
+  the settings. So a former admin can still approve plugging. Admins could be allowed to disable each
+  other, or the one from the settings could outrank the rest. Nor can a lost password be reset.
+- **Should a plug that's reported in the wrong tube go on record?** It's refused and isn't stored, as
+  is one in a tube that awaits approval. If the crew leaves it in, no report shows it.
+- **Is a position a column of the whole sheet?** Yes. If the station's drawings number each row from 1
+  whatever its length, they have to be converted, or the search goes to the wrong neighbors.
+- **Is a tube still damage while it awaits a retest?** No. If it was a cluster by itself, the report
+  shows no open cluster until it's read again. The alternative is to keep that cluster open.
+- **Can an inspection be corrected or deleted?** No: its layout, thresholds and limit are fixed. Nothing
+  limits their number, and the largest takes about 4 MB of memory for good. A full server refuses new
+  data until it's given more memory.
 
 ## Rules that must always hold
 1. A cluster is closed only when every tube that borders it has tested sound.
@@ -26,17 +41,17 @@ SPEC.md is silent on these. Each has the answer that the program gives today.
 
 ## Other rules
 - One server serves one station. Everyone who's signed in sees every inspection.
-- An admin can't disable an admin, and a disabled account stays disabled.
-- An inspection's layout, thresholds and limit are fixed once it's loaded, and it's never deleted.
+- A disabled account stays disabled. Its runs stay held until an engineer releases them.
 - Rows and positions run from 1 to 10,000, and a tube has the same numbers at both ends.
 - A sample skips tubes that are already queued, claimed, tested or plugged. A sample or an approval
   that names a tube outside the layout is refused whole, as is an approval of one that isn't waiting.
+  Either may name a tube twice.
 - The queue serves retests, then tubes that bad readings added, then the sample, each by row and
-  position. A tube that's already queued keeps its turn.
+  position.
 - A run is a queued tube and those connected to it through queued neighbors, so a lone sample tube is
   a run of one. A technician may hold several runs, and a run doesn't expire.
 - Plugging jobs aren't claimed, and one person may confirm both ends.
-- A plug that's reported in a tube that isn't condemned is refused as `wrong_tube`, and isn't stored.
+- A plug that's reported in a tube that isn't condemned is refused as `wrong_tube`.
 - A tube counts against the limit as soon as its plugging jobs are offered. So do approved tubes and
   old plugs. Room under the limit goes to tubes in the order that they're condemned.
 - Room that a retest frees goes at once to the tube that has waited longest, by the time of its

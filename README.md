@@ -80,9 +80,10 @@ A tube's status is `untested`, `queued`, `claimed`, `sound`, `worn`, `awaiting_a
 - A held tube isn't given to someone else, only its holder reports on it, and the reading is judged
   by the inspection's thresholds.
 - No tube is cleared for plugging beyond the limit without an engineer's approval. A tube starts to
-  wait for approval only when the limit is reached.
+  wait for approval only when the limit is reached, and room that's freed goes to a waiting tube in
+  the same change.
 - A request confirms at most one end of one tube, in its sender's name, and only on a tube that was
-  already cleared. A confirmed plug is never changed or undone.
+  already cleared. A confirmed plug or an old one is never changed or undone.
 - Only an engineer strikes out a reading. The same change records the reading, its tube and the
   engineer in a retest, which is never changed or removed.
 
@@ -91,11 +92,16 @@ the tubes right beside new damage are checked. The rest is proved from an empty 
 nothing tests it of data that's already on disk.
 
 **Proved of the functions that today's routes call:**
+- An inspection is stored with the pattern, thresholds, limit, tubes and old plugs that were sent.
 - A cluster is closed only when every tube that borders it is sound. Its untested edge is exactly
   the bordering tubes that await a reading.
 - A cluster is one connected patch of damaged tubes and old plugs, with some damage in it. Every
   damaged tube is in exactly one cluster, and no two clusters overlap or touch.
-- A run's tubes are connected, and there are no more than were asked for.
+- A run's tubes are connected, and there are no more than were asked for. Claiming a run holds just
+  the tubes that it lists, and releasing it requeues just those that it still holds.
+- A sample of tubes in the layout is accepted, and none of them stays `untested`. A retest is accepted
+  just when its tube has a reading and no plug, and queues it.
+- An approval is accepted just when all its tubes are waiting. It clears them, and no others.
 - A holder's reading is accepted, and is filed with the finding, row and position that were sent.
 - The plugging jobs are exactly the unconfirmed ends of the cleared tubes, once each, and a plug is
   accepted just when it answers one. It lands on the inspection, row, position and end that were
@@ -108,8 +114,9 @@ nothing tests it of data that's already on disk.
 These proofs are about calls that return, and they stop at the function's answer. They don't show
 that a route calls it, or what goes into the reply.
 
-**Only tested:** the replies; reading a layout's spans; that a sample, a claim, a release, a retest or
-an approval is accepted, and acts on the tubes that it names; the order of the queue and of the
-plugging jobs; the report's `by_status` and `untested_edge`; the other roles of routes; and that
-accepted work survives crashes and disk faults. Whole searches, and whole shifts through the routes,
-are compared with slow models. test/largest.py runs the built server on 100,000 tubes.
+**Only tested:** the replies; which layouts are accepted; that a claim or a release is accepted; the
+order of the queue and of the plugging jobs; which waiting tube gets freed room; the report's
+`by_status` and `untested_edge`; which roles count as an engineer, who may release a run, and the other
+roles of routes; and that accepted work survives crashes and disk faults. Whole searches, and whole
+shifts through the routes, are compared with slow models. test/largest.py runs the built server on
+100,000 tubes.
