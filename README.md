@@ -80,8 +80,8 @@ A tube's status is `untested`, `queued`, `claimed`, `sound`, `worn`, `awaiting_a
 - A held tube isn't given to someone else, only its holder reports on it, and the reading is judged
   by the inspection's thresholds.
 - No tube is cleared for plugging beyond the limit without an engineer's approval. A tube starts to
-  wait for approval only when the limit is reached, and room that's freed goes to a waiting tube in
-  the same change.
+  wait for approval only when the limit is reached, and room that a change frees is never left
+  unused while a tube waits.
 - A request confirms at most one end of one tube, in its sender's name, and only on a tube that was
   already cleared. A confirmed plug or an old one is never changed or undone.
 - Only an engineer strikes out a reading. The same change records the reading, its tube and the
