@@ -1,31 +1,7 @@
 # Notes
 
 ## Open questions
-SPEC.md is silent on these. Each has the answer that the program gives today.
-
-- **Who approves plugging beyond the limit?** Any engineer, tube by tube, including the one who set
-  the limit. If it has to be someone more senior, that's a change of role on one route.
-- **Is a blockage one of "the worst" readings?** Yes. A tube that a probe can't pass can't be shown
-  to be sound, so it's condemned. If it's cleared, an engineer orders a retest.
-- **Do diagonal tubes border each other on a square pattern?** Yes, since that's the safer reading.
-- **Does the search cross a gap in the layout, such as a steam lane?** No. A gap ends a cluster just
-  as the rim of the tube sheet does.
-- **Can a plug that was confirmed by mistake be taken back?** No, a confirmation is final.
-- **Should a sample tube move up the queue once it borders damage?** It doesn't: a tube that's already
-  queued keeps its turn. Its cluster stays open until the sample reaches it, or it's asked for by
-  `start`. The alternative is to serve it with the rest of that cluster's edge.
-- **How does an admin lose access?** They can't: no admin can disable one, not even a new one from
-  the settings. So a former admin can still approve plugging. Admins could be allowed to disable each
-  other, or the one from the settings could outrank the rest. Nor can a lost password be reset.
-- **Should a plug that's reported in the wrong tube go on record?** It's refused and isn't stored, as
-  is one in a tube that awaits approval. If the crew leaves it in, no report shows it.
-- **Is a position a column of the whole sheet?** Yes. If the station's drawings number each row from 1
-  whatever its length, they have to be converted, or the search goes to the wrong neighbors.
-- **Is a tube still damage while it awaits a retest?** No. If it was a cluster by itself, the report
-  shows no open cluster until it's read again. The alternative is to keep that cluster open.
-- **Can an inspection be corrected or deleted?** No: its layout, thresholds and limit are fixed. Nothing
-  limits their number, and the largest takes about 4 MB of memory for good. A full server refuses new
-  data until it's given more memory.
+None.
 
 ## Rules that must always hold
 1. A cluster is closed only when every tube that borders it has tested sound.
@@ -42,7 +18,15 @@ SPEC.md is silent on these. Each has the answer that the program gives today.
 ## Other rules
 - One server serves one station. Everyone who's signed in sees every inspection.
 - A disabled account stays disabled. Its runs stay held until an engineer releases them.
-- Rows and positions run from 1 to 10,000, and a tube has the same numbers at both ends.
+- A lost password can't be reset.
+- An inspection can't be corrected or deleted: its layout, thresholds and limit are fixed. Nothing
+  limits their number, and the largest takes about 4 MB of memory for good. A full server refuses new
+  data until it's given more memory.
+- Rows and positions run from 1 to 10,000, and a tube has the same numbers at both ends. A position is
+  a column of the whole sheet.
+- Diagonal tubes border each other on a square pattern.
+- The search doesn't cross a gap in the layout, such as a steam lane. A gap ends a cluster just as the
+  rim of the tube sheet does.
 - A sample skips tubes that are already queued, claimed, tested or plugged. A sample or an approval
   that names a tube outside the layout is refused whole, as is an approval of one that isn't waiting.
   Either may name a tube twice.
@@ -50,14 +34,21 @@ SPEC.md is silent on these. Each has the answer that the program gives today.
   position.
 - A run is a queued tube and those connected to it through queued neighbors, so a lone sample tube is
   a run of one. A technician may hold several runs, and a run doesn't expire.
-- Plugging jobs aren't claimed, and one person may confirm both ends.
-- A plug that's reported in a tube that isn't condemned is refused as `wrong_tube`.
+- A blocked tube is condemned, since it can't be shown to be sound. If the blockage is cleared, an
+  engineer orders a retest.
+- Plugging jobs aren't claimed, and one person may confirm both ends. A confirmation is final, even
+  one that was made by mistake.
+- A plug that's reported in a tube that isn't condemned is refused as `wrong_tube`. It isn't stored,
+  and nor is one in a tube that awaits approval. If the crew leaves it in, no report shows it.
+- Any engineer approves plugging beyond the limit, tube by tube, including the one who set the limit.
 - A tube counts against the limit as soon as its plugging jobs are offered. So do approved tubes and
   old plugs. Room under the limit goes to tubes in the order that they're condemned.
 - Room that a retest frees goes at once to the tube that has waited longest, by the time of its
   reading. If the retested tube is condemned again, it joins the back of the line.
 - A retest withdraws the tube's reading, plugging jobs and approval, but not the jobs that it made
   for its neighbors. It's refused once either end is plugged.
+- A tube isn't damage while it awaits a retest. If it was a cluster by itself, the report shows no
+  open cluster until it's read again.
 - An old plug can't be tested. If it touches a cluster it becomes part of it, and the search goes on
   around it. By itself it starts no cluster.
 - Capacity lost is the share of tubes that are plugged, old plugs included. A blocked or half-plugged

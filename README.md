@@ -39,6 +39,9 @@ A `pattern` is `square` (eight neighbors), or triangular (six): `even_rows_shift
 percentage. A tube is worn from `worn_at`, and condemned from `plug_at` or if it's blocked.
 `plug_limit` is a number of tubes.
 
+In a layout, a position is a column of the whole sheet. Drawings that number each row from 1 must be
+converted, or the search goes to the wrong neighbors.
+
 ## Routes
 
 An engineer may do all that a technician may, and an admin all that an engineer may. `…` stands for
