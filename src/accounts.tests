@@ -1,5 +1,5 @@
 import server/scenarios { anonymous }
-import ./scenes { hire, logged_in, with_server }
+import ./scenes { hire, logged_in, probe, start_inspection, tube_list, with_server }
 
 test "only an admin adds people" with scenarios {
   with_server(() => {
@@ -22,6 +22,38 @@ test "someone who is disabled is shut out, but still listed" with scenarios {
     expect root.delete("/people/{id}").status() == 204
     expect tom.get("/people").status() == 401
     expect root.get("/people").contains(`"name":"tom","role":"technician","is_disabled":true`)
+  })
+}
+
+fn path_of(name: Str) -> Text { "/people/{scenes.log_in(name).text_at("id")}" }
+
+test "an admin shuts out another for good, even the one from the settings" with scenarios {
+  with_server(() => {
+    (root, ada, eve) = (logged_in("root"), hire("ada", :admin), hire("eve", :engineer))
+    expect ada.delete(path_of("ada")).status() == 403
+    expect eve.delete(path_of("ada")).status() == 403
+    expect ada.delete(path_of("root")).status() == 204
+
+    for is_restarted in [false, true] {
+      if is_restarted { scenarios.start([]) }
+      expect root.get("/people").status() == 401
+      expect scenes.log_in("root").status() == 403
+      expect ada.get("/people").contains(`"name":"root","role":"admin","is_disabled":true`)
+    }
+  })
+}
+
+test "a former admin can't approve plugging, but what they approved stands" with scenarios {
+  with_server(() => {
+    (root, ada) = (logged_in("root"), hire("ada", :admin))
+    path = start_inspection(ada, [(1, 1)])
+    for position in 1..=4 { _ = probe(ada, path, 1, position, wall_loss: 80) }
+
+    expect ada.post("{path}/approvals", tube_list([(1, 3)])).status() == 204
+    signed = root.get("{path}/tubes").body
+    expect root.delete(path_of("ada")).status() == 204
+    expect ada.post("{path}/approvals", tube_list([(1, 4)])).status() == 401
+    expect root.get("{path}/tubes").body == signed
   })
 }
 

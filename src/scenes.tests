@@ -10,10 +10,11 @@ pub fn with_server(scene: fn()) {
   scenarios.run(main.main, settings: ["ADMIN_NAME=root", "ADMIN_PASSWORD=root password"], scene)
 }
 
-pub fn logged_in(name: Str) -> TestClient {
-  as_user(name)
-    .with_login(anonymous().post("/login", "name={name}&password={name}+password", :form))
+pub fn log_in(name: Str) -> Reply {
+  anonymous().post("/login", "name={name}&password={name}+password", :form)
 }
+
+pub fn logged_in(name: Str) -> TestClient { as_user(name).with_login(log_in(name)) }
 
 // Has the admin add an account, and logs in to it.
 pub fn hire(name: Str, role: Role) -> TestClient {
