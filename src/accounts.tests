@@ -1,4 +1,5 @@
-import server/scenarios { anonymous }
+import tasks
+import server/scenarios { TestClient, anonymous }
 import ./scenes { hire, logged_in, probe, start_inspection, tube_list, with_server }
 
 test "only an admin adds people" with scenarios {
@@ -54,6 +55,69 @@ test "a former admin can't approve plugging, but what they approved stands" with
     expect root.delete(path_of("ada")).status() == 204
     expect ada.post("{path}/approvals", tube_list([(1, 4)])).status() == 401
     expect root.get("{path}/tubes").body == signed
+  })
+}
+
+// Root is the admin from the settings.
+table Person | role: Role {
+  root       | :admin
+  ada        | :admin
+  bob        | :admin
+  eve        | :engineer
+  tom        | :technician
+}
+
+type Step = disable(Person, Person) | restart
+
+fn hire_everyone() -> List<TestClient> {
+  Person.all.map(it => if it is :root { logged_in("root") } else { hire(it.name, it.role) })
+}
+
+test "just those whom another admin has disabled are shut out" (steps: [Step; 6]) with scenarios {
+  set_time_limit(120s)
+  with_server(() => {
+    (clients, paths) = (hire_everyone(), Person.all.map(it => path_of(it.name)))
+    var disabled = List<Person>()
+    for step in steps {
+      if step is :disable(by, whom) {
+        is_allowed = by.role is :admin and by != whom
+        expected = if disabled.has(by) { 401 } else if is_allowed { 204 } else { 403 }
+        expect clients[Int(by)].delete(paths[Int(whom)]).status() == expected
+        if expected == 204 { disabled.push(whom) }
+      } else {
+        scenarios.start([])
+      }
+
+      admin = Person.all.first_where(it => it.role is :admin and not disabled.has(it))
+        else panic("no admin is left")
+      listed = clients[Int(admin)].get("/people")
+      for person in Person.all {
+        is_out = disabled.has(person)
+        expect clients[Int(person)].get("/people").status() == if is_out { 401 } else { 200 }
+        expect scenes.log_in(person.name).status() == if is_out { 403 } else { 200 }
+        expect listed.contains(
+          "\"name\":\"{person.name}\",\"role\":\"{person.role.name}\",\"is_disabled\":{is_out}"
+        )
+      }
+    }
+  })
+}
+
+test "of two admins who disable each other at once, one is left" with scenarios {
+  set_time_limit(120s)
+  with_server(() => {
+    names = ["root", "ada"]
+    (admins, paths) = ([logged_in("root"), hire("ada", :admin)], names.map(name => path_of(name)))
+    statuses =
+      simulate(only: [], () => tasks.map_index(2, i => admins[i].delete(paths[1 - i]).status()))
+    winner = if statuses[0] == 204 { 0 } else { 1 }
+
+    // The loser gets 403 if their request had already been let in, and otherwise 401.
+    expect statuses[winner] == 204 and statuses[1 - winner] is 401 | 403
+    person = `{"name":"tom","password":"tom password","role":"technician"}`
+    expect admins[1 - winner].post("/people", person).status() == 401
+    expect scenes.log_in(names[1 - winner]).status() == 403
+    expect admins[winner].post("/people", person).status() == 201
   })
 }
 
