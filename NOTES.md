@@ -14,10 +14,14 @@ None.
 5. Each of the worst tubes gets a plugging job at both ends, and no other tube gets one.
 6. Two technicians never hold the same tube, and only the one who holds it reports on it.
 7. A reading or a plug that was accepted is never lost. A reading that's struck out stays on record.
+8. There's always an admin who isn't disabled, even if two try to disable each other at once.
 
 ## Other rules
 - One server serves one station. Everyone who's signed in sees every inspection.
-- A disabled account stays disabled. Its runs stay held until an engineer releases them.
+- Any admin may disable anyone else, including the admin from the settings. Disabling yourself gets 403.
+- A disabled account stays disabled, even after a restart with the same settings. It stays listed, and
+  what it signed stands, as do the accounts that it added. Its runs stay held until an engineer
+  releases them.
 - A lost password can't be reset.
 - An inspection can't be corrected or deleted: its layout, thresholds and limit are fixed. Nothing
   limits their number, and the largest takes about 4 MB of memory for good. A full server refuses new

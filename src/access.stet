@@ -32,6 +32,16 @@ pub fn check_engineer(tx: Tx) {
   if not is_engineer(tx.role) { fail error.forbidden("Only an engineer can do that.") }
 }
 
+// Any admin may disable anyone else.
+pub fn check_may_disable(tx: Tx, id: Str) {
+  claim succeeds == (tx.role >= Role.admin.rank and id != tx.user_id)
+
+  if tx.role < Role.admin.rank { fail error.forbidden("Only an admin can do that.") }
+  if id == tx.user_id {
+    fail error.new(403, "You can't disable yourself.", code: "outranked")
+  }
+}
+
 pub fn signature(tx: Tx) -> Signature { Signature { by: tx.user_id, at: tx.now } }
 
 // An engineer can take back the run of someone who has gone off shift.

@@ -57,7 +57,9 @@ fn list(_: Technician, paging: Paging) -> Page<PersonView> {
 // The account is kept, so that the readings and plugs that it signed still have a name.
 fn disable(admin: Admin, request: Request, id: Str) -> Response {
   database.write(request, admin, (_, tx) => {
-    members.disable(edit tx, id, members.as_staff(admin), database)
+    // The library's permission for staff covers only lower roles, so this check takes its place.
+    access.check_may_disable(tx, id)
+    members.disable(edit tx, id, members.allowed_by_app(), database)
     http.empty(204)
   })
 }

@@ -25,6 +25,12 @@ claim before plugs.confirm(_, id, place, end, _) inside http.run_route {
   }
 }
 
+// Whichever route disables an account, it leaves an admin: the one who sent it. The store refuses
+// the write of someone who was disabled after it began, so two admins can't disable each other.
+claim before members.disable(_, id, _, _) inside http.run_route {
+  access.check_may_disable(_, id) returned _
+}
+
 fn add_routes(edit router: http.Router<Text>) {
   accounts.add_routes(edit router)
   inspections.add_routes(edit router)
