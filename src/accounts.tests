@@ -108,12 +108,15 @@ test "of two admins who disable each other at once, one is left" with scenarios 
   with_server(() => {
     names = ["root", "ada"]
     (admins, paths) = ([logged_in("root"), hire("ada", :admin)], names.map(name => path_of(name)))
-    statuses =
-      simulate(only: [], () => tasks.map_index(2, i => admins[i].delete(paths[1 - i]).status()))
-    winner = if statuses[0] == 204 { 0 } else { 1 }
 
-    // The loser gets 403 if their request had already been let in, and otherwise 401.
-    expect statuses[winner] == 204 and statuses[1 - winner] is 401 | 403
+    // With slow bodies, both requests are let in before either is carried out.
+    delay = each(0s, 1s)
+    statuses = simulate(only: [], () => tasks.map_index(2, i => {
+      admins[i].with_slow_body(delay).call("DELETE", paths[1 - i], `{ }`).status()
+    }))
+
+    expect statuses.sorted() == [204, 401]
+    winner = if statuses[0] == 204 { 0 } else { 1 }
     person = `{"name":"tom","password":"tom password","role":"technician"}`
     expect admins[1 - winner].post("/people", person).status() == 401
     expect scenes.log_in(names[1 - winner]).status() == 403
