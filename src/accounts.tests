@@ -1,5 +1,5 @@
 import tasks
-import server/scenarios { TestClient, anonymous }
+import server/scenarios { TestClient, anonymous, as_user }
 import ./scenes { hire, logged_in, probe, start_inspection, tube_list, with_server }
 
 test "only an admin adds people" with scenarios {
@@ -130,5 +130,30 @@ test "a person can replace the password that the admin gave them" with scenarios
     expect hire("tom", :technician).put("/me/password", change).status() == 200
     expect anonymous().post("/login", "name=tom&password=tom+password", :form).status() == 401
     expect anonymous().post("/login", "name=tom&password=only+tom+knows", :form).status() == 200
+  })
+}
+
+test "a login and a change of password name the role, and keep their other fields" with scenarios {
+  with_server(() => {
+    role = each(Role.all)
+    change = `{"old_password":"kim password","password":"only kim knows"}`
+    kim = hire("kim", role)
+    replies = [scenes.log_in("kim"), kim.put("/me/password", change)]
+    for reply in replies {
+      expect reply.body
+        == json.object()
+          .put("id", replies[0].text_at("id"))
+          .put("name", "kim")
+          .put("role", role.name)
+          .put("disabled", false)
+          .put("invited", false)
+          .put("guest", false)
+          .put("unconfirmed", false)
+          .put("token", reply.text_at("token"))
+          .finish()
+    }
+
+    listed = as_user("kim").with_login(replies[1]).get("/people")
+    expect listed.contains("\"id\":{replies[0].json_at("id")},\"name\":\"kim\"")
   })
 }
