@@ -8,3 +8,5 @@ limits src/main.stet
   may edit ($DATA or data) including $MORE_DATA
   only src/accounts may use members.allowed_by_app
   nobody may use saved_state.Tx.skip_proof
+  // These reply with a role's stored rank, and clients know roles only by name.
+  nobody may use members.Member.to_response, members.log_in_by_name, members.sign_up_by_name
