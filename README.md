@@ -49,8 +49,8 @@ An engineer may do all that a technician may, and an admin all that an engineer 
 
 | Route | Who | What it does |
 |-|-|-|
-| `POST /login`, `GET /healthz` | anyone | `{name, password}` gives a bearer token |
-| `POST /logout`, `PUT /me/password` | technician | The second takes `{old_password, password}` |
+| `POST /login`, `GET /healthz` | anyone | `{name, password}` gives a bearer token, and the name of your `role` |
+| `POST /logout`, `PUT /me/password` | technician | The second takes `{old_password, password}`, and replies as a login does |
 | `POST /people`, `DELETE /people/:id` | admin | Adds `{name, password, role}`, or disables anyone else's account |
 | `GET /people` ¹ | technician | The names behind the ids that sign readings and plugs |
 | `POST /inspections` | engineer | Loads a layout of up to 100,000 tubes |

@@ -21,9 +21,31 @@ pub fn add_routes(edit router: http.Router<Text>) {
   })
 }
 
+// The library adds the new session's `token`.
+data LoginView is Json {
+  id: Text,
+  name: Text,
+  role: Role,
+  disabled: Bool,
+  invited: Bool,
+  guest: Bool,
+  unconfirmed: Bool,
+}
+
+fn login_reply(member: members.Member) -> Response {
+  members.Member { id, name, role, disabled, invited, guest, unconfirmed } = member
+  view = LoginView { id, name, role: Role.of_rank(role), disabled, invited, guest, unconfirmed }
+  http.json_of(200, view)
+}
+
 // server/members limits guessing itself.
 fn log_in(_: Anyone<NoLimit>, request: Request) -> Response {
-  members.log_in_by_name(request, database)
+  members.log_in(
+    request,
+    members.login_in(request, "name"),
+    database,
+    (_, member) => login_reply(member),
+  )
 }
 
 fn log_out(caller: Technician, request: Request) -> Response {
@@ -73,6 +95,6 @@ fn change_password(caller: Technician, request: Request, change: PasswordChange)
     change.old_password,
     change.password,
     database,
-    (_, member) => member.to_response(),
+    (_, member) => login_reply(member),
   )
 }
