@@ -1,5 +1,8 @@
-import server/scenarios
-import ./scenes { hire, probe, start_inspection, with_server }
+import json
+import server/scenarios { TestClient }
+import ./scenes {
+  claim_alone, hire, load_sheet, places, probe, square_sheet, start_inspection, with_server,
+}
 
 test "a reading on a threshold counts as the worse side" with scenarios {
   with_server(() => {
@@ -69,5 +72,59 @@ test "old plugs count against the limit, and the search goes through them" with 
     found = eve.get("{path}/clusters")
     expect found.int_at("items.0.tubes.size") == 3
     expect found.json_at("items.0.untested_edge") == reply.json_at("queued")
+  })
+}
+
+data Waiting is Json { row: Int, position: Int, reason: Text }
+
+fn queue_of(client: TestClient, path: Str) -> List<Text> {
+  json.decode<List<Waiting>>(client.get("{path}/queue").json_at("items"))
+    .map(it => "{it.row},{it.position} {it.reason}")
+}
+
+test "a sample tube that borders damage takes its turn with the rest of the edge" with scenarios {
+  with_server(() => {
+    (eve, tom) = (hire("eve", :engineer), hire("tom", :technician))
+    path = load_sheet(eve, square_sheet(3, 9).finish(), [(1, 1), (3, 8), (3, 9)])
+    reply = probe(tom, path, 3, 9, wall_loss: 40)
+    expect reply.json_at("queued") == json.encode(places([(2, 8), (2, 9)]))
+    expect queue_of(tom, path) == ["2,8 widening", "2,9 widening", "3,8 widening", "1,1 sample"]
+  })
+}
+
+test "a sample tube that borders a sound one keeps its turn" with scenarios {
+  with_server(() => {
+    (eve, tom) = (hire("eve", :engineer), hire("tom", :technician))
+    path = load_sheet(eve, square_sheet(3, 9).finish(), [(1, 1), (3, 8), (3, 9)])
+    _ = probe(tom, path, 3, 9, wall_loss: 19)
+    expect queue_of(tom, path) == ["1,1 sample", "3,8 sample"]
+  })
+}
+
+// One row of six tubes, with an old plug between two of the sample.
+fn load_plugged_row(engineer: TestClient) -> Text {
+  sheet = square_sheet(1, 6).put("plugged_earlier", places([(1, 4)]))
+  load_sheet(engineer, sheet.finish(), [(1, 1), (1, 3), (1, 5)])
+}
+
+const blockage = `{"row":1,"position":3,"blocked":true}`
+
+test "a held sample tube moves up too, even beyond an old plug, and stays held" with scenarios {
+  with_server(() => {
+    (eve, tom, una) = (hire("eve", :engineer), hire("tom", :technician), hire("una", :technician))
+    path = load_plugged_row(eve)
+    run = claim_alone(una, path, 1, 5)
+    held = una.get("{path}/tubes/1/5")
+
+    _ = claim_alone(tom, path, 1, 3)
+    expect tom.post("{path}/readings", blockage).json_at("queued") == json.encode(places([(1, 2)]))
+    expect una.get("{path}/tubes/1/5").body == held.body.replace(`"sample"`, `"widening"`)
+
+    expect una.delete("{path}/runs/{run}").status() == 204
+    expect queue_of(tom, path) == ["1,2 widening", "1,5 widening", "1,1 sample"]
+
+    // Striking out the reading moves nothing back.
+    expect eve.post("{path}/retests", `{"row":1,"position":3}`).status() == 201
+    expect queue_of(tom, path) == ["1,3 retest", "1,2 widening", "1,5 widening", "1,1 sample"]
   })
 }

@@ -23,37 +23,52 @@ pub fn hire(name: Str, role: Role) -> TestClient {
   logged_in(name)
 }
 
-// A square sheet of five rows of five tubes.
-pub fn five_by_five() -> Text {
-  spans = List.filled_by(5, i => Span { row: i + 1, first: 1, last: 5 })
+pub fn square_sheet(rows: Ordinal, positions: Ordinal, plug_limit: Int = 5) -> json.Writer {
+  spans = List.filled_by(rows, i => Span { row: i + 1, first: 1, last: positions })
   json.object()
     .put("name", "Unit 2")
     .put("pattern", "square")
     .put("thresholds", Thresholds { worn_at: 20, plug_at: 60 })
-    .put("plug_limit", 2)
+    .put("plug_limit", plug_limit)
     .put("layout", spans)
-    .finish()
 }
 
-pub fn tube_list(places: [(Ordinal, Ordinal)]) -> Text {
-  json.object().put("tubes", places.map(((row, position)) => Place { row, position })).finish()
+pub fn five_by_five() -> Text { square_sheet(5, 5, plug_limit: 2).finish() }
+
+pub fn places(pairs: [(Ordinal, Ordinal)]) -> List<Place> {
+  pairs.map(((row, position)) => Place { row, position })
 }
 
-// Loads `five_by_five` with this sample, and returns the inspection's path.
-pub fn start_inspection(engineer: TestClient, sample: [(Ordinal, Ordinal)]) -> Text {
-  path = "/inspections/{engineer.post("/inspections", five_by_five()).text_at("id")}"
+pub fn tube_list(pairs: [(Ordinal, Ordinal)]) -> Text {
+  json.object().put("tubes", places(pairs)).finish()
+}
+
+// Loads a sheet with this sample, and returns the inspection's path.
+pub fn load_sheet(engineer: TestClient, sheet: Str, sample: [(Ordinal, Ordinal)]) -> Text {
+  path = "/inspections/{engineer.post("/inspections", sheet).text_at("id")}"
   expect engineer.post("{path}/sample", tube_list(sample)).status() == 200
   path
+}
+
+pub fn start_inspection(engineer: TestClient, sample: [(Ordinal, Ordinal)]) -> Text {
+  load_sheet(engineer, five_by_five(), sample)
 }
 
 pub fn place_json(row: Int, position: Int) -> json.Writer {
   json.object().put("row", row).put("position", position)
 }
 
+// Claims one queued tube, and returns the run's id.
+pub fn claim_alone(technician: TestClient, path: Str, row: Int, position: Int) -> Text {
+  wanted = json.object().put("max_tubes", 1).object("start", place_json(row, position))
+  run = technician.post("{path}/runs", wanted.finish())
+  expect run.status() == 201
+  run.text_at("id")
+}
+
 // Claims one queued tube, and reports its wall loss.
 pub fn probe(technician: TestClient, path: Str, row: Int, position: Int, wall_loss: Int) -> Reply {
-  run = json.object().put("max_tubes", 1).object("start", place_json(row, position))
-  expect technician.post("{path}/runs", run.finish()).status() == 201
+  _ = claim_alone(technician, path, row, position)
   reply = technician.post(
     "{path}/readings",
     place_json(row, position).put("wall_loss", wall_loss).finish(),
