@@ -2,7 +2,8 @@
 // stored, so they merge, split and reopen with nothing to keep in step.
 import json { Json }
 import ./layout { Pattern, Place }
-import ./state { State, chain_has_ring_queued }
+import ./state { Care, State, chain_has_ring_queued }
+import ./tubes { Hold }
 
 pub data Cluster is Json {
   is_closed: Bool,
@@ -47,9 +48,10 @@ spec fn Cluster.is_whole(self, state: State, id: Str, pattern: Pattern) -> Bool 
   }
 }
 
-spec fn Cluster.has_edge_in_hand(self, state: State, id: Str) -> Bool {
+spec fn Cluster.has_edge_in_hand(self, state: State, id: Str, care: Care) -> Bool {
   every near in @untested_edge {
-    state.tubes.row((id, near)) is some(:queued(_) | :claimed(_))
+    state.tubes.row((id, near)) is some(:queued(reason) | :claimed(Hold { reason, .. }))
+      and (care is :in_hand or reason is not :sample)
   }
 }
 
@@ -96,10 +98,12 @@ pub fn find_all(state: State, id: Str) -> List<Cluster> {
     }
   }
 
-  // No cluster stays open for want of a job. safeguards.stet proves that the condition always
-  // holds.
-  claim if succeeds and state.forgets_no_tube() {
-    every cluster in result { cluster.has_edge_in_hand(state, id) }
+  // No cluster stays open for want of a job, or behind the sample. safeguards.stet proves that
+  // every change keeps the condition true.
+  claim every care: Care {
+    if succeeds and state.is_searched(id, care) {
+      every cluster in result { cluster.has_edge_in_hand(state, id, care) }
+    }
   }
 
   // No damage is left out of the report.
@@ -136,8 +140,10 @@ pub fn find_all(state: State, id: Str) -> List<Cluster> {
       every seen in earlier.tubes { covered.has(seen) }
     }
 
-    invariant if state.is_searched(id) {
-      every earlier in found { earlier.has_edge_in_hand(state, id) }
+    invariant every care: Care {
+      if state.is_searched(id, care) {
+        every earlier in found { earlier.has_edge_in_hand(state, id, care) }
+      }
     }
 
     invariant every i in 0..found.size {
@@ -147,7 +153,10 @@ pub fn find_all(state: State, id: Str) -> List<Cluster> {
     if covered.has(place) { continue }
     prove state.tubes.row((id, place)) is some(:worn(_) | :condemned(_, _))
     cluster = cluster_at(state, id, pattern, place)
-    prove if state.is_searched(id) { cluster.has_edge_in_hand(state, id) }
+    prove every care: Care {
+      if state.is_searched(id, care) { cluster.has_edge_in_hand(state, id, care) }
+    }
+
     prove cluster.is_one_patch(state, id, pattern)
     prove every earlier in found { cluster.is_apart_from(earlier) } by {
       patches_do_not_overlap(state, id, pattern, cluster, earlier, place)
@@ -164,10 +173,12 @@ fn cluster_at(state: State, id: Str, pattern: Pattern, start: Place) -> Cluster 
   claim if result.is_closed { result.is_ringed(state, id, pattern) }
   claim result.has_exact_edge(state, id, pattern)
 
-  claim if state.is_searched(id)
-      and state.inspections.row(id)?.pattern == pattern
-      and state.tubes.row((id, start)) is some(:worn(_) | :condemned(_, _)) {
-    result.has_edge_in_hand(state, id)
+  claim every care: Care {
+    if state.is_searched(id, care)
+        and state.inspections.row(id)?.pattern == pattern
+        and state.tubes.row((id, start)) is some(:worn(_) | :condemned(_, _)) {
+      result.has_edge_in_hand(state, id, care)
+    }
   }
 
   claim result.is_whole(state, id, pattern)
@@ -184,7 +195,8 @@ fn cluster_at(state: State, id: Str, pattern: Pattern, start: Place) -> Cluster 
   spec chain = inside
   tubes = inside.sorted()
   proof layout.chain_is_connected(pattern, chain, tubes)
-  proof chain_has_ring_queued(state, id, pattern, chain)
+  proof chain_has_ring_queued(state, id, pattern, chain, :in_hand)
+  proof chain_has_ring_queued(state, id, pattern, chain, :ahead_of_sample)
   proof permutation_distinct(chain, tubes, place => place)
   Cluster { is_closed: edge.is_empty(), tubes, untested_edge: edge.sorted() }
 }

@@ -109,8 +109,14 @@ test "a search tests just what the model does, and ends with every cluster close
     expect find_all(actual, "unit") == expected
 
     unread = sample.filter(cell => not tested.has(cell) and condenser.truths[cell] is not :old_plug)
-    waiting = Set.of(unread.map(place_of) + expected.flat_map(cluster => cluster.untested_edge))
+    edge = expected.flat_map(cluster => cluster.untested_edge)
+    waiting = Set.of(unread.map(place_of) + edge)
     expect Set.of(actual.places_with("unit", :queued)) == waiting
+    for place in waiting {
+      expect actual.tube("unit", place)
+        == :queued(if edge.has(place) { :widening } else { :sample })
+    }
+
     if waiting.is_empty() { break }
 
     run = queue.claim_run(edit actual, "unit", WantedRun { max_tubes: run_size }, "run", signed)

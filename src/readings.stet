@@ -6,7 +6,7 @@ import server/verbs { Verbs }
 import ./access { Technician }
 import ./layout { Ordinal, Place }
 import ./queue
-import ./state { database, plug_count, State, TubeKey, widening_keeps_search, widens_around }
+import ./state { Care, database, plug_count, State, TubeKey, widening_keeps_search, widens_around }
 import ./tubes { Finding, Percent, Reading }
 import ./views { TubeView }
 
@@ -25,6 +25,15 @@ pub fn record(edit state: State, id: Str, place: Place, reading: Reading) -> Lis
       and hold.signed.by == reading.signed.by)
   claim if succeeds { state.tubes.row((id, place))?.reading() == reading }
 
+  // It takes no other tube from its holder.
+  claim every key: TubeKey {
+    if not (key.0 == id and key.1 == place) and (old state).tubes.row(key) is some(:claimed(was)) {
+      state.tubes.row(key) is some(:claimed(now))
+        and now.run == was.run
+        and now.signed == was.signed
+    }
+  }
+
   // The rest are for the proof of the rules in safeguards.stet.
   claim state.tubes.sum_change((old state).tubes, plug_count) == 0
   claim if succeeds
@@ -40,7 +49,7 @@ pub fn record(edit state: State, id: Str, place: Place, reading: Reading) -> Lis
   claim if succeeds
       and state.tubes.row((id, place)) is some(:worn(_) | :condemned(_, _))
       and state.inspections.row(id) is some(terms) {
-    state.is_ring_queued(id, terms.pattern, place)
+    state.is_ring_queued(id, terms.pattern, place, :ahead_of_sample)
   }
 
   claim every key: TubeKey {
@@ -50,7 +59,9 @@ pub fn record(edit state: State, id: Str, place: Place, reading: Reading) -> Lis
         and state.tubes.row(key) is some(:queued(:widening)))
   }
 
-  claim if succeeds and (old state).is_searched(id) { state.is_searched(id) }
+  claim every care: Care {
+    if succeeds and (old state).is_searched(id, care) { state.is_searched(id, care) }
+  }
 
   inspection = state.inspection(id)
   if not (state.tube(id, place) is :claimed(hold) and hold.signed.by == reading.signed.by) {
@@ -61,7 +72,8 @@ pub fn record(edit state: State, id: Str, place: Place, reading: Reading) -> Lis
   tube = inspection.thresholds.judge(reading, if has_room { :within_limit } else { :awaited })
   state.tubes.put((id, place), tube)
   if not tube.is_damaged() {
-    proof widening_keeps_search(old state, state, id, [])
+    proof widening_keeps_search(old state, state, id, [], :in_hand)
+    proof widening_keeps_search(old state, state, id, [], :ahead_of_sample)
     return []
   }
 
@@ -75,9 +87,16 @@ pub fn record(edit state: State, id: Str, place: Place, reading: Reading) -> Lis
       == ((old state).tubes.row((id, near)) is some(:plugged_earlier))
   }
 
-  prove every inside in core { state.is_ring_queued(id, inspection.pattern, inside) }
-  prove widens_around(old state, state, id, inspection.pattern, core)
-  proof widening_keeps_search(old state, state, id, core)
+  prove every inside in core {
+    state.is_ring_queued(id, inspection.pattern, inside, :ahead_of_sample)
+  }
+
+  prove every care: Care {
+    widens_around(old state, state, id, inspection.pattern, core, care)
+  }
+
+  proof widening_keeps_search(old state, state, id, core, :in_hand)
+  proof widening_keeps_search(old state, state, id, core, :ahead_of_sample)
   queued
 }
 

@@ -33,8 +33,12 @@ pub State is saved_state.Stored {
     proved require kept_holds
 
     search = all_edits(before, after, (key, was, now) => widens_search(after, key, was, now))
-    kept_search = tx.keeps_rule("no tube next to damage is forgotten", search)
+    kept_search = tx.keeps_rule("no tube next to damage is forgotten or left in the sample", search)
     proved require kept_search
+
+    turns = all_edits(before, after, (_, was, now) => keeps_turn(was, now))
+    kept_turns = tx.keeps_rule("a tube's reason changes only from sample to widening", turns)
+    proved require kept_turns
 
     verdicts = all_edits(before, after, ((id, _), was, now) => fits_reading(after, id, was, now))
     kept_verdicts =
@@ -81,7 +85,11 @@ pub State is saved_state.Stored {
     // Only the tests that break a rule on purpose skip this.
     if not tx.skips_proof {
       proof quiet_change_keeps_search(before, after)
-      proved require if before.forgets_no_tube() { after.forgets_no_tube() }
+      proved require every id: Text {
+        every care: Care {
+          if before.is_searched(id, care) { after.is_searched(id, care) }
+        }
+      }
     }
   }
 }
@@ -110,15 +118,23 @@ fn respects_hold(tx: Tx, was: Tube, now: Tube) -> Bool {
   true
 }
 
-// New damage has no untested neighbor, and no tube ever goes back to being untested or is passed
-// off as an old plug.
+// New damage has no neighbor that's untested or in the sample, and no tube ever goes back to being
+// untested or is passed off as an old plug.
 fn widens_search(after: State, key: TubeKey, was: Tube, now: Tube) -> Bool {
   if now is :untested | :plugged_earlier { return false }
   if now is not :worn(_) | :condemned(_, _) or was is :worn(_) | :condemned(_, _) { return true }
 
   (id, place) = key
   terms = after.inspections.get(id) else return false
-  terms.pattern.around(place).all(near => after.tubes.get((id, near)) is not some(:untested))
+  terms.pattern.around(place).all(near => {
+    tube = after.tubes.get((id, near)) else return true
+    tube is not :untested and tube.reason() is not some(:sample)
+  })
+}
+
+fn keeps_turn(was: Tube, now: Tube) -> Bool {
+  (some(earlier), some(later)) = (was.reason(), now.reason()) else return true
+  later == earlier or (earlier is :sample and later is :widening)
 }
 
 // This doesn't call `Thresholds.judge`, so that a mistake there can't pass here too.

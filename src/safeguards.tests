@@ -9,7 +9,11 @@ const by_una = Signature { by: "una", at: Moment.epoch() }
 
 fn key_at(position: Ordinal) -> TubeKey { ("unit", Place { row: 1, position }) }
 fn loss_of(percent: Percent) -> Reading { Reading { finding: :wall_loss(percent), signed: by_tom } }
-fn held(signed: Signature) -> Tube { :claimed(Hold { run: "run", reason: :sample, signed }) }
+
+fn held(signed: Signature, reason: Reason = :sample) -> Tube {
+  :claimed(Hold { run: "run", reason, signed })
+}
+
 fn ruined(clearance: Clearance) -> Tube { :condemned(loss_of(80), Plugging { clearance }) }
 
 // Whether Tom may make this edit to one row of tubes, of which one may be plugged without approval.
@@ -85,6 +89,21 @@ test "no tube next to damage is forgotten" {
   expect not may_set([held(by_tom), :untested], :worn(loss_of(30)))
   expect not may_set([held(by_tom), :untested], ruined(:within_limit))
   expect not may_set([:queued(:widening)], :untested)
+}
+
+test "no tube next to new damage is left in the sample" {
+  reason = each(Reason.all)
+  row = [held(by_tom), each(Tube.queued(reason), held(by_una, reason))]
+  expect may_set(row, each(Tube.worn(loss_of(30)), ruined(:within_limit)))
+    == (reason is not :sample)
+  expect may_set(row, :sound(loss_of(0)))
+}
+
+test "a tube's reason changes only from sample to widening" {
+  (was, now) = (each(Reason.all), each(Reason.all))
+  is_allowed = was == now or (was is :sample and now is :widening)
+  expect may_set([:queued(was)], each(Tube.queued(now), held(by_tom, now))) == is_allowed
+  expect may_set([held(by_tom, was)], :queued(now)) == is_allowed
 }
 
 test "a tube is what its reading says" {

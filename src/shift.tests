@@ -154,7 +154,9 @@ fn Shift.report(edit self, person: Person, position: Position, wear: Wear) {
 
   // Positions 1 and 3 are neighbors through the old plug.
   for (a, b) in [(1, 3), (3, 1), (3, 4), (4, 3)] {
-    if a == position { @enqueue(b, "widening") }
+    if a != position { continue }
+    @enqueue(b, "widening")
+    if @tubes[b - 1].reason == "sample" { @tubes[b - 1].reason = "widening" }
   }
 }
 
@@ -311,6 +313,24 @@ test "a shift whose retests pass room from tube to tube agrees with the model" w
     :probe(:tom, 3, :holed),
     :retest(4),
     :retest(1),
+  ])
+}
+
+test "a shift that finds damage beside the sample and a retest agrees with the model"
+    with scenarios {
+  work_shift([
+    :probe(:tom, 4, :light),
+    :retest(4),
+    :sample(1),
+    :claim_tube(:eve, 1),
+    :probe(:eve, 3, :heavy),  // Eve's other tube moves up, and the retest keeps its reason.
+    :cut_power,
+    :claim_tube(:una, 4),
+    :retest(3),
+    :probe(:eve, 3, :holed),  // So does a retest that's held.
+    :release(:eve, 1),
+    :sample(1),
+    :release(:una, 4),
   ])
 }
 

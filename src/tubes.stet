@@ -91,6 +91,14 @@ pub fn Tube.plug_at(self, end: End) -> Signature? {
   if self is :condemned(_, plugging) { plugging.confirmation(end) } else { none }
 }
 
+pub fn Tube.reason(self) -> Reason? {
+  match self {
+    :queued(reason) => reason
+    :claimed(hold) => hold.reason
+    :untested | :sound(_) | :worn(_) | :condemned(_, _) | :plugged_earlier => none
+  }
+}
+
 pub fn Tube.reading(self) -> Reading? {
   match self {
     :untested | :queued(_) | :claimed(_) | :plugged_earlier => none
