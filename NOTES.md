@@ -6,13 +6,15 @@ None.
 ## Rules that must always hold
 1. A cluster is closed only when every tube that borders it has tested sound.
 2. No tube next to damage is forgotten: it's in the queue, claimed or tested. That includes the tubes
-   beyond an old plug, so every open cluster's edge is queued or claimed.
+   beyond an old plug, so every open cluster's edge is queued or claimed. None of that edge has the
+   reason `sample`, unless a build from before that rule began the inspection.
 3. A tube counts as plugged only when both ends are confirmed at the same row and position. Each end
    takes a request of its own, and is signed by its sender.
 4. No tube is plugged beyond the engineer's limit until an engineer approves it, and none waits for
    approval while the limit has room.
 5. Each of the worst tubes gets a plugging job at both ends, and no other tube gets one.
-6. Two technicians never hold the same tube, and only the one who holds it reports on it.
+6. Two technicians never hold the same tube, and only the one who holds it reports on it. A reading
+   never takes another tube away from its holder.
 7. A reading or a plug that was accepted is never lost. A reading that's struck out stays on record.
 8. There's always an admin who isn't disabled, even if two try to disable each other at once.
 
@@ -34,8 +36,12 @@ None.
 - A sample skips tubes that are already queued, claimed, tested or plugged. A sample or an approval
   that names a tube outside the layout is refused whole, as is an approval of one that isn't waiting.
   Either may name a tube twice.
-- The queue serves retests, then tubes that bad readings added, then the sample, each by row and
-  position.
+- The queue serves `retest` tubes, then `widening` ones, then the `sample`, each by row and position.
+- A worn or condemned reading gives the reason `widening` to every sample tube that it would have queued
+  if it were untested. A held one keeps its run and its holder, and comes back as `widening` if it's
+  released. It stays so if the reading is struck out. A `retest` tube keeps its reason.
+- A reading's `queued` lists only the tubes that were untested.
+- A sample tube that an older build left beside damage moves up only when a new reading reaches it.
 - A run is a queued tube and those connected to it through queued neighbors, so a lone sample tube is
   a run of one. A technician may hold several runs, and a run doesn't expire.
 - A blocked tube is condemned, since it can't be shown to be sound. If the blockage is cleared, an

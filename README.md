@@ -1,8 +1,9 @@
 # Condenser Tube Testing
 
 An HTTP service that keeps the testing queue for a power station's condenser. Each bad reading
-queues the tubes around it, until the damage is ringed by sound ones. The worst tubes get a plugging
-job at each end. [NOTES.md](NOTES.md) has the decisions that [SPEC.md](SPEC.md) left open.
+queues the tubes around it, ahead of the sample, until the damage is ringed by sound ones. The worst
+tubes get a plugging job at each end. [NOTES.md](NOTES.md) has the decisions that [SPEC.md](SPEC.md)
+left open.
 
 ## Running it
 

@@ -22,12 +22,13 @@ pub fn add_routes(edit router: http.Router<Text>) {
   router.write("DELETE /inspections/:id/runs/:run", delete_run)
 }
 
-// Queues the untested tubes among these places, and returns them.
+// Gives this reason to the tubes at these places that are untested or in the sample. Returns those
+// that were untested.
 pub fn enqueue(edit state: State, id: Str, places: [Place], reason: Reason) -> List<Place> {
   claim every key: TubeKey {
     state.tubes.row(key)
-      == if key.0 == id and places.has(key.1) and (old state).tubes.row(key) is some(:untested) {
-        some(Tube.queued(reason))
+      == if key.0 == id and places.has(key.1) {
+        (old state).tubes.row(key)?.wanted_for(reason)
       } else {
         (old state).tubes.row(key)
       }
@@ -44,19 +45,17 @@ pub fn enqueue(edit state: State, id: Str, places: [Place], reason: Reason) -> L
       == (old state).tubes.rows_with(it => it.cleared, id).size()
     invariant every key: TubeKey {
       state.tubes.row(key)
-        == if key.0 == id
-            and places[..done].has(key.1)
-            and (old state).tubes.row(key) is some(:untested) {
-              some(Tube.queued(reason))
-            } else {
-              (old state).tubes.row(key)
-            }
+        == if key.0 == id and places[..done].has(key.1) {
+          (old state).tubes.row(key)?.wanted_for(reason)
+        } else {
+          (old state).tubes.row(key)
+        }
     }
 
-    if state.tubes.get((id, place)) is some(:untested) {
-      state.tubes.put((id, place), :queued(reason))
-      added.push(place)
-    }
+    tube = state.tubes.get((id, place)) else continue
+    if tube is :untested { added.push(place) }
+    wanted = tube.wanted_for(reason)
+    if wanted != tube { state.tubes.put((id, place), wanted) }
   }
 
   added

@@ -7,7 +7,7 @@ import ./access { Technician }
 import ./layout { Ordinal, Place }
 import ./queue
 import ./state { Care, database, plug_count, State, TubeKey, widening_keeps_search, widens_around }
-import ./tubes { Finding, Percent, Reading }
+import ./tubes { Finding, Hold, Percent, Reading, Tube }
 import ./views { TubeView }
 
 pub fn add_routes(edit router: http.Router<Text>) {
@@ -17,7 +17,7 @@ pub fn add_routes(edit router: http.Router<Text>) {
   })
 }
 
-// Returns the tubes that this reading adds to the queue.
+// Returns the tubes that this reading adds to the queue, and not those that it only moves up.
 pub fn record(edit state: State, id: Str, place: Place, reading: Reading) -> List<Place> {
   claim succeeds
     == (state.inspections.has(id)
@@ -55,8 +55,11 @@ pub fn record(edit state: State, id: Str, place: Place, reading: Reading) -> Lis
   claim every key: TubeKey {
     (key.0 == id and key.1 == place)
       or state.tubes.row(key) == (old state).tubes.row(key)
-      or ((old state).tubes.row(key) is some(:untested)
+      or ((old state).tubes.row(key) is some(:untested | :queued(:sample))
         and state.tubes.row(key) is some(:queued(:widening)))
+      or ((old state).tubes.row(key) is some(:claimed(was))
+        and was.reason is :sample
+        and state.tubes.row(key) == Tube.claimed(Hold { ..was, reason: :widening }))
   }
 
   claim every care: Care {

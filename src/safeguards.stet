@@ -107,7 +107,14 @@ inline fn all_edits(
 }
 
 fn respects_hold(tx: Tx, was: Tube, now: Tube) -> Bool {
-  if now is :claimed(hold) { return was is :queued(_) and hold.signed.by == tx.user_id }
+  if now is :claimed(hold) {
+    if was is :claimed(earlier) {
+      return hold.run == earlier.run and hold.signed == earlier.signed
+    }
+
+    return was is :queued(_) and hold.signed.by == tx.user_id
+  }
+
   if now.reading() is some(reading) and was.reading() != reading {
     return was is :claimed(hold)
       and hold.signed.by == tx.user_id

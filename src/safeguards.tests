@@ -82,6 +82,14 @@ test "a tube has one holder, who alone reports on it" {
   expect not may_set([held(by_una)], :sound(loss_of(0)), :engineer)
   expect may_set([held(by_una)], :queued(:sample), :engineer)
   expect not may_set([held(by_una)], :queued(:sample))
+
+  // A tube that moves up keeps its holder and its run.
+  expect not may_set([held(by_una)], held(by_tom, :widening), :engineer)
+  expect not may_set([held(by_tom)], :claimed(Hold {
+    run: "other",
+    reason: :widening,
+    signed: by_tom,
+  }))
 }
 
 test "no tube next to damage is forgotten" {
@@ -104,6 +112,7 @@ test "a tube's reason changes only from sample to widening" {
   is_allowed = was == now or (was is :sample and now is :widening)
   expect may_set([:queued(was)], each(Tube.queued(now), held(by_tom, now))) == is_allowed
   expect may_set([held(by_tom, was)], :queued(now)) == is_allowed
+  expect may_set([held(by_una, was)], held(by_una, now)) == is_allowed
 }
 
 test "a tube is what its reading says" {

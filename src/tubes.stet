@@ -99,6 +99,16 @@ pub fn Tube.reason(self) -> Reason? {
   }
 }
 
+// Returns what a tube becomes once it's wanted for this reason. One that's in the sample takes the
+// new reason, and stays with whoever holds it.
+pub fn Tube.wanted_for(self, reason: Reason) -> Tube {
+  match self {
+    :untested | :queued(:sample) => :queued(reason)
+    :claimed(hold) if hold.reason is :sample => :claimed(Hold { ..hold, reason })
+    else => self
+  }
+}
+
 pub fn Tube.reading(self) -> Reading? {
   match self {
     :untested | :queued(_) | :claimed(_) | :plugged_earlier => none

@@ -99,23 +99,27 @@ def sample_everything(admin):
     return path
 
 
-def widen_everywhere(admin):
-    """Old plugs in the shape of a comb make one reading queue every other tube."""
+def widen_everywhere(admin, sample):
+    """Old plugs in the shape of a comb make one reading reach every other tube."""
     comb = [it for it in PLACES if it["row"] % 3 == 1 or it["position"] == 1]
     path = load(admin, comb)
     tube = {"row": 2, "position": 2}
-    call(admin, f"{path}/sample", {"tubes": [tube]})
-    call(admin, f"{path}/runs", {})
+    call(admin, f"{path}/sample", {"tubes": sample or [tube]})
+    call(admin, f"{path}/runs", {"max_tubes": 500})
     queued = call(admin, f"{path}/readings", {**tube, "blocked": True})["queued"]
-    assert len(queued) == 100_000 - len(comb) - 1
-    assert call(admin, f"{path}/clusters")["items"][0]["untested_edge"] == queued
+    edge = call(admin, f"{path}/clusters")["items"][0]["untested_edge"]
+    assert len(edge) == 100_000 - len(comb) - 1
+    assert queued == ([] if sample else edge)
+    last = call(admin, f"{path}/tubes/{edge[-1]['row']}/{edge[-1]['position']}")
+    assert last["reason"] == "widening"
     return path
 
 
 server = start()
 try:
     admin = log_in("root")
-    paths = [ring_a_patch(admin), sample_everything(admin), widen_everywhere(admin)]
+    paths = [ring_a_patch(admin), sample_everything(admin)]
+    paths += [widen_everywhere(admin, sample) for sample in ([], PLACES)]
     reports = [call(admin, f"{path}/report") for path in paths]
 
     server.kill()
