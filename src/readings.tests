@@ -128,3 +128,20 @@ test "a held sample tube moves up too, even beyond an old plug, and stays held" 
     expect queue_of(tom, path) == ["1,3 retest", "1,2 widening", "1,5 widening", "1,1 sample"]
   })
 }
+
+test "a blockage is shown as one, with no wall loss, even once it's struck out" with scenarios {
+  with_server(() => {
+    (eve, tom) = (hire("eve", :engineer), hire("tom", :technician))
+    path = load_plugged_row(eve)
+    _ = claim_alone(tom, path, 1, 3)
+    shown = tom.post("{path}/readings", blockage).json_at("tube.reading")
+    expect shown.contains(`"blocked":true`) and not shown.contains("wall_loss")
+    expect tom.get("{path}/tubes/1/3").json_at("reading") == shown
+
+    expect eve.post("{path}/retests", `{"row":1,"position":3}`).status() == 201
+    expect tom.get("{path}/retests").json_at("items.0.struck") == shown
+
+    measured = probe(tom, path, 1, 3, wall_loss: 70).json_at("tube.reading")
+    expect measured.contains(`"wall_loss":70,"blocked":false`)
+  })
+}
