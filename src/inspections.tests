@@ -41,3 +41,23 @@ test "an inspection that makes no sense is refused" with scenarios {
     expect eve.get("/inspections").int_at("items.size") == 0
   })
 }
+
+test "an inspection shows the terms that were sent, wherever it's shown" with scenarios {
+  with_server(() => {
+    eve = hire("eve", :engineer)
+    created = eve.post("/inspections", scenes.square_sheet(3, 9).finish())
+    id = created.text_at("id")
+    expected = json.object()
+      .put("id", id)
+      .put("name", "Unit 2")
+      .put("pattern", "square")
+      .object("thresholds", json.object().put("worn_at", 20).put("plug_at", 60))
+      .put("plug_limit", 5)
+      .put("tubes", 27)
+      .finish()
+
+    expect created.body == expected
+    expect eve.get("/inspections/{id}").body == expected
+    expect eve.get("/inspections").json_at("items") == "[{expected}]"
+  })
+}
