@@ -1,6 +1,7 @@
 import tasks
 import server/scenarios
-import ./scenes { hire, start_inspection, tube_list, with_server }
+import ./layout { Ordinal }
+import ./scenes { hire, load_sheet, square_sheet, start_inspection, tube_list, with_server }
 
 test "a sample queues each tube once, and only in its own inspection" with scenarios {
   with_server(() => {
@@ -39,6 +40,17 @@ test "a run has only neighboring tubes, up to the number that was asked for" wit
     expect tom.post("{path}/runs", chosen).text_at("error") == "not_queued"
     expect tom.post("{path}/runs", `{}`).json_at("tubes") == `[{"row":1,"position":5}]`
     expect tom.post("{path}/runs", `{}`).text_at("error") == "queue_empty"
+  })
+}
+
+test "a run has up to 20 tubes unless another number is asked for" with scenarios {
+  with_server(() => {
+    row = List.filled_by(30, i => (Ordinal(1), Ordinal(i + 1)))
+    path = load_sheet(hire("eve", :engineer), square_sheet(1, 30).finish(), row)
+    tom = hire("tom", :technician)
+    for run in [row[..20], row[20..]] {
+      expect tom.post("{path}/runs", `{}`).json_at("tubes") == json.encode(scenes.places(run))
+    }
   })
 }
 
