@@ -80,7 +80,9 @@ A tube's status is `untested`, `queued`, `claimed`, `sound`, `worn`, `awaiting_a
 
 **Proved of every route,** trusting the library's store, sign-in and JSON reader:
 - Every tube beside damage, or beside old plugs that lead to damage, is queued, claimed or tested. So
-  the edge of every open cluster is queued or claimed.
+  the edge of every open cluster is queued or claimed. None of it has the reason `sample`, unless a
+  build from before that rule began the inspection.
+- While a tube is queued or claimed, its reason changes only from `sample` to `widening`.
 - A held tube isn't given to someone else, only its holder reports on it, and the reading is judged
   by the inspection's thresholds.
 - No tube is cleared for plugging beyond the limit without an engineer's approval. A tube starts to
@@ -95,6 +97,9 @@ These are also **checked at every change,** before it's saved, except for the fi
 the tubes right beside new damage are checked. The rest is proved from an empty store onward, and
 nothing tests it of data that's already on disk.
 
+It's also proved that a route disables an account only after checking that the sender is an admin,
+and that the account isn't their own.
+
 **Proved of the functions that today's routes call:**
 - An inspection is stored with the pattern, thresholds, limit, tubes and old plugs that were sent.
 - A cluster is closed only when every tube that borders it is sound. Its untested edge is exactly
@@ -107,6 +112,7 @@ nothing tests it of data that's already on disk.
   just when its tube has a reading and no plug, and queues it.
 - An approval is accepted just when all its tubes are waiting. It clears them, and no others.
 - A holder's reading is accepted, and is filed with the finding, row and position that were sent.
+  Every other held tube keeps its run and its holder.
 - The plugging jobs are exactly the unconfirmed ends of the cleared tubes, once each, and a plug is
   accepted just when it answers one. It lands on the inspection, row, position and end that were
   sent, and on no other.
@@ -119,8 +125,9 @@ These proofs are about calls that return, and they stop at the function's answer
 that a route calls it, or what goes into the reply.
 
 **Only tested:** the replies; which layouts are accepted; that a claim or a release is accepted; the
-order of the queue and of the plugging jobs; which waiting tube gets freed room; the report's
-`by_status` and `untested_edge`; which roles count as an engineer, who may release a run, and the other
-roles of routes; and that accepted work survives crashes and disk faults. Whole searches, and whole
-shifts through the routes, are compared with slow models. test/largest.py runs the built server on
-100,000 tubes.
+order of the queue and of the plugging jobs; that a sample tube away from damage keeps its turn; which
+waiting tube gets freed room; the report's `by_status` and `untested_edge`; which roles count as an
+engineer, who may release a run, and the other roles of routes; that a disabled account is shut out,
+and that an admin is left when two disable each other at once; and that accepted work survives crashes
+and disk faults. Whole searches, whole shifts through the routes, and series of disablings are compared
+with slow models. test/largest.py runs the built server on 100,000 tubes.
