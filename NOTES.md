@@ -7,7 +7,7 @@ None.
 1. A cluster is closed only when every tube that borders it has tested sound.
 2. No tube next to damage is forgotten: it's in the queue, claimed or tested. That includes the tubes
    beyond an old plug, so every open cluster's edge is queued or claimed. None of that edge has the
-   reason `sample`, unless a build from before that rule began the inspection.
+   reason `follow_up`, or `sample` unless a build from before that rule began the inspection.
 3. A tube counts as plugged only when both ends are confirmed at the same row and position. Each end
    takes a request of its own, and is signed by its sender.
 4. No tube is plugged beyond the engineer's limit until an engineer approves it, and none waits for
@@ -17,6 +17,12 @@ None.
    never takes another tube away from its holder.
 7. A reading or a plug that was accepted is never lost. A reading that's struck out stays on record.
 8. There's always an admin who isn't disabled, even if two try to disable each other at once.
+9. A signed-off inspection's tubes, readings and report never change, and none of its tubes is held or
+   half plugged.
+10. No worn tube, unplugged condemned tube or untested edge is lost between shutdowns: it's queued in
+    each later inspection until it's read.
+11. The next inspection's old plugs are exactly the previous one's old plugs and its tubes confirmed at
+    both ends.
 
 ## Other rules
 - One server serves one station. Everyone who's signed in sees every inspection.
@@ -36,12 +42,13 @@ None.
 - A sample skips tubes that are already queued, claimed, tested or plugged. A sample or an approval
   that names a tube outside the layout is refused whole, as is an approval of one that isn't waiting.
   Either may name a tube twice.
-- The queue serves `retest` tubes, then `widening` ones, then the `sample`, each by row and position.
-- A worn or condemned reading gives the reason `widening` to every sample tube that it would have queued
-  if it were untested. A held one keeps its run and its holder, and comes back as `widening` if it's
-  released. It stays so if the reading is struck out. A `retest` tube keeps its reason.
+- The queue serves `retest` tubes, then `widening`, `follow_up` and `sample`, each by row and position.
+- A worn or condemned reading gives the reason `widening` to every `sample` or `follow_up` tube that it
+  would have queued if it were untested. A held one keeps its run and its holder, and comes back as
+  `widening` if it's released. It stays so if the reading is struck out. A `retest` tube keeps its reason.
 - A reading's `queued` lists only the tubes that were untested.
 - A sample tube that an older build left beside damage moves up only when a new reading reaches it.
+  It's on an untested edge, so at sign-off it's left over all the same.
 - A run is a queued tube and those connected to it through queued neighbors, so a lone sample tube is
   a run of one. A technician may hold several runs, and a run doesn't expire.
 - A blocked tube is condemned, since it can't be shown to be sound. If the blockage is cleared, an
@@ -63,3 +70,10 @@ None.
   around it. By itself it starts no cluster.
 - Capacity lost is the share of tubes that are plugged, old plugs included. A blocked or half-plugged
   tube counts only in the forecast.
+- Any engineer may sign off or follow any inspection. Neither can be undone, so an inspection has one
+  next for good, even if its terms or its `months` were mistyped.
+- A signed-off inspection still shows its queue, though nobody can claim from it. A well-formed write
+  to it gets `signed_off` even if it names a tube or a run that doesn't exist, or no tubes at all.
+- A write that's repeated with its `Idempotency-Key` gets its first reply, even after sign-off.
+- A tube that was worn is followed up even if the new `worn_at` is above its wall loss.
+- A tube whose wall loss has fallen or stayed the same has a rate, so it's neither at risk nor `unrated`.
