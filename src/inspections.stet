@@ -7,7 +7,7 @@ import ./access { Engineer, Technician }
 import ./layout { BadLayout, Ordinal, Pattern, Place, Places, Span }
 import ./paging { Page, PageSize, Paging, usual_page_size }
 import ./state { database, Inspection, Name, State, TubeCount, TubeKey }
-import ./tubes { Status, Thresholds, Tube }
+import ./tubes { Signature, Status, Thresholds, Tube }
 import ./views { TubeView }
 
 // For a request that may list or change every tube of the largest layout.
@@ -88,18 +88,27 @@ fn refusal(problem: BadLayout) -> error.Error {
   }
 }
 
-data InspectionView is Json {
+pub data InspectionView is Json {
   id: Text,
   name: Text,
   pattern: Pattern,
   thresholds: Thresholds,
   plug_limit: Int,
   tubes: Int,
+  signed_off: Signature?,
 }
 
-fn view(state: State, id: Str) -> InspectionView {
-  Inspection { name, pattern, thresholds, plug_limit } = state.inspection(id)
-  InspectionView { id, name, pattern, thresholds, plug_limit, tubes: state.tubes.count_under(id) }
+pub fn view(state: State, id: Str) -> InspectionView {
+  Inspection { name, pattern, thresholds, plug_limit, signed_off } = state.inspection(id)
+  InspectionView {
+    id,
+    name,
+    pattern,
+    thresholds,
+    plug_limit,
+    tubes: state.tubes.count_under(id),
+    signed_off,
+  }
 }
 
 fn create(engineer: Engineer, request: Request, new: NewInspection) -> Response {

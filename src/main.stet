@@ -16,6 +16,7 @@ import ./queue
 import ./readings
 import ./reports
 import ./retests
+import ./sign_offs
 import ./state { database }
 
 // Whichever route confirms a plug, it's at the inspection, row, position and end that were sent.
@@ -39,6 +40,7 @@ fn add_routes(edit router: http.Router<Text>) {
   retests.add_routes(edit router)
   plugs.add_routes(edit router)
   reports.add_routes(edit router)
+  sign_offs.add_routes(edit router)
   router.health("/healthz", () => true)
 }
 

@@ -57,6 +57,7 @@ fn set_up_crew(name: Str) -> Customer {
       (technician, "POST /inspections/:id/sample"),
       (technician, "POST /inspections/:id/approvals"),
       (technician, "POST /inspections/:id/retests"),
+      (technician, "POST /inspections/:id/sign-off"),
     ],
   }
 }

@@ -91,7 +91,7 @@ fn list_jobs(_: Technician, request: Request, id: Str, wanted: JobSearch) -> Job
 }
 
 pub fn confirm(edit state: State, id: Str, place: Place, end: End, signed: Signature) {
-  claim succeeds == (state.inspections.has(id) and is_open_job(old state, id, place, end))
+  claim succeeds == (state.is_under_way(id) and is_open_job(old state, id, place, end))
   claim if succeeds { state.tubes.row((id, place))?.plug_at(end) == signed }
 
   // No other end of any tube gains or loses a plug.
@@ -102,6 +102,7 @@ pub fn confirm(edit state: State, id: Str, place: Place, end: End, signed: Signa
     }
   }
 
+  state.check_not_signed_off(id)
   _ = state.inspection(id)
   :condemned(reading, plugging) = state.tube(id, place) else fail error.conflict(
     "That tube isn't to be plugged. Check the row and position, and take out any plug that's there.",
@@ -129,7 +130,7 @@ fn post_plug(caller: Technician, request: Request, id: Str, plug: Plug) -> Respo
 
 pub fn approve(edit state: State, id: Str, places: [Place], signed: Signature) {
   claim succeeds
-    == (state.inspections.has(id) and every place in places {
+    == (state.is_under_way(id) and every place in places {
       (old state).tubes.row((id, place))?.status() == Status.awaiting_approval
     })
 
@@ -146,6 +147,7 @@ pub fn approve(edit state: State, id: Str, places: [Place], signed: Signature) {
     }
   }
 
+  state.check_not_signed_off(id)
   _ = state.inspection(id)
   for place in places {
     if state.tube(id, place).status() is not :awaiting_approval {

@@ -63,12 +63,13 @@ pub fn enqueue(edit state: State, id: Str, places: [Place], reason: Reason) -> L
 
 pub fn add_sample(edit state: State, id: Str, places: [Place]) -> List<Place> {
   claim succeeds
-    == (state.inspections.has(id)
+    == (state.is_under_way(id)
       and every place in places { (old state).tubes.row((id, place)) is not none })
   claim if succeeds {
     every place in places { state.tubes.row((id, place)) is not some(:untested) }
   }
 
+  state.check_not_signed_off(id)
   _ = state.inspection(id)
   for place in places { _ = state.tube(id, place) }
 
@@ -120,6 +121,7 @@ pub fn claim_run(
     }
   }
 
+  state.check_not_signed_off(id)
   pattern = state.inspection(id).pattern
   start = wanted.start else head_of_queue(state, id)
   if state.tube(id, start) is not :queued(_) {
@@ -174,6 +176,7 @@ pub fn release_run(edit state: State, tx: Tx, id: Str, run: Str) {
     }
   }
 
+  state.check_not_signed_off(id)
   held = state.tubes.all_with_key(it => it.run, (id, run)).keys()
   if held.is_empty() { fail error.not_found("No tubes are held in that run.") }
 

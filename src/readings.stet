@@ -20,7 +20,7 @@ pub fn add_routes(edit router: http.Router<Text>) {
 // Returns the tubes that this reading adds to the queue, and not those that it only moves up.
 pub fn record(edit state: State, id: Str, place: Place, reading: Reading) -> List<Place> {
   claim succeeds
-    == (state.inspections.has(id)
+    == (state.is_under_way(id)
       and (old state).tubes.row((id, place)) is some(:claimed(hold))
       and hold.signed.by == reading.signed.by)
   claim if succeeds { state.tubes.row((id, place))?.reading() == reading }
@@ -66,6 +66,7 @@ pub fn record(edit state: State, id: Str, place: Place, reading: Reading) -> Lis
     if succeeds and (old state).is_searched(id, care) { state.is_searched(id, care) }
   }
 
+  state.check_not_signed_off(id)
   inspection = state.inspection(id)
   if not (state.tube(id, place) is :claimed(hold) and hold.signed.by == reading.signed.by) {
     fail error.conflict("That tube isn't in a run of yours.", code: "not_held")

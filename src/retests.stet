@@ -19,7 +19,7 @@ pub fn add_routes(edit router: http.Router<Text>) {
 // Sets a tube's reading aside, along with any plugging jobs, and queues the tube again.
 pub fn order(edit state: State, id: Str, place: Place, retest_id: Str, signed: Signature) {
   claim succeeds
-    == (state.inspections.has(id)
+    == (state.is_under_way(id)
       and (old state).tubes.row((id, place))?.status()
         is some(:sound | :worn | :awaiting_approval | :to_plug))
   claim if succeeds { state.tubes.row((id, place)) is some(:queued(:retest)) }
@@ -31,6 +31,7 @@ pub fn order(edit state: State, id: Str, place: Place, retest_id: Str, signed: S
     state.count_cleared(id) >= min(terms.plug_limit, (old state).count_cleared(id))
   }
 
+  state.check_not_signed_off(id)
   plug_limit = state.inspection(id).plug_limit
   tube = state.tube(id, place)
   struck = tube.reading() else fail error.conflict("That tube has no reading.", code: "no_reading")

@@ -11,10 +11,23 @@ pub State is saved_state.Stored {
     State { inspections: _, tubes: _, retests: _ } = after
     is_engineer = access.is_engineer(tx.role)
 
-    terms =
-      after.inspections.all_changes(before.inspections, (_, was, _) => was is none and is_engineer)
-    kept_terms = tx.keeps_rule("an engineer sets an inspection's terms, once", terms)
+    terms = after.inspections.all_changes(before.inspections, (_, was, now) => {
+      is_engineer and keeps_terms(tx, was, now)
+    })
+
+    kept_terms = tx.keeps_rule("an engineer sets the terms and signs off, once each", terms)
     proved require kept_terms
+
+    finished = after.inspections.all_changes(before.inspections, (id, _, now) => {
+      now?.signed_off is none or not after.has_unfinished_work(id)
+    })
+
+    kept_finished = tx.keeps_rule("no tube is held or being plugged at sign-off", finished)
+    proved require kept_finished
+
+    frozen = after.tubes.all_changes(before.tubes, ((id, _), _, _) => not after.is_signed_off(id))
+    kept_frozen = tx.keeps_rule("a signed-off inspection's tubes never change", frozen)
+    proved require kept_frozen
 
     retests = after.retests.all_changes(before.retests, (_, was, _) => was is none and is_engineer)
     kept_retests = tx.keeps_rule("an engineer orders a retest, and it stays on record", retests)
@@ -104,6 +117,13 @@ inline fn all_edits(
     (some(was), some(now)) => was == now or rule(key, was, now)
     else => true
   })
+}
+
+// The only edit that an inspection ever takes is its sign-off.
+fn keeps_terms(tx: Tx, was: Inspection?, now: Inspection?) -> Bool {
+  later = now else return false
+  signed = later.signed_off else return was is none
+  is_signed_now(tx, signed) and was == Inspection { ..later, signed_off: none }
 }
 
 fn respects_hold(tx: Tx, was: Tube, now: Tube) -> Bool {

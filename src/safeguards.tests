@@ -16,24 +16,34 @@ fn held(signed: Signature, reason: Reason = :sample) -> Tube {
 
 fn ruined(clearance: Clearance) -> Tube { :condemned(loss_of(80), Plugging { clearance }) }
 
-// Whether Tom may make this edit to one row of tubes, of which one may be plugged without approval.
-fn may_edit(row: [Tube], role: Role, make_edit: fn(edit State)) -> Bool {
-  var before = State {}
+// One row of tubes, of which one may be plugged without approval.
+fn unit_of(row: [Tube], signed_off: Signature? = none) -> State {
+  var state = State {}
   thresholds = Thresholds { worn_at: 20, plug_at: 60 }
-  before.inspections.insert("unit", Inspection {
+  state.inspections.insert("unit", Inspection {
     name: "Unit",
     pattern: :square,
     thresholds,
     plug_limit: 1,
+    signed_off,
   })
 
-  before.retests.insert(("unit", "earlier"), Retest { ..true_record(), struck: loss_of(5) })
-  for i, tube in row { before.tubes.insert(key_at(i + 1), tube) }
+  state.retests.insert(("unit", "earlier"), Retest { ..true_record(), struck: loss_of(5) })
+  for i, tube in row { state.tubes.insert(key_at(i + 1), tube) }
 
+  state
+}
+
+// Whether Tom may make this edit.
+fn may_change(before: State, role: Role, make_edit: fn(edit State)) -> Bool {
   var after = copy before, tx = saved_state.fake_tx("tom", Moment.epoch(), role.rank)
   make_edit(edit after)
   saved_state.run_rules(before, after, edit tx)
   tx.broken_rule is none
+}
+
+fn may_edit(row: [Tube], role: Role, make_edit: fn(edit State)) -> Bool {
+  may_change(unit_of(row), role, make_edit)
 }
 
 // Whether Tom may turn the row's first tube into this one.
@@ -216,5 +226,42 @@ test "a request confirms one end of one tube" {
   expect not may_edit([cleared, cleared], :admin, it => {
     it.tubes.put(key_at(1), with_plugs([:inlet]))
     it.tubes.put(key_at(2), with_plugs([:outlet]))
+  })
+}
+
+fn State.set_sign_off(edit self, signed_off: Signature?) {
+  @inspections.put("unit", Inspection { ..@inspection("unit"), signed_off })
+}
+
+test "an engineer signs off once, in their own name, and changes no term" {
+  role = each(Role.all)
+  expect may_edit([], role, it => it.set_sign_off(by_tom)) == (role is not :technician)
+  expect not may_edit([], role, it => it.set_sign_off(by_una))
+  expect not may_change(unit_of([], by_una), role, it => it.set_sign_off(by_tom))
+  expect not may_change(unit_of([], by_tom), role, it => it.set_sign_off(none))
+  expect not may_edit([], role, it => it.inspections.put("unit", Inspection {
+    ..it.inspection("unit"),
+    plug_limit: 9,
+    signed_off: by_tom,
+  }))
+}
+
+test "no tube is held or being plugged at sign-off" {
+  for tube in [held(by_una), with_plugs([]), with_plugs([:inlet]), with_plugs([:outlet])] {
+    expect not may_edit([tube], :admin, it => it.set_sign_off(by_tom))
+  }
+
+  row = [with_plugs(End.all), ruined(:awaited), :queued(:retest)]
+  expect may_edit(row, :admin, it => it.set_sign_off(by_tom))
+}
+
+test "a signed-off inspection's tubes never change" {
+  expect not may_change(unit_of([:untested], by_tom), :admin, it => {
+    it.tubes.put(key_at(1), :queued(:sample))
+  })
+
+  expect not may_edit([held(by_tom)], :admin, it => {
+    it.tubes.put(key_at(1), :queued(:sample))
+    it.set_sign_off(by_tom)
   })
 }

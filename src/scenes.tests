@@ -80,3 +80,19 @@ pub fn probe(technician: TestClient, path: Str, row: Int, position: Int, wall_lo
 pub fn plug_end(technician: TestClient, path: Str, row: Int, position: Int, end: End) -> Reply {
   technician.post("{path}/plugs", place_json(row, position).put("end", end.name).finish())
 }
+
+pub fn sign_off(engineer: TestClient, path: Str, defers: Bool = false) -> Reply {
+  engineer.post("{path}/sign-off", if defers { `{"defer":true}` } else { `{}` })
+}
+
+// The code of a reply that has to be a 409.
+pub fn conflict(reply: Reply) -> Text {
+  expect reply.status() == 409
+  reply.text_at("error")
+}
+
+// One row of nine tubes, of which the last has an old plug.
+pub fn load_row_of_nine(engineer: TestClient) -> Text {
+  sheet = square_sheet(1, 9, plug_limit: 2).put("plugged_earlier", places([(1, 9)]))
+  load_sheet(engineer, sheet.finish(), [(1, 2), (1, 6)])
+}

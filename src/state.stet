@@ -13,7 +13,13 @@ pub type Name = Text where 1 <= it.size <= 200
 pub type TubeCount = Int where 0 <= it <= layout.max_tubes
 
 // One condenser during one shutdown. Up to `plug_limit` tubes may be plugged without approval.
-pub data Inspection { name: Name, pattern: Pattern, thresholds: Thresholds, plug_limit: TubeCount }
+pub data Inspection {
+  name: Name,
+  pattern: Pattern,
+  thresholds: Thresholds,
+  plug_limit: TubeCount,
+  signed_off: Signature? = none,
+}
 
 // A reading that an engineer struck out, to have its tube tested again.
 pub data Retest { place: Place, struck: Reading, signed: Signature }
@@ -53,6 +59,19 @@ pub const database = saved_state.Database<State>.new()
 
 pub fn State.inspection(self, id: Str) -> Inspection {
   @inspections.get(id) else fail error.not_found("There's no such inspection.")
+}
+
+pub fn State.is_signed_off(self, id: Str) -> Bool { @inspections.get(id)?.signed_off is not none }
+
+pub spec fn State.is_under_way(self, id: Str) -> Bool {
+  @inspections.row(id) is some(inspection) and inspection.signed_off is none
+}
+
+// Every write to an inspection begins with this, since it comes before any other refusal.
+pub fn State.check_not_signed_off(self, id: Str) {
+  if @is_signed_off(id) {
+    fail error.conflict("That inspection has been signed off.", code: "signed_off")
+  }
 }
 
 pub fn State.tube(self, id: Str, place: Place) -> Tube {
@@ -95,6 +114,10 @@ pub fn State.count_cleared(self, id: Str) -> Int {
   count = @tubes.count_by(it => it.cleared, id)
   proof size_is_tally(self, id, cleared, @tubes.rows_with(it => it.cleared, id))
   count
+}
+
+pub fn State.has_unfinished_work(self, id: Str) -> Bool {
+  @count(id, :claimed) > 0 or @count(id, :to_plug) > 0 or @count(id, :half_plugged) > 0
 }
 
 proof fn size_is_tally(state: State, id: Str, statuses: [Status], rows: SpecMap<TubeKey, Tube>) {
