@@ -51,7 +51,7 @@ spec fn Cluster.is_whole(self, state: State, id: Str, pattern: Pattern) -> Bool 
 spec fn Cluster.has_edge_in_hand(self, state: State, id: Str, care: Care) -> Bool {
   every near in @untested_edge {
     state.tubes.row((id, near)) is some(:queued(reason) | :claimed(Hold { reason, .. }))
-      and (care is :in_hand or reason is not :sample)
+      and (care is :in_hand or reason is not :follow_up | :sample)
   }
 }
 

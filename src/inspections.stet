@@ -95,11 +95,13 @@ pub data InspectionView is Json {
   thresholds: Thresholds,
   plug_limit: Int,
   tubes: Int,
+  months: Int?,
+  previous: Text?,
   signed_off: Signature?,
 }
 
 pub fn view(state: State, id: Str) -> InspectionView {
-  Inspection { name, pattern, thresholds, plug_limit, signed_off } = state.inspection(id)
+  Inspection { name, pattern, thresholds, plug_limit, previous, signed_off } = state.inspection(id)
   InspectionView {
     id,
     name,
@@ -107,6 +109,8 @@ pub fn view(state: State, id: Str) -> InspectionView {
     thresholds,
     plug_limit,
     tubes: state.tubes.count_under(id),
+    months: previous?.months,
+    previous: previous?.id,
     signed_off,
   }
 }

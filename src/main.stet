@@ -10,6 +10,7 @@ import server/members
 import server/saved_state
 import ./access { Role }
 import ./accounts
+import ./follow_ups
 import ./inspections
 import ./plugs
 import ./queue
@@ -41,6 +42,7 @@ fn add_routes(edit router: http.Router<Text>) {
   plugs.add_routes(edit router)
   reports.add_routes(edit router)
   sign_offs.add_routes(edit router)
+  follow_ups.add_routes(edit router)
   router.health("/healthz", () => true)
 }
 

@@ -3,7 +3,9 @@ import tasks
 import server/access_test { Customer }
 import server/request_search
 import server/scenarios { Reply, TestClient }
-import ./scenes { hire, logged_in, plug_end, probe, start_inspection, tube_list, with_server }
+import ./scenes {
+  follow, hire, logged_in, plug_end, probe, sign_off, start_inspection, tube_list, with_server,
+}
 
 // A reading and a plug, sent at the same time. Their keys make them safe to send again.
 fn send_work(technician: TestClient, path: Str) -> List<Reply> {
@@ -41,7 +43,12 @@ test "whatever fails, accepted work is kept, and a reading is saved with its new
 // Takes an inspection through every stage, so that the tests below find work for each route.
 fn set_up_crew(name: Str) -> Customer {
   (engineer, technician) = (hire(name, :engineer), hire("{name}-tech", :technician))
-  path = start_inspection(engineer, [(1, 1)])
+  earlier = start_inspection(engineer, [(5, 5)])
+  _ = probe(technician, earlier, 5, 5, wall_loss: 30)
+  path = follow(engineer, earlier, scenes.next_terms(12))
+  expect sign_off(engineer, start_inspection(engineer, [(1, 1)])).status() == 200
+
+  expect engineer.post("{path}/sample", tube_list([(1, 1)])).status() == 200
   for position in 1..=5 { _ = probe(technician, path, 1, position, wall_loss: 80) }
 
   expect plug_end(technician, path, 1, 1, :inlet).status() == 201
@@ -58,6 +65,7 @@ fn set_up_crew(name: Str) -> Customer {
       (technician, "POST /inspections/:id/approvals"),
       (technician, "POST /inspections/:id/retests"),
       (technician, "POST /inspections/:id/sign-off"),
+      (technician, "POST /inspections/:id/next"),
     ],
   }
 }

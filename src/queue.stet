@@ -22,8 +22,8 @@ pub fn add_routes(edit router: http.Router<Text>) {
   router.write("DELETE /inspections/:id/runs/:run", delete_run)
 }
 
-// Gives this reason to the tubes at these places that are untested or in the sample. Returns those
-// that were untested.
+// Gives this reason to the tubes at these places that are untested, or that it moves up. Returns
+// those that were untested.
 pub fn enqueue(edit state: State, id: Str, places: [Place], reason: Reason) -> List<Place> {
   claim every key: TubeKey {
     state.tubes.row(key)

@@ -55,10 +55,10 @@ pub fn record(edit state: State, id: Str, place: Place, reading: Reading) -> Lis
   claim every key: TubeKey {
     (key.0 == id and key.1 == place)
       or state.tubes.row(key) == (old state).tubes.row(key)
-      or ((old state).tubes.row(key) is some(:untested | :queued(:sample))
+      or ((old state).tubes.row(key) is some(:untested | :queued(:follow_up | :sample))
         and state.tubes.row(key) is some(:queued(:widening)))
       or ((old state).tubes.row(key) is some(:claimed(was))
-        and was.reason is :sample
+        and was.reason is :follow_up | :sample
         and state.tubes.row(key) == Tube.claimed(Hold { ..was, reason: :widening }))
   }
 

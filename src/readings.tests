@@ -1,7 +1,8 @@
 import json
 import server/scenarios { TestClient }
 import ./scenes {
-  claim_alone, hire, load_sheet, places, probe, square_sheet, start_inspection, with_server,
+  claim_alone, hire, load_sheet, places, probe, queue_of, square_sheet, start_inspection,
+  with_server,
 }
 
 test "a reading on a threshold counts as the worse side" with scenarios {
@@ -73,13 +74,6 @@ test "old plugs count against the limit, and the search goes through them" with 
     expect found.int_at("items.0.tubes.size") == 3
     expect found.json_at("items.0.untested_edge") == reply.json_at("queued")
   })
-}
-
-data Waiting is Json { row: Int, position: Int, reason: Text }
-
-fn queue_of(client: TestClient, path: Str) -> List<Text> {
-  json.decode<List<Waiting>>(client.get("{path}/queue").json_at("items"))
-    .map(it => "{it.row},{it.position} {it.reason}")
 }
 
 test "a sample tube that borders damage takes its turn with the rest of the edge" with scenarios {

@@ -29,13 +29,21 @@ pub State is saved_state.Stored {
     kept_frozen = tx.keeps_rule("a signed-off inspection's tubes never change", frozen)
     proved require kept_frozen
 
+    follows = after.inspections.all_changes(before.inspections, (id, was, now) => {
+      was is not none or (now is some(added) and follows_previous(before, after, id, added))
+    })
+
+    kept_follows = tx.keeps_rule("the next inspection loses no plug and no work", follows)
+    proved require kept_follows
+
     retests = after.retests.all_changes(before.retests, (_, was, _) => was is none and is_engineer)
     kept_retests = tx.keeps_rule("an engineer orders a retest, and it stays on record", retests)
     proved require kept_retests
 
     places = after.tubes.all_changes(before.tubes, ((id, _), was, now) => {
       if was is not none { return now is not none }
-      now is some(:untested | :plugged_earlier) and not before.inspections.has(id)
+      now is some(:untested | :queued(:follow_up) | :plugged_earlier)
+        and not before.inspections.has(id)
     })
 
     kept_places = tx.keeps_rule("a layout never changes once it's loaded", places)
@@ -46,11 +54,11 @@ pub State is saved_state.Stored {
     proved require kept_holds
 
     search = all_edits(before, after, (key, was, now) => widens_search(after, key, was, now))
-    kept_search = tx.keeps_rule("no tube next to damage is forgotten or left in the sample", search)
+    kept_search = tx.keeps_rule("no tube next to damage is forgotten or left to wait", search)
     proved require kept_search
 
     turns = all_edits(before, after, (_, was, now) => keeps_turn(was, now))
-    kept_turns = tx.keeps_rule("a tube's reason changes only from sample to widening", turns)
+    kept_turns = tx.keeps_rule("a tube's reason only moves up to widening", turns)
     proved require kept_turns
 
     verdicts = all_edits(before, after, ((id, _), was, now) => fits_reading(after, id, was, now))
@@ -126,6 +134,25 @@ fn keeps_terms(tx: Tx, was: Inspection?, now: Inspection?) -> Bool {
   is_signed_now(tx, signed) and was == Inspection { ..later, signed_off: none }
 }
 
+fn follows_previous(before: State, after: State, id: Str, added: Inspection) -> Bool {
+  previous = added.previous else return true
+  before.is_signed_off(previous.id)
+    and before.inspections.get(previous.id)?.pattern == added.pattern
+    and before.tubes.keys_in(:under(previous.id)).all(key => {
+      before.tubes.get(key) is some(was)
+        and after.tubes.get((id, key.1)) is some(now)
+        and carries_on(was, now)
+    })
+}
+
+// This doesn't call `Tube.carried_over`, so that a mistake there can't pass here too.
+fn carries_on(was: Tube, now: Tube) -> Bool {
+  if was is :plugged_earlier or plug_count(was) == 2 { return now is :plugged_earlier }
+
+  is_owed_reading = was is :worn(_) | :condemned(_, _) | :queued(:retest | :widening | :follow_up)
+  now is :queued(:follow_up) or (now is :untested and not is_owed_reading)
+}
+
 fn respects_hold(tx: Tx, was: Tube, now: Tube) -> Bool {
   if now is :claimed(hold) {
     if was is :claimed(earlier) {
@@ -145,8 +172,8 @@ fn respects_hold(tx: Tx, was: Tube, now: Tube) -> Bool {
   true
 }
 
-// New damage has no neighbor that's untested or in the sample, and no tube ever goes back to being
-// untested or is passed off as an old plug.
+// New damage has no neighbor that's untested, a follow-up or in the sample, and no tube ever goes
+// back to being untested or is passed off as an old plug.
 fn widens_search(after: State, key: TubeKey, was: Tube, now: Tube) -> Bool {
   if now is :untested | :plugged_earlier { return false }
   if now is not :worn(_) | :condemned(_, _) or was is :worn(_) | :condemned(_, _) { return true }
@@ -155,13 +182,13 @@ fn widens_search(after: State, key: TubeKey, was: Tube, now: Tube) -> Bool {
   terms = after.inspections.get(id) else return false
   terms.pattern.around(place).all(near => {
     tube = after.tubes.get((id, near)) else return true
-    tube is not :untested and tube.reason() is not some(:sample)
+    tube is not :untested and tube.reason() is not some(:follow_up | :sample)
   })
 }
 
 fn keeps_turn(was: Tube, now: Tube) -> Bool {
   (some(earlier), some(later)) = (was.reason(), now.reason()) else return true
-  later == earlier or (earlier is :sample and later is :widening)
+  later == earlier or (earlier is :follow_up | :sample and later is :widening)
 }
 
 // This doesn't call `Thresholds.judge`, so that a mistake there can't pass here too.

@@ -109,17 +109,17 @@ test "no tube next to damage is forgotten" {
   expect not may_set([:queued(:widening)], :untested)
 }
 
-test "no tube next to new damage is left in the sample" {
+test "no tube next to new damage is left in the sample, or as a follow-up" {
   reason = each(Reason.all)
   row = [held(by_tom), each(Tube.queued(reason), held(by_una, reason))]
   expect may_set(row, each(Tube.worn(loss_of(30)), ruined(:within_limit)))
-    == (reason is not :sample)
+    == (reason is :retest | :widening)
   expect may_set(row, :sound(loss_of(0)))
 }
 
-test "a tube's reason changes only from sample to widening" {
+test "a tube's reason changes only from sample or follow_up to widening" {
   (was, now) = (each(Reason.all), each(Reason.all))
-  is_allowed = was == now or (was is :sample and now is :widening)
+  is_allowed = was == now or (was is :sample | :follow_up and now is :widening)
   expect may_set([:queued(was)], each(Tube.queued(now), held(by_tom, now))) == is_allowed
   expect may_set([held(by_tom, was)], :queued(now)) == is_allowed
   expect may_set([held(by_una, was)], held(by_una, now)) == is_allowed
@@ -264,4 +264,45 @@ test "a signed-off inspection's tubes never change" {
     it.tubes.put(key_at(1), :queued(:sample))
     it.set_sign_off(by_tom)
   })
+}
+
+// Whether an inspection of one tube may be followed by one with these tubes.
+fn may_follow(
+  was: Tube,
+  row: [Tube],
+  pattern: Pattern = :square,
+  signed_off: Signature? = by_tom,
+) -> Bool {
+  may_change(unit_of([was], signed_off), :engineer, it => {
+    it.inspections.insert("next", Inspection {
+      ..it.inspection("unit"),
+      pattern,
+      previous: Previous { id: "unit", months: 12 },
+      signed_off: none,
+    })
+
+    for i, tube in row { it.tubes.insert(("next", key_at(i + 1).1), tube) }
+  })
+}
+
+test "the next inspection loses no plug and no work" {
+  now = each(Tube.untested, :queued(:follow_up), :queued(:sample), :plugged_earlier)
+  for was in [with_plugs(End.all), :plugged_earlier] {
+    expect may_follow(was, [now]) == (now is :plugged_earlier)
+  }
+
+  waiting = [Reason.retest, :widening, :follow_up].map(reason => Tube.queued(reason))
+  for was in waiting + [ruined(:awaited), :worn(loss_of(30))] {
+    expect may_follow(was, [now]) == (now is :queued(:follow_up))
+  }
+
+  for was in [Tube.untested, :queued(:sample), :sound(loss_of(5))] {
+    expect may_follow(was, [now]) == (now is :untested | :queued(:follow_up))
+  }
+}
+
+test "the next inspection has the pattern and tubes of one that's signed off" {
+  expect not may_follow(:untested, [])
+  expect not may_follow(:untested, [:untested], pattern: :odd_rows_shifted)
+  expect not may_follow(:untested, [:untested], signed_off: none)
 }

@@ -1,5 +1,5 @@
 // Helpers for the tests that run the real server on a simulated network, disk and clock.
-import json
+import json { Json }
 import server/scenarios { Reply, TestClient, anonymous, as_user }
 import ./access { Role }
 import ./layout { Ordinal, Place, Span }
@@ -95,4 +95,40 @@ pub fn conflict(reply: Reply) -> Text {
 pub fn load_row_of_nine(engineer: TestClient) -> Text {
   sheet = square_sheet(1, 9, plug_limit: 2).put("plugged_earlier", places([(1, 9)]))
   load_sheet(engineer, sheet.finish(), [(1, 2), (1, 6)])
+}
+
+data Waiting is Json { row: Int, position: Int, reason: Text }
+
+pub fn queue_of(client: TestClient, path: Str) -> List<Text> {
+  json.decode<List<Waiting>>(client.get("{path}/queue").json_at("items"))
+    .map(it => "{it.row},{it.position} {it.reason}")
+}
+
+pub fn next_terms(months: Int, worn_at: Int = 20, plug_at: Int = 60, plug_limit: Int = 2) -> Text {
+  json.object()
+    .put("name", "Unit 2, again")
+    .object("thresholds", json.object().put("worn_at", worn_at).put("plug_at", plug_at))
+    .put("plug_limit", plug_limit)
+    .put("months", months)
+    .finish()
+}
+
+// Signs an inspection off with its work deferred, and returns the path of its next.
+pub fn follow(engineer: TestClient, path: Str, terms: Str) -> Text {
+  expect sign_off(engineer, path, defers: true).status() == 200
+  next = engineer.post("{path}/next", terms)
+  expect next.status() == 201
+  "/inspections/{next.text_at("id")}"
+}
+
+// Leaves the row of nine with a plug at position 2, and wall losses of 10, 30 and 15 around it.
+pub fn inspect_row_of_nine(engineer: TestClient, technician: TestClient) -> Text {
+  path = load_row_of_nine(engineer)
+  for (position, loss) in [(2, 70), (1, 10), (3, 30), (4, 15)] {
+    _ = probe(technician, path, 1, position, loss)
+  }
+
+  for end in End.all { expect plug_end(technician, path, 1, 2, end).status() == 201 }
+
+  path
 }

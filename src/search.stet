@@ -4,12 +4,12 @@
 part of state
 
 // What the tubes around damage are owed. Each is proved of each inspection by itself, since one
-// that an older build began may have only the first.
+// that an older build began may have only the first. The second puts them ahead of follow-ups too.
 pub type Care = in_hand | ahead_of_sample
 
 pub spec fn State.is_neglected(self, id: Str, place: Place, care: Care) -> Bool {
   tube = @tubes.row((id, place)) else return false
-  tube is :untested or (care is :ahead_of_sample and tube.reason() is some(:sample))
+  tube is :untested or (care is :ahead_of_sample and tube.reason() is some(:follow_up | :sample))
 }
 
 // The tube is damaged, or at most `steps` old plugs lead to it from one that is.

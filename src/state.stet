@@ -12,13 +12,27 @@ pub type Name = Text where 1 <= it.size <= 200
 
 pub type TubeCount = Int where 0 <= it <= layout.max_tubes
 
+pub type Months = Int where 0 <= it <= 600
+
+// The inspection that another follows, and the months in service between the two.
+pub data Previous { id: Text, months: Months }
+
 // One condenser during one shutdown. Up to `plug_limit` tubes may be plugged without approval.
 pub data Inspection {
   name: Name,
   pattern: Pattern,
   thresholds: Thresholds,
   plug_limit: TubeCount,
+  previous: Previous? = none,
   signed_off: Signature? = none,
+}
+
+pub data InspectionIndexes { previous: store.Index<Text> }
+
+pub InspectionIndexes is store.Indexes<Text, Inspection> {
+  fn add_keys(edit self, _id: Text, inspection: Inspection) {
+    if inspection.previous is some(previous) { @previous.add_unique(previous.id) }
+  }
 }
 
 // A reading that an engineer struck out, to have its tube tested again.
@@ -48,7 +62,7 @@ pub TubeIndexes is store.Indexes<TubeKey, Tube> {
 }
 
 pub type State {
-  pub inspections: store.Table<Text, Inspection> = store.Table(),
+  pub inspections: store.Table<Text, Inspection, store.InMemory, InspectionIndexes> = store.Table(),
   pub tubes: store.Table<TubeKey, Tube, store.InMemory, TubeIndexes> = store.Table(),
   pub retests: store.Table<(Text, Text), Retest> = store.Table(),  // By inspection and its own id.
 }

@@ -2,7 +2,7 @@
 import json { Json }
 
 // Why a tube is to be tested. The queue is served in this order.
-pub type Reason = retest | widening | sample
+pub type Reason = retest | widening | follow_up | sample
 pub Reason is Json
 
 // Who did something, by their account's id, and when.
@@ -99,14 +99,22 @@ pub fn Tube.reason(self) -> Reason? {
   }
 }
 
-// Returns what a tube becomes once it's wanted for this reason. One that's in the sample takes the
-// new reason, and stays with whoever holds it.
+// Returns what a tube becomes once it's wanted for this reason. Widening moves up one that's in the
+// sample or is being followed up, which stays with whoever holds it.
 pub fn Tube.wanted_for(self, reason: Reason) -> Tube {
+  moves_up = reason is :widening and @reason() is some(:follow_up | :sample)
   match self {
-    :untested | :queued(:sample) => :queued(reason)
-    :claimed(hold) if hold.reason is :sample => :claimed(Hold { ..hold, reason })
+    :untested => :queued(reason)
+    :queued(_) if moves_up => :queued(reason)
+    :claimed(hold) if moves_up => :claimed(Hold { ..hold, reason })
     else => self
   }
+}
+
+// Returns what a tube is at the start of the next shutdown.
+pub fn Tube.carried_over(self, is_wanted: Bool) -> Tube {
+  if @status() is :plugged | :plugged_earlier { return :plugged_earlier }
+  if @is_damaged() or is_wanted { :queued(:follow_up) } else { :untested }
 }
 
 pub fn Tube.reading(self) -> Reading? {

@@ -1,0 +1,117 @@
+import tasks
+import server/scenarios { TestClient, power_loss, start }
+import ./scenes {
+  claim_alone, conflict, follow, hire, inspect_row_of_nine, load_row_of_nine, next_terms, probe,
+  queue_of, sign_off, tube_list, with_server,
+}
+
+data Listed is Json { status: Text }
+
+fn statuses(client: TestClient, path: Str) -> List<Text> {
+  json.decode<List<Listed>>(client.get("{path}/tubes").json_at("items")).map(it => it.status)
+}
+
+test "a signed-off inspection is followed once, with its plugs and its worn tubes" with scenarios {
+  with_server(() => {
+    (eve, tom) = (hire("eve", :engineer), hire("tom", :technician))
+    first = inspect_row_of_nine(eve, tom)
+    terms = next_terms(18, worn_at: 40, plug_at: 50, plug_limit: 3)
+    expect conflict(eve.post("{first}/next", terms)) == "not_signed_off"
+    signed = sign_off(eve, first)
+    expect tom.post("{first}/next", terms).status() == 403
+
+    created = eve.post("{first}/next", terms)
+    expect created.status() == 201
+    expect created.body
+      == json.object()
+        .put("id", created.text_at("id"))
+        .put("name", "Unit 2, again")
+        .put("pattern", "square")
+        .put("thresholds", Thresholds { worn_at: 40, plug_at: 50 })
+        .put("plug_limit", 3)
+        .put("tubes", 9)
+        .put("months", 18)
+        .put("previous", signed.text_at("id"))
+        .finish()
+
+    power_loss()
+    start([])
+    path = "/inspections/{created.text_at("id")}"
+    expect tom.get(path).body == created.body and tom.get(first).body == signed.body
+    expect statuses(tom, path).join(" ")
+      == "untested plugged_earlier queued {"untested ".repeat(5)}plugged_earlier"
+    expect queue_of(tom, path) == ["1,3 follow_up"]
+    expect tom.get("{path}/clusters").int_at("items.size") == 0
+    expect tom.get("{path}/report").json_at("capacity_lost.percent") == "22.223"
+    expect conflict(eve.post("{first}/next", terms)) == "already_followed"
+  })
+}
+
+test "the next inspection needs each of its terms, and 0 to 600 months" with scenarios {
+  with_server(() => {
+    eve = hire("eve", :engineer)
+    path = load_row_of_nine(eve)
+    expect sign_off(eve, path).status() == 200
+    for terms in [next_terms(601), next_terms(-1), next_terms(1, worn_at: 61)] {
+      expect eve.post("{path}/next", terms).status() == 400
+    }
+
+    for field in [
+      `"name":"Unit 2, again",`,
+      `"thresholds":{"worn_at":20,"plug_at":60},`,
+      `"plug_limit":2,`,
+      `,"months":1`,
+    ] {
+      expect eve.post("{path}/next", next_terms(1).replace(field, "")).status() == 400
+    }
+
+    expect eve.post("/inspections/nothing/next", next_terms(1)).status() == 404
+    months = each(0, 600)
+    expect eve.post("{path}/next", next_terms(months)).int_at("months") == months
+  })
+}
+
+test "a follow-up comes before the sample, until a bad reading moves it up" with scenarios {
+  with_server(() => {
+    (eve, tom) = (hire("eve", :engineer), hire("tom", :technician))
+    path = follow(eve, inspect_row_of_nine(eve, tom), next_terms(18))
+    expect eve.post("{path}/sample", tube_list([(1, 1), (1, 3), (1, 4)])).int_at("added") == 2
+    expect queue_of(tom, path) == ["1,3 follow_up", "1,1 sample", "1,4 sample"]
+
+    expect probe(tom, path, 1, 4, wall_loss: 35).json_at("queued") == `[{"row":1,"position":5}]`
+    expect queue_of(tom, path) == ["1,3 widening", "1,5 widening", "1,1 sample"]
+  })
+}
+
+test "a held follow-up keeps its reason through a sample, and its holder as it moves up"
+    with scenarios {
+  with_server(() => {
+    (eve, tom) = (hire("eve", :engineer), hire("tom", :technician))
+    path = follow(eve, inspect_row_of_nine(eve, tom), next_terms(18))
+    run = claim_alone(eve, path, 1, 3)
+    expect eve.post("{path}/sample", tube_list([(1, 3), (1, 4)])).int_at("added") == 1
+    expect eve.delete("{path}/runs/{run}").status() == 204
+    expect queue_of(tom, path) == ["1,3 follow_up", "1,4 sample"]
+
+    _ = claim_alone(eve, path, 1, 3)
+    held = tom.get("{path}/tubes/1/3").body
+    _ = probe(tom, path, 1, 4, wall_loss: 35)
+    expect tom.get("{path}/tubes/1/3").body == held.replace("follow_up", "widening")
+  })
+}
+
+test "of two engineers who send next at the same moment, one is refused" with scenarios {
+  with_server(() => {
+    engineers = [hire("eve", :engineer), hire("ada", :engineer)]
+    path = load_row_of_nine(engineers[0])
+    expect sign_off(engineers[0], path).status() == 200
+
+    delay = each(0s, 1s)
+    replies = simulate(only: [], () => tasks.map_index(2, i => {
+      engineers[i].with_slow_body(delay).post("{path}/next", next_terms(18))
+    })).sorted_by(reply => reply.status())
+
+    expect replies[0].status() == 201 and conflict(replies[1]) == "already_followed"
+    expect engineers[0].get("/inspections").int_at("items.size") == 2
+  })
+}
