@@ -5,8 +5,9 @@ import server/http { Created, Reply, Request, Response }
 import server/verbs { Verbs }
 import ./access { Engineer }
 import ./inspections
+import ./layout { Place }
 import ./sign_offs
-import ./state { database, Inspection, Months, Name, Previous, State, TubeCount }
+import ./state { database, Earlier, Inspection, Months, Name, Previous, State, TubeCount }
 import ./tubes { Thresholds }
 
 pub fn add_routes(edit router: http.Router<Text>) {
@@ -41,9 +42,20 @@ pub fn begin_next(edit state: State, previous: Str, id: Str, next: NextInspectio
   })
 
   for (_, place) in state.tubes.keys_in(:under(previous)) {
-    tube = state.tube(previous, place)
-    state.tubes.insert((id, place), tube.carried_over(left_over.has(place)))
+    latest = latest_reading(state, previous, place)
+    is_worn_now = latest?.reading.wall_loss() is some(loss) and loss >= next.thresholds.worn_at
+    tube = state.tube(previous, place).carried_over(left_over.has(place) or is_worn_now)
+    state.tubes.insert((id, place), tube)
+    if latest is some(earlier) {
+      state.earlier.insert((id, place), Earlier { ..earlier, months: earlier.months + next.months })
+    }
   }
+}
+
+// A tube's reading in this inspection, or else its latest before that.
+fn latest_reading(state: State, id: Str, place: Place) -> Earlier? {
+  reading = state.tubes.get((id, place))?.reading() else return state.earlier.get((id, place))
+  Earlier { reading, inspection: id, months: 0 }
 }
 
 fn post_next(engineer: Engineer, request: Request, id: Str, next: NextInspection) -> Response {

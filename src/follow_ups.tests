@@ -1,14 +1,28 @@
 import tasks
 import server/scenarios { TestClient, power_loss, start }
 import ./scenes {
-  claim_alone, conflict, follow, hire, inspect_row_of_nine, load_row_of_nine, next_terms, probe,
-  queue_of, sign_off, tube_list, with_server,
+  claim_alone, conflict, follow, hire, inspect_again, inspect_row_of_nine, leave_work,
+  load_row_of_nine, next_terms, probe, queue_of, sign_off, tube_list, with_server,
 }
 
-data Listed is Json { status: Text }
+data Measured is Json { wall_loss: Int?, blocked: Bool, inspection: Text }
+data Listed is Json { position: Int, status: Text, earlier: Measured? }
+
+fn listed(client: TestClient, path: Str) -> List<Listed> {
+  json.decode<List<Listed>>(client.get("{path}/tubes").json_at("items"))
+}
 
 fn statuses(client: TestClient, path: Str) -> List<Text> {
-  json.decode<List<Listed>>(client.get("{path}/tubes").json_at("items")).map(it => it.status)
+  listed(client, path).map(it => it.status)
+}
+
+fn earlier_readings(client: TestClient, path: Str) -> List<Text> {
+  listed(client, path).filter_map(tube => {
+    earlier = try tube.earlier
+    expect earlier.blocked == (earlier.wall_loss is none)
+    finding = if earlier.wall_loss is some(loss) { "{loss}" } else { "blocked" }
+    "{tube.position}: {finding} in /inspections/{earlier.inspection}"
+  })
 }
 
 test "a signed-off inspection is followed once, with its plugs and its worn tubes" with scenarios {
@@ -113,5 +127,77 @@ test "of two engineers who send next at the same moment, one is refused" with sc
 
     expect replies[0].status() == 201 and conflict(replies[1]) == "already_followed"
     expect engineers[0].get("/inspections").int_at("items.size") == 2
+  })
+}
+
+test "left-over work and the latest readings are carried on until a tube is read" with scenarios {
+  with_server(() => {
+    (eve, tom) = (hire("eve", :engineer), hire("tom", :technician))
+    a = inspect_row_of_nine(eve, tom)
+    b = inspect_again(eve, tom, a)
+    expect earlier_readings(tom, a).is_empty()
+    expect earlier_readings(tom, b)
+      == ["1: 10 in {a}", "2: 70 in {a}", "3: 30 in {a}", "4: 15 in {a}"]
+
+    leave_work(eve, tom, b)
+    expect conflict(sign_off(eve, b)) == "work_left"
+    c = follow(eve, b, next_terms(12, plug_limit: 5))
+    expect tom.get("{b}/report").int_at("open_clusters") == 1
+    expect conflict(sign_off(eve, c)) == "work_left"
+    d = follow(eve, c, next_terms(0))
+
+    power_loss()
+    start([])
+    for path in [c, d] {
+      expect queue_of(tom, path) == [3, 4, 5, 6, 7].map(position => "1,{position} follow_up")
+      expect tom.get("{path}/plug-jobs").int_at("items.size") == 0
+      expect earlier_readings(tom, path) == [
+        "1: 8 in {b}",
+        "2: 70 in {a}",
+        "3: 30 in {a}",
+        "4: 35 in {b}",
+        "5: 25 in {b}",
+        "6: blocked in {b}",
+      ]
+    }
+
+    expect probe(tom, d, 1, 3, wall_loss: 50).json_at("queued") == `[{"row":1,"position":1}]`
+  })
+}
+
+test "a lower worn_at follows up a tube that was sound, however long ago" with scenarios {
+  with_server(() => {
+    eve = hire("eve", :engineer)
+    var path = inspect_row_of_nine(eve, eve)
+    for _ in 0..each(0, 2) { path = follow(eve, path, next_terms(6, worn_at: 16)) }
+
+    expect not queue_of(eve, path).has("1,4 follow_up")
+    path = follow(eve, path, next_terms(18, worn_at: 15))
+    expect queue_of(eve, path) == ["1,3 follow_up", "1,4 follow_up"]
+  })
+}
+
+test "a tube shows its earlier reading wherever it shows its status" with scenarios {
+  with_server(() => {
+    (eve, tom) = (hire("eve", :engineer), hire("tom", :technician))
+    first = inspect_row_of_nine(eve, tom)
+    expected = json.object()
+      .put("wall_loss", 30)
+      .put("blocked", false)
+      .put("by", scenes.log_in("tom").text_at("id"))
+      .put("at", tom.get("{first}/tubes/1/3").text_at("reading.at"))
+      .put("inspection", tom.get(first).text_at("id"))
+      .finish()
+
+    path = follow(eve, first, next_terms(18, plug_limit: 5))
+    expect eve.get("{path}/tubes/1/3").json_at("earlier") == expected
+    expect eve.get("{path}/tubes").json_at("items.2.earlier") == expected
+    expect eve.get("{path}/tubes?status=queued").json_at("items.0.earlier") == expected
+    expect eve.get("{path}/queue").json_at("items.0.earlier") == expected
+    expect probe(eve, path, 1, 3, wall_loss: 40).json_at("tube.earlier") == expected
+    expect eve.post("{path}/retests", `{"row":1,"position":3}`).json_at("earlier") == expected
+    _ = probe(eve, path, 1, 3, wall_loss: 80)
+    expect scenes.plug_end(eve, path, 1, 3, :inlet).json_at("earlier") == expected
+    expect eve.get("{path}/tubes/1/7").body == `{"row":1,"position":7,"status":"untested"}`
   })
 }

@@ -148,11 +148,11 @@ fn list_tubes(_: Technician, request: Request, id: Str, wanted: TubeSearch) -> P
     page = if wanted.status is some(status) {
       state.tubes
         .all_with_key(it => it.status, (id, status.name))
-        .page(wanted.from, wanted.limit, ((_, place), tube) => TubeView.of(place, tube))
+        .page(wanted.from, wanted.limit, (key, tube) => TubeView.of(state, key, tube))
     } else {
       state.tubes.all()
         .under(id)
-        .page(wanted.from, wanted.limit, ((_, place), tube) => TubeView.of(place, tube))
+        .page(wanted.from, wanted.limit, (key, tube) => TubeView.of(state, key, tube))
     }
 
     Page { items: page.items, next: page.next }
@@ -169,6 +169,6 @@ fn show_tube(
   place = Place { row, position }
   database.read(request, state => {
     _ = state.inspection(id)
-    TubeView.of(place, state.tube(id, place))
+    TubeView.at(state, id, place)
   })
 }

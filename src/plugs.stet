@@ -124,7 +124,7 @@ fn post_plug(caller: Technician, request: Request, id: Str, plug: Plug) -> Respo
   place = plug.place()
   database.write(request, caller, (state, tx) => {
     confirm(edit state, id, place, plug.end, access.signature(tx))
-    Created(TubeView.of(place, state.tube(id, place))).respond()
+    Created(TubeView.at(state, id, place)).respond()
   })
 }
 

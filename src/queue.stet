@@ -89,7 +89,7 @@ fn list(_: Technician, request: Request, id: Str, wanted: Paging) -> Page<TubeVi
   database.read(request, state => {
     _ = state.inspection(id)
     queued = state.tubes.all_by(it => it.queue).under(id)
-    page = queued.page(wanted.from, wanted.limit, ((_, place), tube) => TubeView.of(place, tube))
+    page = queued.page(wanted.from, wanted.limit, (key, tube) => TubeView.of(state, key, tube))
     Page { items: page.items, next: page.next }
   })
 }

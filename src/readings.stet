@@ -136,9 +136,6 @@ fn post_reading(caller: Technician, request: Request, id: Str, new: NewReading) 
   finding = new.finding()
   database.write(request, caller, (state, tx) => {
     queued = record(edit state, id, place, Reading { finding, signed: access.signature(tx) })
-    Created(RecordedView {
-      tube: TubeView.of(place, state.tube(id, place)),
-      queued: queued.sorted(),
-    }).respond()
+    Created(RecordedView { tube: TubeView.at(state, id, place), queued: queued.sorted() }).respond()
   })
 }

@@ -67,7 +67,7 @@ fn post_retest(engineer: Engineer, request: Request, id: Str, place: Place) -> R
   database.write(request, engineer.caller, (state, tx) => {
     access.check_engineer(tx)
     order(edit state, id, place, tx.new_id(), access.signature(tx))
-    Created(TubeView.of(place, state.tube(id, place))).respond()
+    Created(TubeView.at(state, id, place)).respond()
   })
 }
 

@@ -8,7 +8,7 @@ pub State is saved_state.Stored {
 
   fn rules(before: State, after: State, edit tx: Tx) {
     // A new table won't compile until it's listed here.
-    State { inspections: _, tubes: _, retests: _ } = after
+    State { inspections: _, tubes: _, retests: _, earlier: _ } = after
     is_engineer = access.is_engineer(tx.role)
 
     terms = after.inspections.all_changes(before.inspections, (_, was, now) => {
@@ -48,6 +48,13 @@ pub State is saved_state.Stored {
 
     kept_places = tx.keeps_rule("a layout never changes once it's loaded", places)
     proved require kept_places
+
+    history = after.earlier.all_changes(before.earlier, ((id, _), _, _) => {
+      not before.inspections.has(id) and after.inspections.get(id)?.previous is not none
+    })
+
+    kept_history = tx.keeps_rule("earlier readings are fixed as a next inspection begins", history)
+    proved require kept_history
 
     holds = all_edits(before, after, (_, was, now) => respects_hold(tx, was, now))
     kept_holds = tx.keeps_rule("a tube has one holder, who alone reports on it", holds)

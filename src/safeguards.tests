@@ -306,3 +306,26 @@ test "the next inspection has the pattern and tubes of one that's signed off" {
   expect not may_follow(:untested, [:untested], pattern: :odd_rows_shifted)
   expect not may_follow(:untested, [:untested], signed_off: none)
 }
+
+test "earlier readings are fixed as a next inspection begins" {
+  earlier = Earlier { reading: loss_of(5), inspection: "first", months: 12 }
+  var before = unit_of([], by_tom)
+  before.earlier.insert(key_at(1), earlier)
+  expect not may_change(before, :admin, it => it.earlier.remove(key_at(1)))
+  expect not may_change(before, :admin, it => {
+    it.earlier.put(key_at(each(1, 2)), Earlier { ..earlier, months: 13 })
+  })
+
+  previous = each(none, some(Previous { id: "unit", months: 0 }))
+  is_allowed = may_change(before, :admin, it => {
+    it.inspections.insert("next", Inspection {
+      ..it.inspection("unit"),
+      previous,
+      signed_off: none,
+    })
+
+    it.earlier.insert(("next", key_at(1).1), earlier)
+  })
+
+  expect is_allowed == (previous is not none)
+}

@@ -132,3 +132,22 @@ pub fn inspect_row_of_nine(engineer: TestClient, technician: TestClient) -> Text
 
   path
 }
+
+// Follows `inspect_row_of_nine` after 18 months, and finds positions 3 to 5 worn.
+pub fn inspect_again(engineer: TestClient, technician: TestClient, first: Str) -> Text {
+  path = follow(engineer, first, next_terms(18))
+  expect engineer.post("{path}/sample", tube_list([(1, 1), (1, 3), (1, 4)])).status() == 200
+  for (position, loss) in [(4, 35), (3, 44), (5, 25), (1, 8)] {
+    _ = probe(technician, path, 1, position, loss)
+  }
+
+  path
+}
+
+// Goes on from `inspect_again`, leaving position 6 awaiting approval and position 3 a retest.
+pub fn leave_work(engineer: TestClient, technician: TestClient, path: Str) {
+  _ = claim_alone(technician, path, 1, 6)
+  blocked = technician.post("{path}/readings", `{"row":1,"position":6,"blocked":true}`)
+  expect blocked.text_at("tube.status") == "awaiting_approval"
+  expect engineer.post("{path}/retests", place_json(1, 3).finish()).status() == 201
+}

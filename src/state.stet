@@ -38,6 +38,10 @@ pub InspectionIndexes is store.Indexes<Text, Inspection> {
 // A reading that an engineer struck out, to have its tube tested again.
 pub data Retest { place: Place, struck: Reading, signed: Signature }
 
+// A tube's latest reading in the inspections that led to this one, with the id of the one that took
+// it and all the months in service since. Those are signed off, so this copy can't go stale.
+pub data Earlier { reading: Reading, inspection: Text, months: Size }
+
 // An inspection's id, and a place in its layout.
 pub type TubeKey = (Text, Place)
 
@@ -65,6 +69,7 @@ pub type State {
   pub inspections: store.Table<Text, Inspection, store.InMemory, InspectionIndexes> = store.Table(),
   pub tubes: store.Table<TubeKey, Tube, store.InMemory, TubeIndexes> = store.Table(),
   pub retests: store.Table<(Text, Text), Retest> = store.Table(),  // By inspection and its own id.
+  pub earlier: store.Table<TubeKey, Earlier> = store.Table(),
 }
 
 pub State is store.Tables

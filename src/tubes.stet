@@ -17,6 +17,10 @@ pub type Finding = wall_loss(Percent) | blocked
 
 pub data Reading { finding: Finding, signed: Signature }
 
+pub fn Reading.wall_loss(self) -> Percent? {
+  if @finding is :wall_loss(loss) { loss } else { none }
+}
+
 // The wall loss from which a tube is worn, and from which it's condemned to be plugged.
 pub data Thresholds is Json { worn_at: Percent, plug_at: Percent }
   where 0 < worn_at <= plug_at, "needs 0 < `worn_at` <= `plug_at`"

@@ -1,6 +1,8 @@
 // How a tube is shown to clients.
+import format { Flat }
 import json { Json }
 import ./layout { Place }
+import ./state { Earlier, State, TubeKey }
 import ./tubes { Reading, Reason, Signature, Status, Tube }
 
 pub data ReadingView is Json { wall_loss: Int?, blocked: Bool, by: Text, at: Moment }
@@ -11,6 +13,12 @@ pub fn ReadingView.of(reading: Reading) -> ReadingView {
     :wall_loss(loss) => ReadingView { wall_loss: loss, blocked: false, by, at }
     :blocked => ReadingView { wall_loss: none, blocked: true, by, at }
   }
+}
+
+pub data EarlierView is Json { reading: Flat<ReadingView>, inspection: Text }
+
+fn EarlierView.of(earlier: Earlier) -> EarlierView {
+  EarlierView { reading: Flat(ReadingView.of(earlier.reading)), inspection: earlier.inspection }
 }
 
 // A field that doesn't apply to the tube's status is left out.
@@ -25,10 +33,13 @@ pub data TubeView is Json {
   approved: Signature? = none,
   inlet: Signature? = none,
   outlet: Signature? = none,
+  earlier: EarlierView?,
 }
 
-pub fn TubeView.of(place: Place, tube: Tube) -> TubeView {
-  view = TubeView { row: place.row, position: place.position, status: tube.status() }
+pub fn TubeView.of(state: State, key: TubeKey, tube: Tube) -> TubeView {
+  Place { row, position } = key.1
+  earlier = state.earlier.get(key).map(EarlierView.of)
+  view = TubeView { row, position, status: tube.status(), earlier }
   match tube {
     :untested | :plugged_earlier => view
     :queued(reason) => TubeView { ..view, reason }
@@ -42,4 +53,8 @@ pub fn TubeView.of(place: Place, tube: Tube) -> TubeView {
       outlet: plugging.outlet,
     }
   }
+}
+
+pub fn TubeView.at(state: State, id: Str, place: Place) -> TubeView {
+  TubeView.of(state, (id, place), state.tube(id, place))
 }
