@@ -19,6 +19,7 @@ import ./reports
 import ./retests
 import ./sign_offs
 import ./state { database }
+import ./wear
 
 // Whichever route confirms a plug, it's at the inspection, row, position and end that were sent.
 claim before plugs.confirm(_, id, place, end, _) inside http.run_route {
@@ -43,6 +44,7 @@ fn add_routes(edit router: http.Router<Text>) {
   reports.add_routes(edit router)
   sign_offs.add_routes(edit router)
   follow_ups.add_routes(edit router)
+  wear.add_routes(edit router)
   router.health("/healthz", () => true)
 }
 
