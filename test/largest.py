@@ -21,13 +21,14 @@ def start():
     return server
 
 
-def call(token, path, body=None):
+def call(token, path, body=None, method=None):
     headers = {"Content-Type": "application/json"}
     if token:
         headers["Authorization"] = f"Bearer {token}"
     data = None if body is None else json.dumps(body).encode()
     began = time.monotonic()
-    with opener.open(urllib.request.Request(os.environ["URL"] + path, data, headers)) as reply:
+    request = urllib.request.Request(os.environ["URL"] + path, data, headers, method=method)
+    with opener.open(request) as reply:
         text = reply.read()
     if (seconds := time.monotonic() - began) > 0.1:
         print(f"{seconds:.2f} s for {path}")
@@ -38,8 +39,8 @@ def log_in(name):
     return call(None, "/login", {"name": name, "password": PASSWORD})["token"]
 
 
-def hire(admin, name):
-    call(admin, "/people", {"name": name, "password": PASSWORD, "role": "technician"})
+def hire(admin, name, role="technician"):
+    call(admin, "/people", {"name": name, "password": PASSWORD, "role": role})
     return log_in(name)
 
 
@@ -105,14 +106,61 @@ def widen_everywhere(admin, sample):
     path = load(admin, comb)
     tube = {"row": 2, "position": 2}
     call(admin, f"{path}/sample", {"tubes": sample or [tube]})
-    call(admin, f"{path}/runs", {"max_tubes": 500})
+    run = call(admin, f"{path}/runs", {"max_tubes": 500})
     queued = call(admin, f"{path}/readings", {**tube, "blocked": True})["queued"]
     edge = call(admin, f"{path}/clusters")["items"][0]["untested_edge"]
     assert len(edge) == 100_000 - len(comb) - 1
     assert queued == ([] if sample else edge)
     last = call(admin, f"{path}/tubes/{edge[-1]['row']}/{edge[-1]['position']}")
     assert last["reason"] == "widening"
+    if sample:
+        call(admin, f"{path}/runs/{run['id']}", method="DELETE")
     return path
+
+
+def next_terms(months):
+    thresholds = {"worn_at": 20, "plug_at": 60}
+    return {"name": "Unit 1, again", "thresholds": thresholds, "plug_limit": 100, "months": months}
+
+
+def at_once(*calls):
+    """Returns each call's reply, or the code of its 409."""
+    def attempt(arguments):
+        try:
+            return call(*arguments)
+        except urllib.error.HTTPError as refusal:
+            assert refusal.code == 409, refusal.read()
+            return json.load(refusal)["error"]
+
+    with ThreadPoolExecutor(len(calls)) as pool:
+        return list(pool.map(attempt, calls))
+
+
+def race_to_the_next(admin):
+    tom, eve = hire(admin, "tom"), hire(admin, "eve", "engineer")
+    path = load(eve, [])
+    call(eve, f"{path}/sample", {"tubes": PLACES[:1]})
+    run, signed = at_once((tom, f"{path}/runs", {}), (eve, f"{path}/sign-off", {}))
+    if run != "signed_off":
+        assert signed == "unfinished"
+        call(tom, f"{path}/readings", {**run["tubes"][0], "wall_loss": 0})
+        signed = call(eve, f"{path}/sign-off", {})
+    assert signed["signed_off"]["by"]
+
+    replies = at_once(*[(engineer, f"{path}/next", next_terms(12)) for engineer in (admin, eve)])
+    replies.remove("already_followed")
+    assert replies[0]["tubes"] == 100_000
+    return f"/inspections/{replies[0]['id']}"
+
+
+def defer_everything(admin, path):
+    assert at_once((admin, f"{path}/sign-off", {})) == ["work_left"]
+    call(admin, f"{path}/sign-off", {"defer": True})
+    following = "/inspections/" + call(admin, f"{path}/next", next_terms(12))["id"]
+    was, now = (call(admin, f"{it}/report")["by_status"] for it in (path, following))
+    assert now["plugged_earlier"] == was["plugged_earlier"]
+    assert now["queued"] == 100_000 - was["plugged_earlier"]
+    return following
 
 
 server = start()
@@ -120,6 +168,7 @@ try:
     admin = log_in("root")
     paths = [ring_a_patch(admin), sample_everything(admin)]
     paths += [widen_everywhere(admin, sample) for sample in ([], PLACES)]
+    paths += [defer_everything(admin, paths[-1]), race_to_the_next(admin)]
     reports = [call(admin, f"{path}/report") for path in paths]
 
     server.kill()
