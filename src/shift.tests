@@ -1,8 +1,8 @@
-// A shift's work on one row of tubes, done through the routes and compared after each request with
-// a plain model of NOTES.md. It covers what proofs can't see: the replies, and power failures.
+// Shifts of work on one row of tubes, done through the routes and compared after each request with
+// a plain model of the rules. It covers what proofs can't see: the replies, and power failures.
 import json { Json }
-import server/scenarios { TestClient, power_loss, start, wait }
-import ./scenes { hire, place_json, tube_list, with_server }
+import server/scenarios { Reply, TestClient, power_loss, start, wait }
+import ./scenes { conflict, hire, next_terms, place_json, sign_off, tube_list, with_server }
 
 const row_json = """
   \{"name":"Unit","pattern":"square","thresholds":\{"worn_at":20,"plug_at":60},"plug_limit":2,
@@ -34,6 +34,7 @@ type Step =
 // What a reply says about a tube. The model keeps the same.
 data Signed is Json { by: Text }
 data Measured is Json { wall_loss: Int, by: Text }
+data Recalled is Json { wall_loss: Int, by: Text, inspection: Text }
 
 data Shown is Json {
   position: Int,
@@ -45,11 +46,23 @@ data Shown is Json {
   approved: Signed? = none,
   inlet: Signed? = none,
   outlet: Signed? = none,
+  earlier: Recalled? = none,
 }
 
 data Struck is Json { position: Int, struck: Measured, ordered: Signed }
 data Job is Json { position: Int, end: Text }
 data Account is Json { id: Text, name: Text }
+data Risk is Json { position: Int, wall_loss: Int, projected_loss: Int }
+data Advice is Json { items: List<Risk>, unrated: Int }
+
+// An inspection that has been followed, after this many months.
+data Past { id: Text, tubes: List<Shown>, report: Text, months: Int }
+
+table Terms | worn_at: Int | plug_at: Int | plug_limit: Int {
+  usual     | 20           | 60           | 2
+  strict    | 19           | 20           | 0
+  lax       | 21           | 100          | 3
+}
 
 type Shift {
   path: Text,
@@ -59,6 +72,9 @@ type Shift {
   struck: List<Struck> = [],
   // The tubes that await approval, in the order that they were condemned.
   waiting: List<Position> = [],
+  terms: Terms = :usual,
+  is_signed_off: Bool = false,
+  past: List<Past> = [],
 }
 
 fn items<T: Json + Owned>(client: TestClient, path: Str) -> List<T> {
@@ -89,6 +105,11 @@ fn Shift.signed(self, person: Person) -> Signed { Signed { by: @ids[Int(person)]
 
 fn Shift.count(self, statuses: [Str]) -> Int { @tubes.count(tube => statuses.has(tube.status)) }
 
+fn Shift.comes_too_late(self, reply: Reply) -> Bool {
+  if @is_signed_off { expect conflict(reply) == "signed_off" }
+  @is_signed_off
+}
+
 // Sends a request, and returns whether the model allows it, which the server has to agree with.
 fn Shift.sends(
   self,
@@ -98,8 +119,9 @@ fn Shift.sends(
   is_allowed: Bool,
   success: Int = 201,
 ) -> Bool {
-  expect @clients[Int(person)].post("{@path}/{route}", body).status()
-    == if is_allowed { success } else { 409 }
+  reply = @clients[Int(person)].post("{@path}/{route}", body)
+  if @comes_too_late(reply) { return false }
+  expect reply.status() == if is_allowed { success } else { 409 }
   is_allowed
 }
 
@@ -112,6 +134,7 @@ fn Shift.enqueue(edit self, position: Int, reason: Str) {
 fn Shift.claim_tube(edit self, person: Person, position: Position) {
   wanted = json.object().put("max_tubes", 1).object("start", place_json(2, position)).finish()
   reply = @clients[Int(person)].post("{@path}/runs", wanted)
+  if @comes_too_late(reply) { return }
   tube = @tubes[position - 1]
   expect reply.status() == if tube.status == "queued" { 201 } else { 409 }
   if tube.status == "queued" {
@@ -141,23 +164,30 @@ fn Shift.report(edit self, person: Person, position: Position, wear: Wear) {
     return
   }
 
-  status = match wear {
-    :light => "sound"
-    :heavy => "worn"
-    :severe | :holed => "awaiting_approval"
+  status = if wear.loss < @terms.worn_at {
+    "sound"
+  } else if wear.loss < @terms.plug_at {
+    "worn"
+  } else {
+    "awaiting_approval"
   }
 
   reading = Measured { wall_loss: wear.loss, by: @signed(person).by }
   @tubes[position - 1] = Shown { position, status, reading }
   if status == "awaiting_approval" { @waiting.push(position) }
-  if wear is :light { return }
+  if status == "sound" { return }
 
-  // Positions 1 and 3 are neighbors through the old plug.
-  for (a, b) in [(1, 3), (3, 1), (3, 4), (4, 3)] {
-    if a != position { continue }
-    @enqueue(b, "widening")
-    if @tubes[b - 1].reason == "sample" { @tubes[b - 1].reason = "widening" }
+  for near in 1..=4 {
+    if not @are_neighbors(position, near) { continue }
+    @enqueue(near, "widening")
+    edit tube = @tubes[near - 1]
+    if tube.reason == "sample" or tube.reason == "follow_up" { tube.reason = "widening" }
   }
+}
+
+// Only old plugs lie between them.
+fn Shift.are_neighbors(self, a: Int, b: Int) -> Bool {
+  a != b and @tubes[min(a, b)..max(a, b) - 1].all(tube => tube.status == "plugged_earlier")
 }
 
 fn Shift.retest(edit self, position: Position) {
@@ -209,7 +239,7 @@ fn Shift.plug(edit self, person: Person, position: Position, side: Side) {
 fn Shift.fill_room(edit self) {
   @waiting = @waiting.filter(position => @tubes[position - 1].status == "awaiting_approval")
   while not @waiting.is_empty()
-      and @count(["to_plug", "half_plugged", "plugged", "plugged_earlier"]) < 2 {
+      and @count(["to_plug", "half_plugged", "plugged", "plugged_earlier"]) < @terms.plug_limit {
     position = @waiting.remove(0)
     @tubes[position - 1].status = "to_plug"
   }
@@ -218,8 +248,9 @@ fn Shift.fill_room(edit self) {
 fn Shift.apply(edit self, step: Step) {
   match step {
     :sample(position) => {
-      _ = @sends(:eve, "sample", tube_list([(2, position)]), true, 200)
-      @enqueue(position, "sample")
+      if @sends(:eve, "sample", tube_list([(2, position)]), true, 200) {
+        @enqueue(position, "sample")
+      }
     }
     :claim_tube(person, position) => @claim_tube(person, position)
     :release(person, position) => @release(person, position)
@@ -239,11 +270,29 @@ fn Shift.apply(edit self, step: Step) {
   }
 }
 
+// Looks back for a tube's latest reading, and adds up the months on the way.
+fn Shift.earlier(self, position: Int) -> (Recalled, Int)? {
+  var months = 0
+  for past in reverse @past {
+    months += past.months
+    Measured { wall_loss, by } = past.tubes[position - 1].reading else continue
+    return (Recalled { wall_loss, by, inspection: past.id }, months)
+  }
+
+  none
+}
+
+fn Shift.shown(self) -> List<Shown> {
+  @tubes.map(tube => Shown { ..tube, earlier: @earlier(tube.position).map(found => found.0) })
+}
+
 fn Shift.compare(self) {
   tom = @clients[Int(Person.tom)]
-  expect items<Shown>(tom, "{@path}/tubes") == @tubes
-  expect items<Shown>(tom, "{@path}/queue") == ["retest", "widening", "sample"].flat_map(reason => {
-    @tubes.filter(tube => tube.status == "queued" and tube.reason == reason)
+  tubes = @shown()
+  expect items<Shown>(tom, "{@path}/tubes") == tubes
+  reasons = ["retest", "widening", "follow_up", "sample"]
+  expect items<Shown>(tom, "{@path}/queue") == reasons.flat_map(reason => {
+    tubes.filter(tube => tube.status == "queued" and tube.reason == reason)
   })
 
   expect items<Job>(tom, "{@path}/plug-jobs") == @jobs()
@@ -259,19 +308,22 @@ fn Shift.compare(self) {
   expect report.int_at("capacity_lost.tubes") == @count(["plugged", "plugged_earlier"])
 }
 
+fn Shift.work(edit self, steps: [Step]) {
+  for step in steps {
+    wait(1s)
+    @apply(step)
+    @fill_room()
+    @compare()
+  }
+}
+
 // A second inspection of the same tubes has to be left as it was.
 fn work_shift(steps: [Step]) {
   with_server(() => {
     var shift = Shift.begin()
     (eve, untouched) = (shift.clients[0], copy shift.tubes)
     other = "/inspections/{eve.post("/inspections", row_json).text_at("id")}"
-    for step in steps {
-      wait(1s)
-      shift.apply(step)
-      shift.fill_room()
-      shift.compare()
-    }
-
+    shift.work(steps)
     expect items<Shown>(eve, "{other}/tubes") == untouched
     expect items<Struck>(eve, "{other}/retests").is_empty()
   })
@@ -337,4 +389,121 @@ test "a shift that finds damage beside the sample and a retest agrees with the m
 test "any shift agrees with the model" (steps: [Step; 24]) with scenarios {
   set_time_limit(120s)
   work_shift(steps)
+}
+
+fn Shift.is_left_over(self, tube: Shown) -> Bool {
+  is_on_edge = tube.reading is none and tube.status != "plugged_earlier" and @tubes.any(other => {
+    other.reading is not none
+      and other.status != "sound"
+      and @are_neighbors(tube.position, other.position)
+  })
+
+  tube.status == "awaiting_approval"
+    or is_on_edge
+    or (tube.status == "queued" and tube.reason != "sample")
+}
+
+fn Shift.try_signing_off(edit self) {
+  for defers in [false, true] {
+    reply = sign_off(@clients[Int(Person.eve)], @path, defers)
+    if @comes_too_late(reply) { continue }
+    if @count(["claimed", "to_plug", "half_plugged"]) > 0 {
+      expect conflict(reply) == "unfinished"
+    } else if not defers and @tubes.any(tube => @is_left_over(tube)) {
+      expect conflict(reply) == "work_left"
+    } else {
+      expect reply.status() == 200
+      @is_signed_off = true
+    }
+  }
+}
+
+// Releases every run, and confirms every plugging job.
+fn Shift.finish(edit self) {
+  for position in 1..=4 { @release(:eve, position) }
+
+  for job in @jobs() {
+    @plug(:tom, job.position, if job.end == "inlet" { :inlet } else { :outlet })
+  }
+}
+
+fn Shift.begin_next(edit self, terms: Terms, months: Int) {
+  eve = @clients[Int(Person.eve)]
+  report = eve.get("{@path}/report").body
+  reply =
+    eve.post("{@path}/next", next_terms(months, terms.worn_at, terms.plug_at, terms.plug_limit))
+  @past.push(Past { id: @path.trim_prefix("/inspections/"), tubes: @shown(), report, months })
+  tubes = @tubes.map(tube => {
+    position = tube.position
+    was_thin = @earlier(position) is some((earlier, _)) and earlier.wall_loss >= terms.worn_at
+    if tube.status == "plugged" or tube.status == "plugged_earlier" {
+      Shown { position, status: "plugged_earlier" }
+    } else if tube.status == "worn" or @is_left_over(tube) or was_thin {
+      Shown { position, status: "queued", reason: "follow_up" }
+    } else {
+      Shown { position, status: "untested" }
+    }
+  })
+
+  path = "/inspections/{reply.text_at("id")}"
+  self = Shift { path, clients: @clients, ids: @ids, tubes, terms, past: @past }
+}
+
+// It counts down through the projections, so it neither divides nor sorts.
+fn Shift.advice(self, ahead: Int) -> Advice {
+  var risks = List<Risk>()
+  for projected_loss in reverse @terms.plug_at..101 {
+    for tube in @tubes.filter(it => it.status == "sound" or it.status == "worn") {
+      (earlier, months) = @earlier(tube.position) else continue
+      wall_loss = tube.reading?.wall_loss else panic("it has been read")
+      gets_there =
+        (wall_loss - earlier.wall_loss) * ahead > (projected_loss - 1 - wall_loss) * months
+      if months > 0 and gets_there and risks.all(it => it.position != tube.position) {
+        risks.push(Risk { position: tube.position, wall_loss, projected_loss })
+      }
+    }
+  }
+
+  unrated =
+    @tubes.count(tube => tube.status == "worn" and @earlier(tube.position) is none | some((_, 0)))
+  Advice { items: risks, unrated }
+}
+
+type Gap = Int where 0 <= it <= 7
+type Ahead = Int where 1 <= it <= 600
+
+// Its probes come first, so that there's something to carry on. `late` is sent after sign-off.
+data Shutdown {
+  probes: [(Position, Wear); 2],
+  steps: [Step; 3],
+  ahead: Ahead,
+  late: Step,
+  next_terms: Terms,
+  months: Gap,
+}
+
+test "any series of shutdowns agrees with the model" (shutdowns: [Shutdown; 4]) with scenarios {
+  set_time_limit(120s)
+  with_server(() => {
+    var shift = Shift.begin()
+    tom = shift.clients[Int(Person.tom)]
+    for shutdown in shutdowns {
+      shift.work(shutdown.probes.map(((position, wear)) => Step.probe(:tom, position, wear)))
+      shift.work(shutdown.steps)
+      advice = tom.get("{shift.path}/at-risk?months={shutdown.ahead}")
+      expect json.decode<Advice>(advice.body) == shift.advice(shutdown.ahead)
+
+      shift.try_signing_off()
+      shift.finish()
+      shift.try_signing_off()
+      shift.work([shutdown.late])
+      shift.begin_next(shutdown.next_terms, shutdown.months)
+      shift.compare()
+    }
+
+    for past in shift.past {
+      expect items<Shown>(tom, "/inspections/{past.id}/tubes") == past.tubes
+      expect tom.get("/inspections/{past.id}/report").body == past.report
+    }
+  })
 }
