@@ -29,12 +29,13 @@ pub State is saved_state.Stored {
     kept_frozen = tx.keeps_rule("a signed-off inspection's tubes never change", frozen)
     proved require kept_frozen
 
-    follows = after.inspections.all_changes(before.inspections, (id, was, now) => {
-      was is not none or (now is some(added) and follows_previous(before, after, id, added))
-    })
+    sheets = all_next(before, after, (previous, id) => is_same_sheet(before, after, previous, id))
+    kept_sheets = tx.keeps_rule("the next inspection has a signed-off one's layout", sheets)
+    proved require kept_sheets
 
-    kept_follows = tx.keeps_rule("the next inspection loses no plug and no work", follows)
-    proved require kept_follows
+    carried = all_next(before, after, (previous, id) => carries_all(before, after, previous, id))
+    kept_carried = tx.keeps_rule("the next inspection loses no plug and no work", carried)
+    proved require kept_carried
 
     retests = after.retests.all_changes(before.retests, (_, was, _) => was is none and is_engineer)
     kept_retests = tx.keeps_rule("an engineer orders a retest, and it stays on record", retests)
@@ -141,19 +142,33 @@ fn keeps_terms(tx: Tx, was: Inspection?, now: Inspection?) -> Bool {
   is_signed_now(tx, signed) and was == Inspection { ..later, signed_off: none }
 }
 
-fn follows_previous(before: State, after: State, id: Str, added: Inspection) -> Bool {
-  previous = added.previous else return true
-  before.is_signed_off(previous.id)
-    and before.inspections.get(previous.id)?.pattern == added.pattern
-    and before.tubes.keys_in(:under(previous.id)).all(key => {
-      before.tubes.get(key) is some(was)
-        and after.tubes.get((id, key.1)) is some(now)
-        and carries_on(was, now)
+// Tests each new inspection that follows another, given the previous one's id and then its own.
+inline fn all_next(before: State, after: State, rule: fn(Str, Str) -> Bool) -> Bool {
+  after.inspections.all_changes(before.inspections, (id, was, now) => {
+    previous = now?.previous else return true
+    was is not none or rule(previous.id, id)
+  })
+}
+
+// It has no tube that the previous one lacks. `carries_all` sees that none is missing.
+fn is_same_sheet(before: State, after: State, previous: Str, id: Str) -> Bool {
+  before.is_signed_off(previous)
+    and before.inspections.get(previous)?.pattern == after.inspections.get(id)?.pattern
+    and after.tubes.all_changes(before.tubes, (key, _, _) => {
+      key.0 != id or before.tubes.has((previous, key.1))
     })
 }
 
+fn carries_all(before: State, after: State, previous: Str, id: Str) -> Bool {
+  before.tubes.keys_in(:under(previous)).all(key => {
+    before.tubes.get(key) is some(was)
+      and after.tubes.get((id, key.1)) is some(now)
+      and carries_on(was, now)
+  })
+}
+
 // This doesn't call `Tube.carried_over`, so that a mistake there can't pass here too.
-fn carries_on(was: Tube, now: Tube) -> Bool {
+pub fn carries_on(was: Tube, now: Tube) -> Bool {
   if was is :plugged_earlier or plug_count(was) == 2 { return now is :plugged_earlier }
 
   is_owed_reading = was is :worn(_) | :condemned(_, _) | :queued(:retest | :widening | :follow_up)

@@ -4,11 +4,11 @@ import json { Json }
 import server/http { Request, Response }
 import server/verbs { Verbs }
 import ./access { Engineer }
-import ./clusters
+import ./clusters { Cluster }
 import ./inspections
 import ./layout { Place }
 import ./state { database, Inspection, State }
-import ./tubes { Signature }
+import ./tubes { Signature, Status }
 
 pub fn add_routes(edit router: http.Router<Text>) {
   router.with(
@@ -17,18 +17,40 @@ pub fn add_routes(edit router: http.Router<Text>) {
   )
 }
 
-// The tubes that await approval, are on an untested edge, or are queued for more than the sample.
+pub spec fn is_left_over(state: State, id: Str, found: [Cluster], place: Place) -> Bool {
+  state.tubes.row((id, place))?.status() == Status.awaiting_approval
+    or state.tubes.row((id, place)) is some(:queued(:retest | :widening | :follow_up))
+    or any cluster in found { cluster.untested_edge.has(place) }
+}
+
 pub fn left_over(state: State, id: Str) -> Set<Place> {
+  claim succeeds == state.inspections.has(id)
+  claim if succeeds and clusters.find_all(state, id) returns found {
+    every place: Place { result.has(place) == is_left_over(state, id, found, place) }
+  }
+
   var places = Set.of(state.places_with(id, :awaiting_approval))
-  places.extend(state.places_with(id, :queued)
-    .filter(place => { state.tubes.get((id, place)) is not some(:queued(:sample)) }))
+  queued = state.places_with(id, :queued)
+  places.extend(queued.filter(place => state.tubes.get((id, place)) is not some(:queued(:sample))))
 
   // An older build may have left part of an edge in the sample.
-  places.extend(clusters.find_all(state, id).flat_map(cluster => cluster.untested_edge))
+  for cluster in clusters.find_all(state, id) { places.extend(cluster.untested_edge) }
+
   places
 }
 
 pub fn sign_off(edit state: State, id: Str, defers: Bool, signed: Signature) {
+  claim if clusters.find_all(old state, id) returns found {
+    succeeds
+      == ((old state).is_under_way(id) and every place: Place {
+        (old state).tubes.row((id, place))?.status()
+            is not some(:claimed | :to_plug | :half_plugged)
+          and (defers or not is_left_over(old state, id, found, place))
+      })
+  }
+
+  claim if succeeds { state.inspections.row(id)?.signed_off == signed }
+
   state.check_not_signed_off(id)
   inspection = state.inspection(id)
   if state.has_unfinished_work(id) {

@@ -136,6 +136,11 @@ pub fn State.count_cleared(self, id: Str) -> Int {
 }
 
 pub fn State.has_unfinished_work(self, id: Str) -> Bool {
+  // The route and the rule on sign-off share this test too.
+  claim result == any place: Place {
+    @tubes.row((id, place))?.status() is some(:claimed | :to_plug | :half_plugged)
+  }
+
   @count(id, :claimed) > 0 or @count(id, :to_plug) > 0 or @count(id, :half_plugged) > 0
 }
 

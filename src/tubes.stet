@@ -115,7 +115,7 @@ pub fn Tube.wanted_for(self, reason: Reason) -> Tube {
   }
 }
 
-// Returns what a tube is at the start of the next shutdown.
+// Returns what a tube is at the start of the next shutdown. Unplugged damage is always followed up.
 pub fn Tube.carried_over(self, is_wanted: Bool) -> Tube {
   if @status() is :plugged | :plugged_earlier { return :plugged_earlier }
   if @is_damaged() or is_wanted { :queued(:follow_up) } else { :untested }
