@@ -482,8 +482,7 @@ data Shutdown {
   months: Gap,
 }
 
-test "any series of shutdowns agrees with the model" (shutdowns: [Shutdown; 4]) with scenarios {
-  set_time_limit(120s)
+fn work_shutdowns(shutdowns: [Shutdown]) {
   with_server(() => {
     var shift = Shift.begin()
     tom = shift.clients[Int(Person.tom)]
@@ -506,4 +505,28 @@ test "any series of shutdowns agrees with the model" (shutdowns: [Shutdown; 4]) 
       expect tom.get("/inspections/{past.id}/report").body == past.report
     }
   })
+}
+
+test "a series with wear across a shutdown that read nothing agrees with the model" with scenarios {
+  first = Shutdown {
+    probes: [(1, :light), (3, :heavy)],
+    steps: [:sample(4), :claim_tube(:una, 4), :cut_power],
+    ahead: 7,
+    late: :probe(:tom, 4, :holed),
+    next_terms: :lax,
+    months: 3,
+  }
+
+  // That's the old plug.
+  idle = Shutdown { ..first, probes: [(2, :light), (2, :light)], months: 4 }
+  work_shutdowns([
+    first,
+    idle,
+    Shutdown { ..first, probes: [(1, :severe), (3, :severe)], ahead: each(6, 7) },
+  ])
+}
+
+test "any series of shutdowns agrees with the model" (shutdowns: [Shutdown; 4]) with scenarios {
+  set_time_limit(120s)
+  work_shutdowns(shutdowns)
 }
