@@ -136,8 +136,9 @@ pub fn claim_run(
   for place in places {
     invariant every key: TubeKey {
       state.tubes.row(key) == (old state).tubes.row(key)
-        or ((old state).tubes.row(key) is some(:queued(_))
+        or ((old state).tubes.row(key) is some(:queued(reason))
           and state.tubes.row(key) is some(:claimed(hold))
+          and hold.reason == reason
           and hold.signed == signed)
     }
 
