@@ -1,7 +1,8 @@
 # Notes
 
 ## Open questions
-None.
+- Should a mistyped `next` be correctable? Today it isn't: an inspection has one next for good, and
+  wrong `months` skew every rate that spans them.
 
 ## Rules that must always hold
 1. A cluster is closed only when every tube that borders it has tested sound.
@@ -32,8 +33,8 @@ None.
   releases them.
 - A lost password can't be reset.
 - An inspection can't be corrected or deleted: its layout, thresholds and limit are fixed. Nothing
-  limits their number, and the largest takes about 4 MB of memory for good. A full server refuses new
-  data until it's given more memory.
+  limits their number, and the largest takes about 4 MB of memory for good, or up to about 20 MB with
+  earlier readings. A full server refuses new data until it's given more memory.
 - Rows and positions run from 1 to 10,000, and a tube has the same numbers at both ends. A position is
   a column of the whole sheet.
 - Diagonal tubes border each other on a square pattern.
@@ -70,8 +71,7 @@ None.
   around it. By itself it starts no cluster.
 - Capacity lost is the share of tubes that are plugged, old plugs included. A blocked or half-plugged
   tube counts only in the forecast.
-- Any engineer may sign off or follow any inspection. Neither can be undone, so an inspection has one
-  next for good, even if its terms or its `months` were mistyped.
+- Any engineer may sign off or follow any inspection. Neither can be undone.
 - A signed-off inspection still shows its queue, though nobody can claim from it. A well-formed write
   to it gets `signed_off` even if it names a tube or a run that doesn't exist, or no tubes at all.
 - A write that's repeated with its `Idempotency-Key` gets its first reply, even after sign-off.

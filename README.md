@@ -2,8 +2,8 @@
 
 An HTTP service that keeps the testing queue for a power station's condenser. Each bad reading
 queues the tubes around it, ahead of the sample, until the damage is ringed by sound ones. The worst
-tubes get a plugging job at each end. [NOTES.md](NOTES.md) has the decisions that [SPEC.md](SPEC.md)
-left open.
+tubes get a plugging job at each end. Once a shutdown is signed off, the next begins from what it
+found. [NOTES.md](NOTES.md) has the decisions that [SPEC.md](SPEC.md) left open.
 
 ## Running it
 
@@ -43,6 +43,32 @@ percentage. A tube is worn from `worn_at`, and condemned from `plug_at` or if it
 In a layout, a position is a column of the whole sheet. Drawings that number each row from 1 must be
 converted, or the search goes to the wrong neighbors.
 
+## From one shutdown to the next
+
+```sh
+api $UNIT/sign-off --json '{"defer":true}'  # leaves the six neighbors for next time
+NEXT=/inspections/$(api $UNIT/next --json '{
+  "name": "Unit 2, fall shutdown", "thresholds": {"worn_at": 20, "plug_at": 60}, "plug_limit": 5, "months": 18
+}' | field id)
+api $NEXT/queue                             # the six, as follow_up
+api "$NEXT/at-risk?months=24"
+```
+
+Sign-off is refused as `unfinished` while a tube is `claimed`, `to_plug` or `half_plugged`. Without
+`defer`, it's refused as `work_left` while a tube is *left over*: awaiting approval, on a cluster's
+untested edge, or queued for any reason but `sample`. Afterwards all work on it gets `signed_off`.
+
+A signed-off inspection can have one next, which shows its id as `previous`. `months` is the time in
+service between them, 0 to 600. Plugged tubes become `plugged_earlier`. Any other is queued as
+`follow_up` if it was worn or left over, or if its earlier wall loss reaches the new `worn_at`. The
+rest are `untested`. A tube's `earlier` is its latest reading in the inspections that led to this one,
+apart from any that was struck out, with the id of the `inspection` that took it.
+
+A sound or worn tube's rate is the wall that it has lost since its earlier reading, over all the months
+between. It's at risk if N more months at that rate, rounded up, reach `plug_at`. It has no rate if its
+earlier reading is missing or a blockage, or no months lie between, and `unrated` counts the worn tubes
+with none. The list is advice, and condemns no tube.
+
 ## Routes
 
 An engineer may do all that a technician may, and an admin all that an engineer may. `…` stands for
@@ -69,6 +95,9 @@ An engineer may do all that a technician may, and an admin all that an engineer 
 | `POST …/approvals` | engineer | Approves `{tubes}` that are beyond the limit |
 | `GET …/clusters` | technician | Each cluster's tubes and untested edge, and whether it's closed |
 | `GET …/report` | technician | Counts, and the capacity lost now and once every condemned tube is plugged |
+| `POST …/sign-off` | engineer | Ends the inspection for good. `defer` is optional |
+| `POST …/next` | engineer | Begins the next inspection, given `{name, thresholds, plug_limit, months}` |
+| `GET …/at-risk?months=` | technician | The tubes that won't last another 1 to 600 months, highest `projected_loss` first |
 
 ¹ In pages: pass `limit`, and each reply's `next` as `from`.
 
@@ -80,9 +109,10 @@ A tube's status is `untested`, `queued`, `claimed`, `sound`, `worn`, `awaiting_a
 
 **Proved of every route,** trusting the library's store, sign-in and JSON reader:
 - Every tube beside damage, or beside old plugs that lead to damage, is queued, claimed or tested. So
-  the edge of every open cluster is queued or claimed. None of it has the reason `sample`, unless a
-  build from before that rule began the inspection.
-- While a tube is queued or claimed, its reason changes only from `sample` to `widening`.
+  the edge of every open cluster is queued or claimed. None of it has the reason `follow_up` or `sample`,
+  unless a build from before that rule began the inspection.
+- While a tube is queued or claimed, its reason changes only from `sample` or `follow_up` to
+  `widening`, and it never goes back to `untested`.
 - A held tube isn't given to someone else, only its holder reports on it, and the reading is judged
   by the inspection's thresholds.
 - No tube is cleared for plugging beyond the limit without an engineer's approval. A tube starts to
@@ -92,6 +122,11 @@ A tube's status is `untested`, `queued`, `claimed`, `sound`, `worn`, `awaiting_a
   already cleared. A confirmed plug or an old one is never changed or undone.
 - Only an engineer strikes out a reading. The same change records the reading, its tube and the
   engineer in a retest, which is never changed or removed.
+- Only an engineer signs off, once, and not while a tube is held or has a plugging job. After that, the
+  inspection's terms, tubes, readings and earlier readings never change.
+- A next inspection follows a signed-off one, and has its pattern and tubes. Its old plugs are exactly
+  that one's old plugs and tubes confirmed at both ends. Each other tube that was worn, condemned, or
+  queued for any reason but `sample` is queued as `follow_up`, and so on until it's read.
 
 These are also **checked at every change,** before it's saved, except for the first. Of that, only
 the tubes right beside new damage are checked. The rest is proved from an empty store onward, and
@@ -100,7 +135,7 @@ nothing tests it of data that's already on disk.
 It's also proved that a route disables an account only after checking that the sender is an admin,
 and that the account isn't their own.
 
-**Proved of the functions that today's routes call:**
+**Proved of the functions that today's routes call,** where work is accepted only before sign-off:
 - An inspection is stored with the pattern, thresholds, limit, tubes and old plugs that were sent.
 - A cluster is closed only when every tube that borders it is sound. Its untested edge is exactly
   the bordering tubes that await a reading.
@@ -120,14 +155,24 @@ and that the account isn't their own.
 - The report counts the open and closed clusters, and shows none open only if no tube beside damage
   awaits a reading. Its capacity lost counts exactly the plugged tubes and old plugs, and its forecast
   adds the other condemned tubes. Each percentage is rounded up, by less than 0.001.
+- A sign-off is accepted just when no tube is unfinished, and either none is left over or it defers.
+- A next is accepted just when the inspection is signed off and has none, and is stored with the
+  thresholds, limit and months that were sent. It queues exactly the tubes that are described above,
+  including an untested edge that an older build left in the sample.
+- A tube's reading in the previous inspection, or else its earlier one there, is carried on, and the
+  months since then are added up.
+- The tubes at risk are exactly the sound and worn ones whose projection reaches `plug_at`. A projection
+  is rounded up by less than 1, and stops at 100.
 
 These proofs are about calls that return, and they stop at the function's answer. They don't show
 that a route calls it, or what goes into the reply.
 
 **Only tested:** the replies; which layouts are accepted; that a claim or a release is accepted; the
-order of the queue and of the plugging jobs; that a sample tube away from damage keeps its turn; which
-waiting tube gets freed room; the report's `by_status` and `untested_edge`; which roles count as an
-engineer, who may release a run, and the other roles of routes; that a disabled account is shut out,
-and that an admin is left when two disable each other at once; and that accepted work survives crashes
-and disk faults. Whole searches, whole shifts through the routes, and series of disablings are compared
-with slow models. test/largest.py runs the built server on 100,000 tubes.
+order of refusals, of the queue, of the plugging jobs and of the tubes at risk; `unrated`; that a
+sample or follow-up tube away from damage keeps its turn; which waiting tube gets freed room; the
+report's `by_status` and `untested_edge`, and that a signed-off report reads the same; which roles
+count as an engineer, who may release a run, and the other roles of routes; that a disabled account
+is shut out, and that an admin is left when two disable each other at once; and that accepted work
+survives crashes and disk faults. Whole searches, whole shifts through the routes, and series of
+shutdowns and of disablings are compared with slow models. test/largest.py runs the built server on
+100,000 tubes. slow/every_tube_worn.py, which is run by hand, carries on a reading of every one.
