@@ -1,8 +1,9 @@
 # Notes
 
 ## Open questions
-- Should a mistyped `next` be correctable? Today it isn't: an inspection has one next for good, and
-  wrong `months` skew every rate that spans them.
+- What should a lower limit do to tubes that were cleared under the higher one? The ticket doesn't say,
+  so rule 4 decides: jobs that nobody has begun are withdrawn, and a limit that would leave an unapproved
+  half-plugged tube beyond it is refused. Should an engineer be able to approve that tube instead?
 
 ## Rules that must always hold
 1. A cluster is closed only when every tube that borders it has tested sound.
@@ -24,6 +25,9 @@
     each later inspection until it's read.
 11. The next inspection's old plugs are exactly the previous one's old plugs and its tubes confirmed at
     both ends.
+12. Only an engineer changes the limit, and the inspection shows the latest limit that was accepted,
+    with who sent it.
+13. Changing the limit alters none of the inspection's other terms, no reading, and no other inspection.
 
 ## Other rules
 - One server serves one station. Everyone who's signed in sees every inspection.
@@ -32,9 +36,9 @@
   what it signed stands, as do the accounts that it added. Its runs stay held until an engineer
   releases them.
 - A lost password can't be reset.
-- An inspection can't be corrected or deleted: its layout, thresholds and limit are fixed. Nothing
-  limits their number, and the largest takes about 4 MB of memory for good, or up to about 20 MB with
-  earlier readings. A full server refuses new data until it's given more memory.
+- An inspection can't be deleted, and only its limit can be corrected. Nothing limits their number, and
+  the largest takes about 4 MB of memory for good, or up to about 20 MB with earlier readings. A full
+  server refuses new data until it's given more memory.
 - Rows and positions run from 1 to 10,000, and a tube has the same numbers at both ends. A position is
   a column of the whole sheet.
 - Diagonal tubes border each other on a square pattern.
@@ -61,8 +65,15 @@
 - Any engineer approves plugging beyond the limit, tube by tube, including the one who set the limit.
 - A tube counts against the limit as soon as its plugging jobs are offered. So do approved tubes and
   old plugs. Room under the limit goes to tubes in the order that they're condemned.
-- Room that a retest frees goes at once to the tube that has waited longest, by the time of its
-  reading. If the retested tube is condemned again, it joins the back of the line.
+- Room that a retest or a higher limit frees goes at once to the tubes that have waited longest, by the
+  time of their readings, and then by row and position. If a retested tube is condemned again, it joins
+  the back of the line.
+- A lower limit sends unapproved `to_plug` tubes back to await approval, the last condemned first, until
+  the tubes that count against it fit or none is left to send. They keep their places in the line.
+- A lower limit is refused as `half_plugged` if an unapproved tube is half plugged, and the tubes that
+  count still wouldn't fit. Otherwise it may be below the tubes that are already plugged or approved.
+- Sending the same limit again withdraws no job, even if approvals have taken the count beyond it.
+- Only the latest change to the limit is on record.
 - A retest withdraws the tube's reading, plugging jobs and approval, but not the jobs that it made
   for its neighbors. It's refused once either end is plugged.
 - A tube isn't damage while it awaits a retest. If it was a cluster by itself, the report shows no
