@@ -94,6 +94,7 @@ pub data InspectionView is Json {
   pattern: Pattern,
   thresholds: Thresholds,
   plug_limit: Int,
+  limit_changed: Signature?,
   tubes: Int,
   months: Int?,
   previous: Text?,
@@ -101,13 +102,15 @@ pub data InspectionView is Json {
 }
 
 pub fn view(state: State, id: Str) -> InspectionView {
-  Inspection { name, pattern, thresholds, plug_limit, previous, signed_off } = state.inspection(id)
+  Inspection { name, pattern, thresholds, plug_limit, limit_changed, previous, signed_off } =
+    state.inspection(id)
   InspectionView {
     id,
     name,
     pattern,
     thresholds,
     plug_limit,
+    limit_changed,
     tubes: state.tubes.count_under(id),
     months: previous?.months,
     previous: previous?.id,

@@ -12,6 +12,7 @@ import ./access { Role }
 import ./accounts
 import ./follow_ups
 import ./inspections
+import ./plug_limits
 import ./plugs
 import ./queue
 import ./readings
@@ -41,6 +42,7 @@ fn add_routes(edit router: http.Router<Text>) {
   readings.add_routes(edit router)
   retests.add_routes(edit router)
   plugs.add_routes(edit router)
+  plug_limits.add_routes(edit router)
   reports.add_routes(edit router)
   sign_offs.add_routes(edit router)
   follow_ups.add_routes(edit router)

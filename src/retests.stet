@@ -58,9 +58,7 @@ fn longest_waiting(state: State, id: Str) -> Place? {
   }
 
   waiting = state.places_with(id, :awaiting_approval)
-  waiting.min_by(place => {
-    state.tubes.get((id, place))?.reading()?.signed.at else panic("a waiting tube has a reading")
-  })
+  waiting.min_by(place => state.read_at(id, place))
 }
 
 fn post_retest(engineer: Engineer, request: Request, id: Str, place: Place) -> Response {

@@ -15,8 +15,19 @@ pub State is saved_state.Stored {
       is_engineer and keeps_terms(tx, was, now)
     })
 
-    kept_terms = tx.keeps_rule("an engineer sets the terms and signs off, once each", terms)
+    kept_terms = tx.keeps_rule("an engineer sets the terms, changes the limit and signs off", terms)
     proved require kept_terms
+
+    alone = all_new_limits(before, after, (id, _, _) => changes_only_limit(before, after, id))
+    kept_alone = tx.keeps_rule("a new limit alters no reading and no other inspection", alone)
+    proved require kept_alone
+
+    filled = all_new_limits(before, after, (id, _, now) => {
+      after.count(id, :awaiting_approval) == 0 or after.count_cleared(id) >= now
+    })
+
+    kept_filled = tx.keeps_rule("no tube is left waiting while a new limit has room", filled)
+    proved require kept_filled
 
     finished = after.inspections.all_changes(before.inspections, (id, _, now) => {
       now?.signed_off is none or not after.has_unfinished_work(id)
@@ -135,11 +146,31 @@ inline fn all_edits(
   })
 }
 
-// The only edit that an inspection ever takes is its sign-off.
+// The only edits that an inspection takes are a new limit and its sign-off, and none after that.
 fn keeps_terms(tx: Tx, was: Inspection?, now: Inspection?) -> Bool {
   later = now else return false
-  signed = later.signed_off else return was is none
-  is_signed_now(tx, signed) and was == Inspection { ..later, signed_off: none }
+  earlier = was else return later.signed_off is none and later.limit_changed is none
+  signed = Signature { by: tx.user_id, at: tx.now }
+  earlier.signed_off is none
+    and (later == Inspection { ..earlier, signed_off: signed }
+      or later == Inspection { ..earlier, plug_limit: later.plug_limit, limit_changed: signed })
+}
+
+// Tests each inspection whose limit was changed or signed again, given its id and both limits.
+inline fn all_new_limits(before: State, after: State, rule: fn(Str, Int, Int) -> Bool) -> Bool {
+  after.inspections.all_changes(before.inspections, (id, old_row, new_row) => {
+    (some(was), some(now)) = (old_row, new_row) else return true
+    (was.plug_limit == now.plug_limit and was.limit_changed == now.limit_changed)
+      or rule(id, was.plug_limit, now.plug_limit)
+  })
+}
+
+// Other rules tie retests and earlier readings to changes in these two tables.
+fn changes_only_limit(before: State, after: State, id: Str) -> Bool {
+  after.inspections.all_changes(before.inspections, (other, _, _) => other == id)
+    and after.tubes.all_changes(before.tubes, (key, was, now) => {
+      key.0 == id and was?.reading() == now?.reading()
+    })
 }
 
 // Tests each new inspection that follows another, given the previous one's id and then its own.

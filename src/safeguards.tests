@@ -229,6 +229,54 @@ test "a request confirms one end of one tube" {
   })
 }
 
+fn State.set_limit(edit self, plug_limit: TubeCount, limit_changed: Signature? = by_tom) {
+  @inspections.put("unit", Inspection { ..@inspection("unit"), plug_limit, limit_changed })
+}
+
+test "an engineer changes the limit before sign-off, in their own name" {
+  (role, plug_limit) = (each(Role.all), each(0, 1, 2))
+  expect may_edit([], role, it => it.set_limit(plug_limit)) == (role is not :technician)
+  expect not may_edit([], role, it => it.set_limit(plug_limit, by_una))
+  expect not may_change(unit_of([], by_tom), role, it => it.set_limit(plug_limit))
+
+  var changed = unit_of([])
+  changed.set_limit(5, by_una)
+  expect not may_change(changed, role, it => it.set_limit(plug_limit, each(none, some(by_una))))
+  expect not may_change(changed, role, it => it.inspections.insert("next", it.inspection("unit")))
+}
+
+// Whether an engineer may make this edit along with a new limit.
+fn may_limit(row: [Tube], plug_limit: TubeCount, make_edit: fn(edit State)) -> Bool {
+  var before = unit_of(row)
+  before.inspections.insert("other", before.inspection("unit"))
+  before.tubes.insert(("other", key_at(1).1), :untested)
+  may_change(before, :engineer, it => {
+    it.set_limit(plug_limit)
+    make_edit(edit it)
+  })
+}
+
+test "a new limit alters no other term, no reading and no other inspection" {
+  row = [held(by_tom)]
+  expect may_limit(row, 2, _ => {})
+  expect not may_limit(row, 2, it => it.tubes.put(key_at(1), :sound(loss_of(0))))
+  expect not may_limit(row, 2, it => it.tubes.put(("other", key_at(1).1), :queued(:sample)))
+  expect not may_limit(row, 2, it => it.inspections.put("other", it.inspection("unit")))
+  expect not may_limit(row, 2, it => {
+    it.inspections.put("unit", Inspection { ..it.inspection("unit"), name: "Renamed" })
+  })
+}
+
+test "no tube is left waiting while a new limit has room" {
+  row: List<Tube> = [ruined(:awaited), ruined(:awaited), :plugged_earlier]
+  (plug_limit, released) = (each(1, 2, 3), each(0, 1, 2))
+  is_allowed = may_limit(row, plug_limit, it => {
+    for position in 1..=released { it.tubes.put(key_at(position), ruined(:within_limit)) }
+  })
+
+  expect is_allowed == (released == plug_limit - 1)
+}
+
 fn State.set_sign_off(edit self, signed_off: Signature?) {
   @inspections.put("unit", Inspection { ..@inspection("unit"), signed_off })
 }

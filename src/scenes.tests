@@ -81,6 +81,10 @@ pub fn plug_end(technician: TestClient, path: Str, row: Int, position: Int, end:
   technician.post("{path}/plugs", place_json(row, position).put("end", end.name).finish())
 }
 
+pub fn set_limit(engineer: TestClient, path: Str, plug_limit: Int) -> Reply {
+  engineer.post("{path}/plug-limit", json.object().put("plug_limit", plug_limit).finish())
+}
+
 pub fn sign_off(engineer: TestClient, path: Str, defers: Bool = false) -> Reply {
   engineer.post("{path}/sign-off", if defers { `{"defer":true}` } else { `{}` })
 }

@@ -25,6 +25,7 @@ pub data Inspection {
   plug_limit: TubeCount,
   previous: Previous? = none,
   signed_off: Signature? = none,
+  limit_changed: Signature? = none,  // The latest change.
 }
 
 pub data InspectionIndexes { previous: store.Index<Text> }
@@ -109,6 +110,11 @@ pub fn State.places_with(self, id: Str, status: Status) -> List<Place> {
   claim result.all_distinct(place => place)
 
   @tubes.all_with_key(it => it.status, (id, status.name)).keys().map(((_, place)) => place)
+}
+
+// Room under the plugging limit goes to condemned tubes in the order of this time.
+pub fn State.read_at(self, id: Str, place: Place) -> Moment {
+  @tubes.get((id, place))?.reading()?.signed.at else panic("a condemned tube has a reading")
 }
 
 // How many of an inspection's tubes have one of these statuses. It reads the rows, and no index.

@@ -1,0 +1,150 @@
+import tasks
+import server/scenarios { TestClient, power_loss, start, wait }
+import ./scenes {
+  conflict, follow, hire, load_sheet, log_in, next_terms, plug_end, probe, set_limit, sign_off,
+  square_sheet, tube_list, with_server,
+}
+import ./tubes { End }
+
+fn expect_limit(client: TestClient, path: Str, plug_limit: Int, sender: Str) {
+  shown = client.get(path)
+  expect shown.int_at("plug_limit") == plug_limit
+  expect shown.text_at("limit_changed.by") == log_in(sender).text_at("id")
+}
+
+test "an engineer changes the limit until sign-off, and then the next inspection's" with scenarios {
+  with_server(() => {
+    (eve, fay, tom) = (hire("eve", :engineer), hire("fay", :engineer), hire("tom", :technician))
+    path = load_sheet(eve, square_sheet(1, 9, plug_limit: 0).finish(), [(1, 2), (1, 5), (1, 8)])
+    expect not tom.get(path).contains("limit_changed")
+    changed = set_limit(eve, path, 2)
+    expect changed.status() == 200 and changed.text_at("limit_changed.at").starts_with("2027-03-01")
+    for _ in 0..2 {
+      expect_limit(tom, path, 2, "eve")
+      expect tom.get(path).body == changed.body
+      expect tom.get("/inspections").json_at("items.0") == changed.body
+      power_loss()
+      start([])
+    }
+
+    expect probe(tom, path, 1, 2, wall_loss: 70).text_at("tube.status") == "to_plug"
+    expect set_limit(fay, path, 1).status() == 200
+    expect_limit(tom, path, 1, "fay")
+    expect probe(tom, path, 1, 5, wall_loss: 80).text_at("tube.status") == "awaiting_approval"
+    expect eve.post("{path}/approvals", tube_list([(1, 5)])).status() == 204
+
+    expect set_limit(eve, path, 3).status() == 200
+    expect probe(tom, path, 1, 8, wall_loss: 90).text_at("tube.status") == "to_plug"
+    expect tom.get("{path}/plug-jobs").int_at("items.size") == 6
+    expect set_limit(fay, path, 3).status() == 200
+    expect_limit(tom, path, 3, "fay")
+
+    for position in [2, 5, 8] {
+      for end in End.all { expect plug_end(tom, path, 1, position, end).status() == 201 }
+    }
+
+    next = follow(eve, path, next_terms(18, plug_limit: 3))
+    expect conflict(set_limit(eve, path, 5)) == "signed_off"
+    expect tom.get("{next}/report").int_at("by_status.plugged_earlier") == 3
+    begun = tom.get(next)
+    expect not begun.contains("limit_changed")
+    corrected = set_limit(eve, next, 4)
+    for term in ["name", "pattern", "thresholds", "previous", "months"] {
+      expect corrected.json_at(term) == begun.json_at(term)
+    }
+
+    expect_limit(tom, next, 4, "eve")
+    expect_limit(tom, path, 3, "fay")
+    expect probe(tom, next, 1, 1, wall_loss: 65).text_at("tube.status") == "to_plug"
+    expect probe(tom, next, 1, 9, wall_loss: 65).text_at("tube.status") == "awaiting_approval"
+  })
+}
+
+test "a change that's refused leaves the limit and its signature" with scenarios {
+  malformed = [
+    `{"plug_limit":-1}`,
+    `{"plug_limit":100001}`,
+    `{"plug_limit":1.5}`,
+    `{"plug_limit":"5"}`,
+    `{"plug_limit":null}`,
+    `{}`,
+    `{"plug_limit":5,"months":6}`,
+  ]
+
+  with_server(() => {
+    (eve, fay, tom) = (hire("eve", :engineer), hire("fay", :engineer), hire("tom", :technician))
+    path = scenes.load_row_of_nine(eve)
+    expect set_limit(fay, path, 3).status() == 200
+    if each(false, true) { expect sign_off(eve, path).status() == 200 }
+
+    expect set_limit(tom, path, 5).status() == 403
+    for body in malformed { expect eve.post("{path}/plug-limit", body).status() == 400 }
+
+    expect set_limit(eve, "/inspections/nothing", 5).status() == 404
+    expect_limit(tom, path, 3, "fay")
+  })
+}
+
+test "a change that's repeated with its key doesn't undo a later one" with scenarios {
+  with_server(() => {
+    (eve, fay) = (hire("eve", :engineer), hire("fay", :engineer))
+    path = scenes.load_row_of_nine(eve)
+    keyed = eve.with_header("idempotency-key", "five")
+    first = set_limit(keyed, path, 5)
+    expect set_limit(fay, path, 100_000).status() == 200
+    again = set_limit(keyed, path, 5)
+    expect again.status() == 200 and again.body == first.body
+    expect_limit(eve, path, 100_000, "fay")
+  })
+}
+
+// Loads one row of tubes, and condemns these positions in this order.
+fn condemn(engineer: TestClient, plug_limit: Int, positions: [Int]) -> Text {
+  sheet = square_sheet(1, 9, plug_limit).finish()
+  path = load_sheet(engineer, sheet, positions.map(position => (1, position)))
+  for position in positions {
+    _ = probe(engineer, path, 1, position, wall_loss: 80)
+    wait(1m)
+  }
+
+  path
+}
+
+data Listed is Json { position: Int }
+
+fn positions_with(client: TestClient, path: Str, status: Str) -> List<Int> {
+  listed = client.get("{path}/tubes?status={status}").json_at("items")
+  json.decode<List<Listed>>(listed).map(tube => tube.position)
+}
+
+test "a higher limit clears the tubes that have waited longest, as far as it has room"
+    with scenarios {
+  with_server(() => {
+    eve = hire("eve", :engineer)
+    (path, other) = (condemn(eve, 0, [7, 3, 9, 1, 5]), condemn(eve, 0, [3]))
+    expect eve.post("{path}/approvals", tube_list([(1, 5)])).status() == 204
+
+    steps: List<(Int, List<Int>)> = [(1, [5]), (3, [3, 5, 7]), (9, [1, 3, 5, 7, 9])]
+    for (plug_limit, cleared) in steps {
+      expect set_limit(eve, path, plug_limit).status() == 200
+      expect positions_with(eve, path, "to_plug") == cleared
+    }
+
+    expect not plug_end(eve, path, 1, 7, :inlet).contains("approved")
+    expect positions_with(eve, other, "awaiting_approval") == [3]
+  })
+}
+
+test "of two changes at the same moment, one stands, with its own sender" with scenarios {
+  with_server(() => {
+    names = ["eve", "fay"]
+    engineers = names.map(name => hire(name, :engineer))
+    path = condemn(engineers[0], 0, [1, 3, 5])
+    replies =
+      simulate(only: [], () => tasks.map_index(2, i => set_limit(engineers[i], path, i + 1)))
+    expect replies.map(reply => reply.int_at("plug_limit")) == [1, 2]
+
+    plug_limit = engineers[0].get(path).int_at("plug_limit")
+    expect_limit(engineers[0], path, plug_limit, names[plug_limit - 1])
+  })
+}
