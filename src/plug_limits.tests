@@ -4,7 +4,7 @@ import ./scenes {
   conflict, follow, hire, load_sheet, log_in, next_terms, plug_end, probe, set_limit, sign_off,
   square_sheet, tube_list, with_server,
 }
-import ./tubes { End }
+import ./tubes { End, Reading, Tube }
 
 fn expect_limit(client: TestClient, path: Str, plug_limit: Int, sender: Str) {
   shown = client.get(path)
@@ -135,6 +135,97 @@ test "a higher limit clears the tubes that have waited longest, as far as it has
   })
 }
 
+test "a lower limit sends the last condemned tubes back to wait, where they keep their turn"
+    with scenarios {
+  with_server(() => {
+    eve = hire("eve", :engineer)
+    path = condemn(eve, 3, [7, 3, 9, 1])
+    expect set_limit(eve, path, 1).status() == 200
+    expect positions_with(eve, path, "awaiting_approval") == [1, 3, 9]
+    expect eve.get("{path}/plug-jobs").int_at("items.size") == 2
+    expect conflict(plug_end(eve, path, 1, 3, :inlet)) == "needs_approval"
+
+    expect set_limit(eve, path, 2).status() == 200
+    expect positions_with(eve, path, "to_plug") == [3, 7]
+  })
+}
+
+test "tubes that were condemned at the same moment take their turns by position" {
+  var state = State {}
+  sheet = json.decode<inspections.NewInspection>(square_sheet(1, 40, plug_limit: 0).finish())
+  inspections.load(edit state, "unit", sheet)
+  signed = Signature { by: "eve", at: Moment.epoch() }
+  row = List.filled_by(40, i => Place { row: 1, position: i + 1 })
+  blocked = Tube.condemned(Reading { finding: :blocked, signed }, Plugging { clearance: :awaited })
+  for place in reverse row { state.tubes.put(("unit", place), blocked) }
+
+  for plug_limit in [30, 5, 6] {
+    change_limit(edit state, "unit", plug_limit, signed)
+    expect state.places_with("unit", :to_plug) == row[..plug_limit]
+  }
+}
+
+test "approvals and plugs stand under any limit, and use up its room" with scenarios {
+  with_server(() => {
+    eve = hire("eve", :engineer)
+    path = condemn(eve, 3, [1, 3, 5, 7])
+    expect eve.post("{path}/approvals", tube_list([(1, 7)])).status() == 204
+    for end in End.all { expect plug_end(eve, path, 1, 5, end).status() == 201 }
+
+    expect plug_end(eve, path, 1, 7, :inlet).status() == 201
+    steps: List<(Int, List<Int>)> = [(3, [1, 3]), (2, []), (3, [1]), (0, [])]
+    for (plug_limit, cleared) in steps {
+      expect set_limit(eve, path, plug_limit).status() == 200
+      expect positions_with(eve, path, "to_plug") == cleared
+    }
+
+    expect positions_with(eve, path, "plugged") == [5]
+    expect plug_end(eve, path, 1, 7, :outlet).text_at("status") == "plugged"
+  })
+}
+
+test "a limit is refused while it would leave an unapproved tube half plugged beyond it"
+    with scenarios {
+  with_server(() => {
+    (eve, fay) = (hire("eve", :engineer), hire("fay", :engineer))
+    path = condemn(eve, 3, [1, 3, 5])
+    expect plug_end(eve, path, 1, 5, :inlet).status() == 201
+    refused = set_limit(eve, path, 0)
+    expect conflict(refused) == "half_plugged" and refused.contains("a limit under 1.")
+    expect not eve.get(path).contains("limit_changed")
+    expect positions_with(eve, path, "to_plug") == [1, 3]
+
+    // The tube that was begun keeps its room, though it was condemned last.
+    expect set_limit(fay, path, 1).status() == 200
+    expect positions_with(eve, path, "awaiting_approval") == [1, 3]
+    expect plug_end(eve, path, 1, 5, :outlet).status() == 201
+    expect set_limit(eve, path, 0).status() == 200
+  })
+}
+
+test "of a plug and a limit with no room for it at the same moment, one is refused" with scenarios {
+  with_server(() => {
+    (eve, tom) = (hire("eve", :engineer), hire("tom", :technician))
+    path = condemn(eve, 1, [1])
+
+    // With slow bodies, both requests are let in before either is carried out.
+    (his, hers) = each((0s, 0s), (1s, 2s), (2s, 1s))
+    replies = simulate(only: [], () => tasks.map_index(2, i => {
+      if i == 0 {
+        plug_end(tom.with_slow_body(his), path, 1, 1, :inlet)
+      } else {
+        set_limit(eve.with_slow_body(hers), path, 0)
+      }
+    }))
+
+    if replies[0].status() == 201 {
+      expect conflict(replies[1]) == "half_plugged"
+    } else {
+      expect conflict(replies[0]) == "needs_approval" and replies[1].status() == 200
+    }
+  })
+}
+
 test "of two changes at the same moment, one stands, with its own sender" with scenarios {
   with_server(() => {
     names = ["eve", "fay"]
@@ -146,5 +237,6 @@ test "of two changes at the same moment, one stands, with its own sender" with s
 
     plug_limit = engineers[0].get(path).int_at("plug_limit")
     expect_limit(engineers[0], path, plug_limit, names[plug_limit - 1])
+    expect positions_with(engineers[0], path, "to_plug") == [1, 3][..plug_limit]
   })
 }

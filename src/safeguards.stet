@@ -29,6 +29,13 @@ pub State is saved_state.Stored {
     kept_filled = tx.keeps_rule("no tube is left waiting while a new limit has room", filled)
     proved require kept_filled
 
+    lowered = all_new_limits(before, after, (id, was, now) => {
+      now >= was or after.count_cleared(id) <= now or has_only_approved_jobs(after, id)
+    })
+
+    kept_lowered = tx.keeps_rule("a lower limit leaves no unapproved job beyond it", lowered)
+    proved require kept_lowered
+
     finished = after.inspections.all_changes(before.inspections, (id, _, now) => {
       now?.signed_off is none or not after.has_unfinished_work(id)
     })
@@ -89,7 +96,8 @@ pub State is saved_state.Stored {
     kept_limit = tx.keeps_rule("plugging beyond the limit waits for approval", limit)
     proved require kept_limit
 
-    waits = all_edits(before, after, ((id, _), was, now) => waits_for_cause(after, id, was, now))
+    waits =
+      all_edits(before, after, ((id, _), was, now) => waits_for_cause(before, after, id, was, now))
     kept_waits = tx.keeps_rule("a condemned tube's jobs are held back only by the limit", waits)
     proved require kept_waits
 
@@ -267,11 +275,25 @@ fn respects_limit(after: State, tx: Tx, id: Str, was: Tube, now: Tube) -> Bool {
   }
 }
 
-// A tube starts to wait only if there's no room for it, and a clearance stands until a retest.
-fn waits_for_cause(after: State, id: Str, was: Tube, now: Tube) -> Bool {
+fn has_only_approved_jobs(state: State, id: Str) -> Bool {
+  (state.places_with(id, :to_plug) + state.places_with(id, :half_plugged)).all(place => {
+    state.tubes.get((id, place)) is some(:condemned(_, plugging))
+      and plugging.clearance is :approved(_)
+  })
+}
+
+// A tube starts to wait only if there's no room for it. A clearance stands until a retest, except
+// that a lower limit may take back one that no engineer gave.
+fn waits_for_cause(before: State, after: State, id: Str, was: Tube, now: Tube) -> Bool {
   :condemned(_, plugging) = now else return true
   if was is :condemned(_, earlier) {
-    return earlier.clearance is :awaited or earlier.clearance == plugging.clearance
+    if earlier.clearance is :awaited or earlier.clearance == plugging.clearance { return true }
+
+    return (earlier.clearance, plugging.clearance) is (:within_limit, :awaited)
+      and before.inspections.get(id) is some(old_terms)
+      and after.inspections.get(id) is some(terms)
+      and terms.plug_limit < old_terms.plug_limit
+      and after.count_cleared(id) >= terms.plug_limit
   }
 
   plugging.clearance is not :awaited

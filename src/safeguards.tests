@@ -277,6 +277,28 @@ test "no tube is left waiting while a new limit has room" {
   expect is_allowed == (released == plug_limit - 1)
 }
 
+test "a lower limit leaves no unapproved job beyond it" {
+  cleared = Plugging { clearance: :within_limit }
+  half = cleared.confirmed(each(End.all), by_tom)
+  for plugging in [cleared, half] {
+    row: List<Tube> = [:condemned(loss_of(80), plugging), with_plugs([])]
+    expect not may_limit(row, 0, _ => {})
+    expect may_limit(row, 1, _ => {})  // That's the same limit.
+  }
+
+  plugged = Tube.condemned(loss_of(80), Plugging { ..cleared, inlet: by_tom, outlet: by_tom })
+  expect may_limit([plugged, with_plugs([]), with_plugs([:inlet])], 0, _ => {})
+}
+
+test "only a lower limit sends a tube back to wait, and never an approved one" {
+  (plug_limit, clearance) = (each(0, 1, 2), each(Clearance.within_limit, :approved(by_una)))
+  row: List<Tube> = [ruined(clearance), :plugged_earlier, :plugged_earlier]
+  expect may_limit(row, plug_limit, it => it.tubes.put(key_at(1), ruined(:awaited)))
+    == (plug_limit == 0 and clearance is :within_limit)
+  expect not may_set(row, ruined(:awaited), :admin)
+  expect not may_limit([ruined(:within_limit)], 0, it => it.tubes.put(key_at(1), with_plugs([])))
+}
+
 fn State.set_sign_off(edit self, signed_off: Signature?) {
   @inspections.put("unit", Inspection { ..@inspection("unit"), signed_off })
 }
