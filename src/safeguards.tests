@@ -290,6 +290,18 @@ test "a lower limit leaves no unapproved job beyond it" {
   expect may_limit([plugged, with_plugs([]), with_plugs([:inlet])], 0, _ => {})
 }
 
+test "a lower limit sends back no more tubes than it has to" {
+  var before = unit_of([ruined(:within_limit), ruined(:within_limit)])
+  before.set_limit(2)
+  sent_back = each(0, 1, 2)
+  is_allowed = may_change(before, :engineer, it => {
+    it.set_limit(1)
+    for position in 1..=sent_back { it.tubes.put(key_at(position), ruined(:awaited)) }
+  })
+
+  expect is_allowed == (sent_back == 1)
+}
+
 test "only a lower limit sends a tube back to wait, and never an approved one" {
   (plug_limit, clearance) = (each(0, 1, 2), each(Clearance.within_limit, :approved(by_una)))
   row: List<Tube> = [ruined(clearance), :plugged_earlier, :plugged_earlier]

@@ -12,6 +12,7 @@ const row_json = """
 type Position = Int where 1 <= it <= 4
 type Person = eve | tom | una  // Eve is the engineer.
 type Side = inlet | outlet
+type Limit = Int where 0 <= it <= 4
 
 table Wear | loss: Int {
   light    | 19
@@ -28,6 +29,7 @@ type Step =
   | probe(Person, Position, Wear)  // Sample, claim and report, so that a short shift gets far.
   | retest(Position)
   | approve(Position)
+  | set_limit(Person, Limit)
   | plug(Person, Position, Side)
   | cut_power
 
@@ -49,6 +51,7 @@ data Shown is Json {
   earlier: Recalled? = none,
 }
 
+data Limited is Json { plug_limit: Int, limit_changed: Signed? = none }
 data Struck is Json { position: Int, struck: Measured, ordered: Signed }
 data Job is Json { position: Int, end: Text }
 data Account is Json { id: Text, name: Text }
@@ -56,7 +59,7 @@ data Risk is Json { position: Int, wall_loss: Int, projected_loss: Int }
 data Advice is Json { items: List<Risk>, unrated: Int }
 
 // An inspection that has been followed, after this many months.
-data Past { id: Text, tubes: List<Shown>, report: Text, months: Int }
+data Past { id: Text, tubes: List<Shown>, limit: Limited, report: Text, months: Int }
 
 table Terms | worn_at: Int | plug_at: Int | plug_limit: Int {
   usual     | 20           | 60           | 2
@@ -70,9 +73,10 @@ type Shift {
   ids: List<Text>,
   tubes: List<Shown>,
   struck: List<Struck> = [],
-  // The tubes that await approval, in the order that they were condemned.
-  waiting: List<Position> = [],
+  // The tubes that have been condemned, in the order of the last time that each was.
+  line: List<Position> = [],
   terms: Terms = :usual,
+  limit: Limited = Limited { plug_limit: 2 },
   is_signed_off: Bool = false,
   past: List<Past> = [],
 }
@@ -174,7 +178,7 @@ fn Shift.report(edit self, person: Person, position: Position, wear: Wear) {
 
   reading = Measured { wall_loss: wear.loss, by: @signed(person).by }
   @tubes[position - 1] = Shown { position, status, reading }
-  if status == "awaiting_approval" { @waiting.push(position) }
+  if status == "awaiting_approval" { @line = @line.filter(it => it != position) + [position] }
   if status == "sound" { return }
 
   for near in 1..=4 {
@@ -235,13 +239,45 @@ fn Shift.plug(edit self, person: Person, position: Position, side: Side) {
   if side is :inlet { tube.inlet = signed } else { tube.outlet = signed }
 }
 
+fn Shift.room(self) -> Int {
+  @limit.plug_limit - @count(["to_plug", "half_plugged", "plugged", "plugged_earlier"])
+}
+
+// It tries the change on a copy, and keeps that unless it leaves an unapproved job beyond the
+// limit.
+fn Shift.set_limit(edit self, person: Person, plug_limit: Limit) {
+  reply = scenes.set_limit(@clients[Int(person)], @path, plug_limit)
+  if person is not :eve {
+    expect reply.status() == 403
+    return
+  }
+
+  if @comes_too_late(reply) { return }
+  var tried = Shift { ..self, limit: Limited { plug_limit, limit_changed: @signed(person) } }
+  if plug_limit < @limit.plug_limit {
+    for position in reverse @line {
+      tube = @tubes[position - 1]
+      if tried.room() < 0 and tube.status == "to_plug" and tube.approved is none {
+        tried.tubes[position - 1].status = "awaiting_approval"
+      }
+    }
+
+    if tried.room() < 0 and tried.jobs().any(job => @tubes[job.position - 1].approved is none) {
+      expect conflict(reply) == "half_plugged"
+      return
+    }
+  }
+
+  expect reply.status() == 200 and json.decode<Limited>(reply.body) == tried.limit
+  self = tried
+}
+
 // After any step, tubes are cleared in their turn for as long as the limit has room.
 fn Shift.fill_room(edit self) {
-  @waiting = @waiting.filter(position => @tubes[position - 1].status == "awaiting_approval")
-  while not @waiting.is_empty()
-      and @count(["to_plug", "half_plugged", "plugged", "plugged_earlier"]) < @terms.plug_limit {
-    position = @waiting.remove(0)
-    @tubes[position - 1].status = "to_plug"
+  for position in copy @line {
+    if @room() > 0 and @tubes[position - 1].status == "awaiting_approval" {
+      @tubes[position - 1].status = "to_plug"
+    }
   }
 }
 
@@ -262,6 +298,7 @@ fn Shift.apply(edit self, step: Step) {
     }
     :retest(position) => @retest(position)
     :approve(position) => @approve(position)
+    :set_limit(person, plug_limit) => @set_limit(person, plug_limit)
     :plug(person, position, side) => @plug(person, position, side)
     :cut_power => {
       power_loss()
@@ -288,6 +325,8 @@ fn Shift.shown(self) -> List<Shown> {
 
 fn Shift.compare(self) {
   tom = @clients[Int(Person.tom)]
+  expect json.decode<Limited>(tom.get(@path).body) == @limit
+
   tubes = @shown()
   expect items<Shown>(tom, "{@path}/tubes") == tubes
   reasons = ["retest", "widening", "follow_up", "sample"]
@@ -322,8 +361,10 @@ fn work_shift(steps: [Step]) {
   with_server(() => {
     var shift = Shift.begin()
     (eve, untouched) = (shift.clients[0], copy shift.tubes)
-    other = "/inspections/{eve.post("/inspections", row_json).text_at("id")}"
+    created = eve.post("/inspections", row_json)
+    other = "/inspections/{created.text_at("id")}"
     shift.work(steps)
+    expect eve.get(other).body == created.body
     expect items<Shown>(eve, "{other}/tubes") == untouched
     expect items<Struck>(eve, "{other}/retests").is_empty()
   })
@@ -386,6 +427,41 @@ test "a shift that finds damage beside the sample and a retest agrees with the m
   ])
 }
 
+test "a shift whose limit goes up and down agrees with the model" with scenarios {
+  work_shift([
+    :probe(:tom, 4, :holed),
+    :probe(:tom, 1, :holed),
+    :probe(:tom, 3, :holed),
+    :set_limit(:tom, 4),
+    :set_limit(:eve, 3),
+    :approve(3),
+    :set_limit(:eve, 3),  // The approval is beyond the limit, and no job is withdrawn for it.
+    :set_limit(:eve, 0),
+    :cut_power,
+    :retest(3),  // The old plug is still beyond the limit, so there's no room to pass on.
+    :set_limit(:eve, 4),
+    :probe(:una, 3, :severe),
+    :plug(:tom, 1, :outlet),
+    :set_limit(:eve, 1),
+    :set_limit(:eve, 3),
+    :retest(4),
+    :plug(:tom, 1, :inlet),
+    :set_limit(:eve, 1),
+  ])
+}
+
+test "any limits, among any work on three condemned tubes, agree with the model" (
+  rounds: [(Limit, Position, Side, Step); 6],
+) with scenarios {
+  set_time_limit(120s)
+  var steps = [4, 1, 3].map(position => Step.probe(:tom, position, :holed))
+  for (plug_limit, position, side, step) in rounds {
+    steps += [:set_limit(:eve, plug_limit), :plug(:tom, position, side), step]
+  }
+
+  work_shift(steps)
+}
+
 test "any shift agrees with the model" (steps: [Step; 24]) with scenarios {
   set_time_limit(120s)
   work_shift(steps)
@@ -432,7 +508,14 @@ fn Shift.begin_next(edit self, terms: Terms, months: Int) {
   report = eve.get("{@path}/report").body
   reply =
     eve.post("{@path}/next", next_terms(months, terms.worn_at, terms.plug_at, terms.plug_limit))
-  @past.push(Past { id: @path.trim_prefix("/inspections/"), tubes: @shown(), report, months })
+  @past.push(Past {
+    id: @path.trim_prefix("/inspections/"),
+    tubes: @shown(),
+    limit: @limit,
+    report,
+    months,
+  })
+
   tubes = @tubes.map(tube => {
     position = tube.position
     was_thin = @earlier(position) is some((earlier, _)) and earlier.wall_loss >= terms.worn_at
@@ -446,7 +529,8 @@ fn Shift.begin_next(edit self, terms: Terms, months: Int) {
   })
 
   path = "/inspections/{reply.text_at("id")}"
-  self = Shift { path, clients: @clients, ids: @ids, tubes, terms, past: @past }
+  limit = Limited { plug_limit: terms.plug_limit }
+  self = Shift { path, clients: @clients, ids: @ids, tubes, terms, limit, past: @past }
 }
 
 // It counts down through the projections, so it neither divides nor sorts.
@@ -502,6 +586,7 @@ fn work_shutdowns(shutdowns: [Shutdown]) {
 
     for past in shift.past {
       expect items<Shown>(tom, "/inspections/{past.id}/tubes") == past.tubes
+      expect json.decode<Limited>(tom.get("/inspections/{past.id}").body) == past.limit
       expect tom.get("/inspections/{past.id}/report").body == past.report
     }
   })
