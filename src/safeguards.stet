@@ -18,6 +18,8 @@ pub State is saved_state.Stored {
     kept_terms = tx.keeps_rule("an engineer sets the terms, changes the limit and signs off", terms)
     proved require kept_terms
 
+    // A new limit may move every tube, and counting them again for each would take seconds. So
+    // these rules count once, and the rules on single tubes leave the counting to them.
     alone = all_new_limits(before, after, (id, _, _) => changes_only_limit(before, after, id))
     kept_alone = tx.keeps_rule("a new limit alters no reading and no other inspection", alone)
     proved require kept_alone
@@ -29,12 +31,13 @@ pub State is saved_state.Stored {
     kept_filled = tx.keeps_rule("no tube is left waiting while a new limit has room", filled)
     proved require kept_filled
 
-    lowered = all_new_limits(before, after, (id, was, now) => {
-      now >= was or after.count_cleared(id) <= now or has_only_approved_jobs(after, id)
+    capped = all_new_limits(before, after, (id, was, now) => {
+      after.count_cleared(id) <= now
+        or (gives_no_room(before, after) and (now >= was or has_only_approved_jobs(after, id)))
     })
 
-    kept_lowered = tx.keeps_rule("a lower limit leaves no unapproved job beyond it", lowered)
-    proved require kept_lowered
+    kept_capped = tx.keeps_rule("a new limit puts no unapproved job beyond it", capped)
+    proved require kept_capped
 
     finished = after.inspections.all_changes(before.inspections, (id, _, now) => {
       now?.signed_off is none or not after.has_unfinished_work(id)
@@ -92,7 +95,11 @@ pub State is saved_state.Stored {
       tx.keeps_rule("a tube is sound, worn or condemned as its reading says", verdicts)
     proved require kept_verdicts
 
-    limit = all_edits(before, after, ((id, _), was, now) => respects_limit(after, tx, id, was, now))
+    limit = all_edits(
+      before,
+      after,
+      ((id, _), was, now) => respects_limit(before, after, tx, id, was, now),
+    )
     kept_limit = tx.keeps_rule("plugging beyond the limit waits for approval", limit)
     proved require kept_limit
 
@@ -171,6 +178,12 @@ inline fn all_new_limits(before: State, after: State, rule: fn(Str, Int, Int) ->
     (was.plug_limit == now.plug_limit and was.limit_changed == now.limit_changed)
       or rule(id, was.plug_limit, now.plug_limit)
   })
+}
+
+fn has_new_limit(before: State, after: State, id: Str) -> Bool {
+  before.inspections.get(id) is some(was)
+    and after.inspections.get(id) is some(now)
+    and was.plug_limit != now.plug_limit
 }
 
 // Other rules tie retests and earlier readings to changes in these two tables.
@@ -263,16 +276,22 @@ fn fits_reading(after: State, id: Str, was: Tube, now: Tube) -> Bool {
     and (now is :condemned(_, _)) == (loss >= terms.thresholds.plug_at)
 }
 
-fn respects_limit(after: State, tx: Tx, id: Str, was: Tube, now: Tube) -> Bool {
+fn respects_limit(before: State, after: State, tx: Tx, id: Str, was: Tube, now: Tube) -> Bool {
   :condemned(_, plugging) = now else return true
   if was is :condemned(_, earlier) and earlier.clearance == plugging.clearance { return true }
 
   match plugging.clearance {
     :awaited => true
-    :within_limit =>
-      after.inspections.get(id) is some(terms) and after.count_cleared(id) <= terms.plug_limit
+    :within_limit => has_new_limit(before, after, id)
+      or (after.inspections.get(id) is some(terms) and after.count_cleared(id) <= terms.plug_limit)
     :approved(signed) => access.is_engineer(tx.role) and signed.by == tx.user_id
   }
+}
+
+fn gives_no_room(before: State, after: State) -> Bool {
+  all_edits(before, after, (_, _, now) => {
+    not (now is :condemned(_, plugging) and plugging.clearance is :within_limit)
+  })
 }
 
 fn has_only_approved_jobs(state: State, id: Str) -> Bool {
@@ -293,7 +312,6 @@ fn waits_for_cause(before: State, after: State, id: Str, was: Tube, now: Tube) -
       and before.inspections.get(id) is some(old_terms)
       and after.inspections.get(id) is some(terms)
       and terms.plug_limit < old_terms.plug_limit
-      and after.count_cleared(id) >= terms.plug_limit
   }
 
   plugging.clearance is not :awaited
@@ -302,7 +320,7 @@ fn waits_for_cause(before: State, after: State, id: Str, was: Tube, now: Tube) -
 
 // With `waits_for_cause`, this leaves no way for a tube to wait while there's room for it.
 fn passes_room_on(before: State, after: State, id: Str, was: Tube, now: Tube) -> Bool {
-  if now.is_cleared() or not was.is_cleared() { return true }
+  if now.is_cleared() or not was.is_cleared() or has_new_limit(before, after, id) { return true }
 
   terms = after.inspections.get(id) else return false
   after.count(id, :awaiting_approval) == 0
