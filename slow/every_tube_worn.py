@@ -1,5 +1,6 @@
 #!/usr/bin/env python3
 """Reads all 100,000 tubes as worn in two shutdowns, which is the most that can be carried on.
+Then it condemns them all, which is the most that a new limit can clear or send back.
 
 It can take over a minute, so the gate leaves it out. After `stet build`, run it as
 `slow/every_tube_worn.py tmp/main 2>server.log`.
@@ -76,8 +77,18 @@ def inspect_twice(token):
     at_risk = timed(token, f"{path}/at-risk?months=20")["items"]
     assert at_risk == [{**place, "wall_loss": 40, "projected_loss": 60} for place in PLACES]
 
-    queue = timed(token, f"{follow(token, path)}/queue?limit=1000")["items"]
+    path = follow(token, path)
+    queue = timed(token, f"{path}/queue?limit=1000")["items"]
     assert [tube["earlier"]["wall_loss"] for tube in queue] == [40] * 1000
+    return path
+
+
+def move_the_limit(token, path):
+    read_the_queue(token, path, 80)
+    for plug_limit in (0, 100_000, 99_999, 0, 1, 100_000, 50_000):
+        timed(token, f"{path}/plug-limit", {"plug_limit": plug_limit})
+        counts = Client(token).call(f"{path}/report")["by_status"]
+        assert (counts["to_plug"], counts["awaiting_approval"]) == (plug_limit, 100_000 - plug_limit)
 
 
 with tempfile.TemporaryDirectory() as folder:
@@ -85,6 +96,7 @@ with tempfile.TemporaryDirectory() as folder:
     with subprocess.Popen([sys.argv[1]], env=settings, stdout=subprocess.PIPE) as server:
         try:
             assert server.stdout.readline(), "the server didn't start"
-            inspect_twice(Client().call("/login", {"name": "root", "password": PASSWORD})["token"])
+            admin = Client().call("/login", {"name": "root", "password": PASSWORD})["token"]
+            move_the_limit(admin, inspect_twice(admin))
         finally:
             server.kill()

@@ -21,10 +21,12 @@ def start():
     return server
 
 
-def call(token, path, body=None, method=None):
+def call(token, path, body=None, method=None, key=None):
     headers = {"Content-Type": "application/json"}
     if token:
         headers["Authorization"] = f"Bearer {token}"
+    if key:
+        headers["Idempotency-Key"] = key
     data = None if body is None else json.dumps(body).encode()
     began = time.monotonic()
     request = urllib.request.Request(os.environ["URL"] + path, data, headers, method=method)
@@ -44,12 +46,12 @@ def hire(admin, name, role="technician"):
     return log_in(name)
 
 
-def load(engineer, plugged_earlier):
+def load(engineer, plugged_earlier, plug_limit=100):
     inspection = call(engineer, "/inspections", {
         "name": "Unit 1",
         "pattern": "even_rows_shifted",
         "thresholds": {"worn_at": 20, "plug_at": 60},
-        "plug_limit": 100,
+        "plug_limit": plug_limit,
         "layout": [{"row": it["row"], "first": it["position"], "last": it["position"]} for it in PLACES],
         "plugged_earlier": plugged_earlier,
     })
@@ -163,12 +165,22 @@ def defer_everything(admin, path):
     return following
 
 
+def correct_the_limit(admin):
+    fay, path = hire(admin, "fay", "engineer"), load(admin, [], plug_limit=0)
+    first = call(admin, f"{path}/plug-limit", {"plug_limit": 5}, key="five")
+    latest = call(fay, f"{path}/plug-limit", {"plug_limit": 100_000})
+    assert call(admin, f"{path}/plug-limit", {"plug_limit": 5}, key="five") == first
+    assert call(admin, path) == latest and latest["plug_limit"] == 100_000
+    assert latest["limit_changed"]["by"] != first["limit_changed"]["by"]
+    return path
+
+
 server = start()
 try:
     admin = log_in("root")
     paths = [ring_a_patch(admin), sample_everything(admin)]
     paths += [widen_everywhere(admin, sample) for sample in ([], PLACES)]
-    paths += [defer_everything(admin, paths[-1]), race_to_the_next(admin)]
+    paths += [defer_everything(admin, paths[-1]), race_to_the_next(admin), correct_the_limit(admin)]
     reports = [call(admin, f"{path}/report") for path in paths]
 
     server.kill()
