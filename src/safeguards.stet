@@ -295,6 +295,12 @@ fn gives_no_room(before: State, after: State) -> Bool {
 }
 
 fn has_only_approved_jobs(state: State, id: Str) -> Bool {
+  claim result == every place: Place {
+    if state.tubes.row((id, place)) is some(tube) and tube.status() is :to_plug | :half_plugged {
+      tube is :condemned(_, plugging) and plugging.clearance is :approved(_)
+    }
+  }
+
   (state.places_with(id, :to_plug) + state.places_with(id, :half_plugged)).all(place => {
     state.tubes.get((id, place)) is some(:condemned(_, plugging))
       and plugging.clearance is :approved(_)
