@@ -93,6 +93,13 @@ fn fill_room(edit state: State, id: Str, room: Size) {
 
   line = state.places_with(id, :awaiting_approval).sorted_by(place => state.read_at(id, place))
   set_clearance(edit state, id, line.first_items(room), from: :awaited, to: :within_limit)
+  prove if line.size < room {
+    every place: Place {
+      state.tubes.row((id, place))?.status() != Status.awaiting_approval
+    }
+  }
+
+  prove if line.size < room { state.tally(id, [:awaiting_approval]) == 0 }
 }
 
 // Sends up to `excess` unapproved tubes back to wait, the last condemned first. One that's half
