@@ -43,6 +43,22 @@ percentage. A tube is worn from `worn_at`, and condemned from `plug_at` or if it
 In a layout, a position is a column of the whole sheet. Drawings that number each row from 1 must be
 converted, or the search goes to the wrong neighbors.
 
+## Changing the limit
+
+```sh
+api $UNIT/plug-limit --json '{"plug_limit":8}'
+```
+
+Until sign-off, an engineer may set the limit to anything from 0 to 100,000. The inspection then shows
+`limit_changed: {by, at}` for the latest change. The new limit applies at once, even to tubes that are
+already condemned:
+- If it has room, the tubes that have waited longest for approval become `to_plug`.
+- If it's lower, unapproved `to_plug` tubes beyond it go back to `awaiting_approval`, the last condemned
+  first. Their jobs are withdrawn, so tell the plugging crews.
+- Plugs and approvals stand, and count against it. A half-plugged tube can't go back to wait, so a limit
+  that would leave an unapproved one beyond it is refused as `half_plugged`. The message gives the lowest
+  limit that's possible until its other end is confirmed.
+
 ## From one shutdown to the next
 
 ```sh
@@ -63,6 +79,9 @@ service between them, 0 to 600. Plugged tubes become `plugged_earlier`. Any othe
 `follow_up` if it was worn or left over, or if its earlier wall loss reaches the new `worn_at`. The
 rest are `untested`. A tube's `earlier` is its latest reading in the inspections that led to this one,
 apart from any that was struck out, with the id of the `inspection` that took it.
+
+**Check a `next` before you send it.** Only its `plug_limit` can be corrected. Its name, thresholds and
+`months` stay fixed, and there's no second `next`, so wrong `months` skew every rate that spans them.
 
 A sound or worn tube's rate is the wall that it has lost since its earlier reading, over all the months
 between. It's at risk if N more months at that rate, rounded up, reach `plug_at`. It has no rate if its
@@ -93,6 +112,7 @@ An engineer may do all that a technician may, and an admin all that an engineer 
 | `GET …/plug-jobs?end=` | technician | The ends to plug, half-plugged tubes first |
 | `POST …/plugs` | technician | Confirms `{row, position, end}`, as read off the tube sheet |
 | `POST …/approvals` | engineer | Approves `{tubes}` that are beyond the limit |
+| `POST …/plug-limit` | engineer | Changes the limit to `{plug_limit}` |
 | `GET …/clusters` | technician | Each cluster's tubes and untested edge, and whether it's closed |
 | `GET …/report` | technician | Counts, and the capacity lost now and once every condemned tube is plugged |
 | `POST …/sign-off` | engineer | Ends the inspection for good. `defer` is optional |
@@ -118,6 +138,10 @@ A tube's status is `untested`, `queued`, `claimed`, `sound`, `worn`, `awaiting_a
 - No tube is cleared for plugging beyond the limit without an engineer's approval. A tube starts to
   wait for approval only when the limit is reached, and room that a change frees is never left
   unused while a tube waits.
+- Only an engineer changes the limit, and it's stored with their id and the time. That change alters no
+  other term, no reading and no other inspection.
+- After a new limit, no tube waits while it has room. After a lower one, either the tubes that count
+  against it fit, or every plugging job that's left was approved. It withdraws no approval.
 - A request confirms at most one end of one tube, in its sender's name, and only on a tube that was
   already cleared. A confirmed plug or an old one is never changed or undone.
 - Only an engineer strikes out a reading. The same change records the reading, its tube and the
@@ -146,6 +170,8 @@ and that the account isn't their own.
 - A sample of tubes in the layout is accepted, and none of them stays `untested`. A retest is accepted
   just when its tube has a reading and no plug, and queues it.
 - An approval is accepted just when all its tubes are waiting. It clears them, and no others.
+- A new limit is stored as it was sent. It's refused only if it's lower, too many tubes count against it,
+  and an unapproved one is half plugged. It moves only tubes with no plug, between waiting and cleared.
 - A holder's reading is accepted, and is filed with the finding, row and position that were sent.
   Every other held tube keeps its run and its holder.
 - The plugging jobs are exactly the unconfirmed ends of the cleared tubes, once each, and a plug is
@@ -169,10 +195,12 @@ that a route calls it, or what goes into the reply.
 
 **Only tested:** the replies; which layouts are accepted; that a claim or a release is accepted; the
 order of refusals, of the queue, of the plugging jobs and of the tubes at risk; `unrated`; that a
-sample or follow-up tube away from damage keeps its turn; which waiting tube gets freed room; the
-report's `by_status` and `untested_edge`, and that a signed-off report reads the same; which roles
-count as an engineer, who may release a run, and the other roles of routes; that a disabled account
-is shut out, and that an admin is left when two disable each other at once; and that accepted work
-survives crashes and disk faults. Whole searches, whole shifts through the routes, and series of
-shutdowns and of disablings are compared with slow models. test/largest.py runs the built server on
-100,000 tubes. slow/every_tube_worn.py, which is run by hand, carries on a reading of every one.
+sample or follow-up tube away from damage keeps its turn; which waiting tube gets freed room, and
+which a lower limit sends back; that a lower limit is accepted beside a half-plugged tube if sending
+others back makes room for it; the report's `by_status` and `untested_edge`, and that a signed-off
+report reads the same; which roles count as an engineer, who may release a run, and the other roles of
+routes; that a disabled account is shut out, and that an admin is left when two disable each other at
+once; and that accepted work survives crashes and disk faults. Whole searches, whole shifts through
+the routes, and series of shutdowns and of disablings are compared with slow models. test/largest.py
+runs the built server on 100,000 tubes. slow/every_tube_worn.py, which is run by hand, carries on a
+reading of every one, and then condemns them all and moves the limit across them.
