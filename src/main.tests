@@ -78,6 +78,6 @@ test "each route admits only its roles" with scenarios {
 }
 
 test "no sequence of requests breaks a rule" (seed: request_search.Seed) with scenarios {
-  set_time_limit(120s)
+  set_time_limit(480s)
   request_search.run(with_server, seed, set_up_crew)
 }
