@@ -127,40 +127,45 @@ A tube's status is `untested`, `queued`, `claimed`, `sound`, `worn`, `awaiting_a
 
 ## How it's checked
 
-**Proved of every route,** trusting the library's store, sign-in and JSON reader:
+Here, *damage* is a worn or condemned tube. A condemned tube is *cleared* once it may be plugged, either
+under the limit or by approval. Until then it *waits*. Cleared tubes, plugged or not, and old plugs all
+count against the limit.
+
+**Proved of every change that a route saves,** trusting the library's store, sign-in and JSON reader:
 - Every tube beside damage, or beside old plugs that lead to damage, is queued, claimed or tested. So
-  the edge of every open cluster is queued or claimed. None of it has the reason `follow_up` or `sample`,
-  unless a build from before that rule began the inspection.
+  the edge of every open cluster is queued or claimed. None of that edge has the reason `follow_up` or
+  `sample`, except in an inspection begun by an older build, which left sample tubes in their turn.
 - While a tube is queued or claimed, its reason changes only from `sample` or `follow_up` to
   `widening`, and it never goes back to `untested`.
 - A held tube isn't given to someone else, only its holder reports on it, and the reading is judged
   by the inspection's thresholds.
-- No tube is cleared for plugging beyond the limit without an engineer's approval. A tube starts to
-  wait for approval only when the limit is reached, and room that a change frees is never left
-  unused while a tube waits.
+- No tube is cleared beyond the limit without an engineer's approval. A tube starts to wait only when
+  the limit is reached, and room that a change frees is never left unused while a tube waits.
 - Only an engineer changes the limit, and it's stored with their id and the time. That change alters no
   other term, no reading and no other inspection.
-- After a new limit, no tube waits while it has room. After a lower one, either the tubes that count
-  against it fit, or every plugging job that's left was approved. It withdraws no approval.
-- A request confirms at most one end of one tube, in its sender's name, and only on a tube that was
+- After a new limit, no tube waits while the limit has room. After a lower one, either the tubes that
+  count against it fit, or every plugging job that's left was approved. It withdraws no approval.
+- A change confirms at most one end of one tube, in its sender's name, and only on a tube that was
   already cleared. A confirmed plug or an old one is never changed or undone.
-- Only an engineer strikes out a reading. The same change records the reading, its tube and the
-  engineer in a retest, which is never changed or removed.
+- Only an engineer strikes out a reading. The reading, its tube and the engineer go on record in the
+  same change, and that record is never changed or removed.
 - Only an engineer signs off, once, and not while a tube is held or has a plugging job. After that, the
   inspection's terms, tubes, readings and earlier readings never change.
 - A next inspection follows a signed-off one, and has its pattern and tubes. Its old plugs are exactly
   that one's old plugs and tubes confirmed at both ends. Each other tube that was worn, condemned, or
-  queued for any reason but `sample` is queued as `follow_up`, and so on until it's read.
+  queued for any reason but `sample` is queued as `follow_up`, in each later inspection until it's read.
 
-These are also **checked at every change,** before it's saved, except for the first. Of that, only
-the tubes right beside new damage are checked. The rest is proved from an empty store onward, and
-nothing tests it of data that's already on disk.
+The server also **checks these before it saves a change,** though for the first it looks only at the
+tubes right beside new damage. Neither the proofs nor the checks cover what an older build saved.
 
 It's also proved that a route disables an account only after checking that the sender is an admin,
 and that the account isn't their own.
 
-**Proved of the functions that today's routes call,** where work is accepted only before sign-off:
-- An inspection is stored with the pattern, thresholds, limit, tubes and old plugs that were sent.
+**Proved of the functions that today's routes call.** These proofs cover calls that return, and work
+is accepted only before sign-off. They don't show that a route calls its function, or replies with the
+answer. That a route passes on just what was sent is proved for readings, plugs and a new limit, and
+only tested for the rest.
+- An inspection is stored with the pattern, thresholds, limit, tubes and old plugs that it's given.
 - A cluster is closed only when every tube that borders it is sound. Its untested edge is exactly
   the bordering tubes that await a reading.
 - A cluster is one connected patch of damaged tubes and old plugs, with some damage in it. Every
@@ -170,8 +175,8 @@ and that the account isn't their own.
 - A sample of tubes in the layout is accepted, and none of them stays `untested`. A retest is accepted
   just when its tube has a reading and no plug, and queues it.
 - An approval is accepted just when all its tubes are waiting. It clears them, and no others.
-- A new limit is stored as it was sent. It's refused only if it's lower, too many tubes count against it,
-  and an unapproved one is half plugged. It moves only tubes with no plug, between waiting and cleared.
+- A new limit is stored as it was sent, and moves only tubes with no plug, between waiting and cleared.
+  It's refused only if it's lower, too many tubes count against it, and an unapproved one is half plugged.
 - A holder's reading is accepted, and is filed with the finding, row and position that were sent.
   Every other held tube keeps its run and its holder.
 - The plugging jobs are exactly the unconfirmed ends of the cleared tubes, once each, and a plug is
@@ -181,26 +186,30 @@ and that the account isn't their own.
 - The report counts the open and closed clusters, and shows none open only if no tube beside damage
   awaits a reading. Its capacity lost counts exactly the plugged tubes and old plugs, and its forecast
   adds the other condemned tubes. Each percentage is rounded up, by less than 0.001.
-- A sign-off is accepted just when no tube is unfinished, and either none is left over or it defers.
-- A next is accepted just when the inspection is signed off and has none, and is stored with the
-  thresholds, limit and months that were sent. It queues exactly the tubes that are described above,
-  including an untested edge that an older build left in the sample.
-- A tube's reading in the previous inspection, or else its earlier one there, is carried on, and the
-  months since then are added up.
-- The tubes at risk are exactly the sound and worn ones whose projection reaches `plug_at`. A projection
-  is rounded up by less than 1, and stops at 100.
+- A sign-off is accepted just when no tube is held or has a plugging job, and either none is left over
+  or it has `defer`.
+- A next is accepted just when the inspection is signed off and has no next yet. It's stored with the
+  thresholds, limit and months that it's given. It queues exactly the unplugged tubes that were worn or
+  left over, or whose earlier wall loss reaches the new `worn_at`.
+- A tube's latest reading is carried on to the next inspection, with all the months since it was taken.
+- The tubes at risk are exactly the sound and worn ones that have a rate, and whose projection reaches
+  `plug_at`. A projection is rounded up by less than 1, and stops at 100.
 
-These proofs are about calls that return, and they stop at the function's answer. They don't show
-that a route calls it, or what goes into the reply.
+**Only tested:**
+- The replies, which refusal comes first, and which layouts are accepted.
+- The order of the queue, of the plugging jobs and of the tubes at risk. That a sample or follow-up tube
+  away from damage keeps its turn.
+- That a claim or a release is accepted. That a run begins at `start` or the most urgent tube, and takes
+  as many tubes as it may.
+- Which waiting tube gets freed room, and which tube a lower limit sends back. That a lower limit is
+  accepted beside a half-plugged tube, if sending others back makes room for it.
+- `unrated`, the report's `by_status` and `untested_edge`, and that a signed-off report reads the same.
+- Which roles count as an engineer, who may release a run, and who may use the other routes.
+- That a disabled account is shut out, and that an admin is left when two disable each other at once.
+- That a write repeated with its key isn't done twice, and that accepted work survives crashes and disk
+  faults.
 
-**Only tested:** the replies; which layouts are accepted; that a claim or a release is accepted; the
-order of refusals, of the queue, of the plugging jobs and of the tubes at risk; `unrated`; that a
-sample or follow-up tube away from damage keeps its turn; which waiting tube gets freed room, and
-which a lower limit sends back; that a lower limit is accepted beside a half-plugged tube if sending
-others back makes room for it; the report's `by_status` and `untested_edge`, and that a signed-off
-report reads the same; which roles count as an engineer, who may release a run, and the other roles of
-routes; that a disabled account is shut out, and that an admin is left when two disable each other at
-once; and that accepted work survives crashes and disk faults. Whole searches, whole shifts through
-the routes, and series of shutdowns and of disablings are compared with slow models. test/largest.py
-runs the built server on 100,000 tubes. slow/every_tube_worn.py, which is run by hand, carries on a
-reading of every one, and then condemns them all and moves the limit across them.
+Whole searches, whole shifts through the routes, and series of shutdowns and of disablings are compared
+with slow models. test/largest.py runs the built server on 100,000 tubes. slow/every_tube_worn.py, which
+is run by hand, carries on a reading of every one, and then condemns them all and moves the limit across
+them.
