@@ -51,3 +51,52 @@ Each of these was seen, and follows from NOTES.md or from the server library.
 - A stranger, a technician and a disabled engineer changing the limit; an admin disabling themselves under
   other spellings of their id; keys reused across people, inspections and a restart; odd numbers, names
   and paths; and one list's cursor on another.
+
+## 2027-01-08, of 4becb99
+A second look at the same code, where the review above didn't go. I found no new bug, and its bug is
+still open.
+
+### For the owner to decide
+Each of these was seen, and follows from a ticket, NOTES.md or the server library. Unless it says
+otherwise, an inspection has row 1, positions 1 to 9, with `worn_at` 20 and `plug_at` 60.
+
+7. **An approval can be taken back only by striking out a true reading.** Tube (1,5) reads 10 in one
+   shutdown and 95 in the next, and is approved, but there's no time to plug it. Sign-off is refused as
+   `unfinished`, even with `defer` and a limit of 0. A retest is the only way out. The shutdown after that
+   does queue the tube, but shows its `earlier` wall loss as 10, with no sign of the 95.
+8. **A tube that's at risk isn't followed up if it's still sound.** One that went from 0 to 19 in 6 months
+   is listed as reaching 76 in 18 more. In a `next` 18 months later it's `untested`, the queue and the
+   at-risk list are empty, and sign-off needs no `defer`. The engineer has to sample it by hand.
+9. **One low reading clears a tube that was holed, with no warning.** It reads 100, awaits approval and is
+   deferred. In the next shutdown it reads 10, as a dropped digit or the wrong tube would give. It's
+   `sound`, and neither at risk nor `unrated`. In the shutdown after that it's `untested`, with `earlier` 10.
+10. **A repeat after a day undoes a later limit,** as item 5 guessed. Eve sets 5 with a key, and fay sets 0.
+    Eve's repeat changed nothing after 23 hours. After 25 it set 5 again, and cleared a waiting tube for
+    plugging. Neither README.md nor NOTES.md says that a key expires.
+11. **"The last condemned first" goes by the clock.** With a limit of 2, condemn (1,8) and then (1,2), and
+    lower the limit to 1. In 4 of 100 tries, both readings got the same millisecond, though each waited for
+    its reply, and (1,8) lost its jobs. NOTES.md gives that tie-break only for freed room. Setting the clock
+    back five minutes between two readings also swapped their places, for a higher limit and a lower one.
+12. **A retest or a release can discard work that's been done,** as a lower limit can in item 1. A plug that's
+    confirmed just after a retest gets `wrong_tube`, and its room has gone to another tube. A reading of 100
+    that's sent just after an engineer releases its run gets `not_held`. If that tube was in the sample,
+    sign-off needs no `defer`, and the next shutdown doesn't queue it.
+13. **A mistyped `plugged_earlier` is passed on for good.** The live tube can't be sampled or retested, and
+    each `next` has it as plugged. Loading the layout afresh is the only cure, and has no earlier readings.
+
+### What I tried
+Item 10 and the clock in item 11 were tried in a simulation of the server, and the rest on the built one.
+- Filling 128 MB and 256 MB of memory, and a limit on file size in place of a full disk. New data got 507,
+  reports went on, and the server restarted and recovered once it had room. With 128 MB, even an empty server
+  refused a layout of 100,000 tubes. Writes got 503 once the data folder was replaced under it.
+- Writes whose sender was disabled, or changed their password, while the body was on its way. A login or a
+  new password racing a disabling, and four admins disabling each other in a ring. Nobody got back in, and
+  an admin was always left.
+- 200 races among two confirmations of one end, a retest, an approval, a reading and a release. Also eight
+  kills during or just after a `next` of 100,000 tubes, each followed by a repeat, which left one whole next.
+- 100,000 clusters of one tube, carried through 26 more shutdowns and a restart, and readings beside 50,000
+  connected old plugs. No request took much over 3 s alone. Fifty large reads at once took 13 s in all.
+- Every paged list at several page sizes, and 9,000 damaged cursors. A cursor or a filter's name that isn't
+  recognized is ignored, so `from=null` gives the first page again.
+- Repeated and misspelled fields, odd numbers, long ids, names that look alike, a stranger on every read,
+  every write after sign-off, and README.md's examples as they're written.
