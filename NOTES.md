@@ -1,9 +1,7 @@
 # Notes
 
 ## Open questions
-- What should a lower limit do to tubes that were cleared under the higher one? The ticket doesn't say,
-  so rule 4 decides: jobs that nobody has begun are withdrawn, and a limit that would leave an unapproved
-  half-plugged tube beyond it is refused. Should an engineer be able to approve that tube instead?
+None.
 
 ## Rules that must always hold
 1. A cluster is closed only when every tube that borders it has tested sound.
@@ -28,6 +26,7 @@
 12. Only an engineer changes the limit, and the inspection shows the latest limit that was accepted,
     with who sent it.
 13. Changing the limit alters none of the inspection's other terms, no reading, and no other inspection.
+14. Only an engineer takes back an approval, and that never loses a reading or a plug.
 
 ## Other rules
 - One server serves one station. Everyone who's signed in sees every inspection.
@@ -63,11 +62,14 @@
 - A plug that's reported in a tube that isn't condemned is refused as `wrong_tube`. It isn't stored,
   and nor is one in a tube that awaits approval. If the crew leaves it in, no report shows it.
 - Any engineer approves plugging beyond the limit, tube by tube, including the one who set the limit.
+- A half-plugged tube can't be approved, since its other end has to be plugged anyway.
+- Any engineer may take back an approval until either end is confirmed, and no record is kept of that.
+  The tube goes back to its place in the line. An old plug has no approval, so it gets `not_approved`.
 - A tube counts against the limit as soon as its plugging jobs are offered. So do approved tubes and
   old plugs. Room under the limit goes to tubes in the order that they're condemned.
-- Room that a retest or a higher limit frees goes at once to the tubes that have waited longest, by the
-  time of their readings, and then by row and position. If a retested tube is condemned again, it joins
-  the back of the line.
+- Room that's freed by a retest, a higher limit or taking back an approval goes at once to the tubes
+  that have waited longest, by the time of their readings, and then by row and position. If a retested
+  tube is condemned again, it joins the back of the line.
 - A lower limit sends unapproved `to_plug` tubes back to await approval, the last condemned first, until
   the tubes that count against it fit or none is left to send. They keep their places in the line.
 - A lower limit is refused as `half_plugged` if an unapproved tube is half plugged, and the tubes that
