@@ -59,6 +59,14 @@ already condemned:
   that would leave an unapproved one beyond it is refused as `half_plugged`. The message gives the lowest
   limit that's possible until its other end is confirmed.
 
+## Taking back an approval
+
+If there's no time to plug an approved tube, any engineer may send `DELETE …/approvals/:row/:position`.
+The tube keeps its reading, and goes back to its place among the waiting tubes, so sign-off can defer
+it. Any room under the limit then goes to the longest waiting. That may be this tube, which then stays
+`to_plug` until the limit is lowered. The refusals, in order, are `signed_off`, `has_plug` if either end
+is confirmed, and `not_approved`.
+
 ## From one shutdown to the next
 
 ```sh
@@ -112,6 +120,7 @@ An engineer may do all that a technician may, and an admin all that an engineer 
 | `GET …/plug-jobs?end=` | technician | The ends to plug, half-plugged tubes first |
 | `POST …/plugs` | technician | Confirms `{row, position, end}`, as read off the tube sheet |
 | `POST …/approvals` | engineer | Approves `{tubes}` that are beyond the limit |
+| `DELETE …/approvals/:row/:position` | engineer | Takes back a tube's approval, and replies with the tube |
 | `POST …/plug-limit` | engineer | Changes the limit to `{plug_limit}` |
 | `GET …/clusters` | technician | Each cluster's tubes and untested edge, and whether it's closed |
 | `GET …/report` | technician | Counts, and the capacity lost now and once every condemned tube is plugged |

@@ -63,6 +63,7 @@ fn set_up_crew(name: Str) -> Customer {
       (technician, "POST /inspections"),
       (technician, "POST /inspections/:id/sample"),
       (technician, "POST /inspections/:id/approvals"),
+      (technician, "DELETE /inspections/:id/approvals/:row/:position"),
       (technician, "POST /inspections/:id/plug-limit"),
       (technician, "POST /inspections/:id/retests"),
       (technician, "POST /inspections/:id/sign-off"),

@@ -79,7 +79,7 @@ spec fn cleared_rows(state: State, id: Str) -> Int {
 }
 
 // Clears the tubes that have waited longest, as many as there's room for.
-fn fill_room(edit state: State, id: Str, room: Size) {
+pub fn fill_room(edit state: State, id: Str, room: Size) {
   claim succeeds
   claim every key: TubeKey {
     state.tubes.row(key) == (old state).tubes.row(key)

@@ -1,8 +1,8 @@
 import tasks
 import server/scenarios { TestClient, power_loss, start, wait }
 import ./scenes {
-  conflict, follow, hire, load_sheet, log_in, next_terms, plug_end, probe, set_limit, sign_off,
-  square_sheet, tube_list, with_server,
+  conflict, follow, hire, load_sheet, log_in, next_terms, plug_end, positions_with, probe,
+  set_limit, sign_off, square_sheet, tube_list, with_server,
 }
 import ./tubes { End, Reading, Tube }
 
@@ -108,13 +108,6 @@ fn condemn(engineer: TestClient, plug_limit: Int, positions: [Int]) -> Text {
   }
 
   path
-}
-
-data Listed is Json { position: Int }
-
-fn positions_with(client: TestClient, path: Str, status: Str) -> List<Int> {
-  listed = client.get("{path}/tubes?status={status}").json_at("items")
-  json.decode<List<Listed>>(listed).map(tube => tube.position)
 }
 
 test "a higher limit clears the tubes that have waited longest, as far as it has room"

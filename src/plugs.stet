@@ -6,6 +6,7 @@ import server/verbs { Verbs }
 import ./access { Engineer, Technician }
 import ./inspections
 import ./layout { Ordinal, Place, Places }
+import ./plug_limits
 import ./state { database, State, TubeKey }
 import ./tubes { End, Plugging, PlugRefusal, Signature, Status, Tube }
 import ./views { TubeView }
@@ -14,11 +15,11 @@ pub fn add_routes(edit router: http.Router<Text>) {
   router.read("GET /inspections/:id/plug-jobs", list_jobs)
   router.write("POST /inspections/:id/plugs", post_plug)
 
-  // allow(mass-assignment): a Place is only a row and a position, which the sender chooses.
-  router.with(
-    inspections.bulk,
-    group => group.write("POST /inspections/:id/approvals", post_approval),
-  )
+  router.with(inspections.bulk, group => {
+    // allow(mass-assignment): a Place is only a row and a position, which the sender chooses.
+    group.write("POST /inspections/:id/approvals", post_approval)
+    group.write("DELETE /inspections/:id/approvals/:row/:position", delete_approval)
+  })
 }
 
 // One end of one tube. It's both a job that's offered and a plug that's confirmed.
@@ -179,5 +180,40 @@ fn post_approval(engineer: Engineer, request: Request, id: Str, approval: Approv
     access.check_engineer(tx)
     approve(edit state, id, approval.tubes, access.signature(tx))
     http.empty(204)
+  })
+}
+
+// Sends an approved tube back to its place in the line, where the limit may have room for it.
+pub fn take_back_approval(edit state: State, id: Str, place: Place) {
+  state.check_not_signed_off(id)
+  plug_limit = state.inspection(id).plug_limit
+  tube = state.tube(id, place)
+  check_has_no_plug(tube)
+  :condemned(reading, Plugging { clearance: :approved(_), .. }) =
+    tube else fail error.conflict("That tube has no approval.", code: "not_approved")
+
+  state.tubes.put((id, place), :condemned(reading, Plugging { clearance: :awaited }))
+  cleared = state.count_cleared(id)
+  if cleared < plug_limit { plug_limits.fill_room(edit state, id, plug_limit - cleared) }
+}
+
+pub fn check_has_no_plug(tube: Tube) {
+  if tube.plug_at(:inlet) is not none or tube.plug_at(:outlet) is not none {
+    fail error.conflict("That tube already has a plug in it.", code: "has_plug")
+  }
+}
+
+fn delete_approval(
+  engineer: Engineer,
+  request: Request,
+  id: Str,
+  row: Ordinal,
+  position: Ordinal,
+) -> Response {
+  place = Place { row, position }
+  database.write(request, engineer.caller, (state, tx) => {
+    access.check_engineer(tx)
+    take_back_approval(edit state, id, place)
+    http.json_of(200, TubeView.at(state, id, place))
   })
 }

@@ -6,6 +6,7 @@ import server/verbs { Verbs }
 import ./access { Engineer, Technician }
 import ./layout { Place }
 import ./paging { Page, Paging }
+import ./plugs
 import ./state { database, Retest, State }
 import ./tubes { Plugging, Signature, Status }
 import ./views { ReadingView, TubeView }
@@ -35,9 +36,7 @@ pub fn order(edit state: State, id: Str, place: Place, retest_id: Str, signed: S
   plug_limit = state.inspection(id).plug_limit
   tube = state.tube(id, place)
   struck = tube.reading() else fail error.conflict("That tube has no reading.", code: "no_reading")
-  if tube.plug_at(:inlet) is not none or tube.plug_at(:outlet) is not none {
-    fail error.conflict("That tube already has a plug in it.", code: "has_plug")
-  }
+  plugs.check_has_no_plug(tube)
 
   state.retests.insert((id, retest_id), Retest { place, struck, signed })
   state.tubes.put((id, place), :queued(:retest))

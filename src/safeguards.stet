@@ -103,8 +103,11 @@ pub State is saved_state.Stored {
     kept_limit = tx.keeps_rule("plugging beyond the limit waits for approval", limit)
     proved require kept_limit
 
-    waits =
-      all_edits(before, after, ((id, _), was, now) => waits_for_cause(before, after, id, was, now))
+    waits = all_edits(
+      before,
+      after,
+      ((id, _), was, now) => waits_for_cause(before, after, tx, id, was, now),
+    )
     kept_waits = tx.keeps_rule("a condemned tube's jobs are held back only by the limit", waits)
     proved require kept_waits
 
@@ -308,11 +311,23 @@ fn has_only_approved_jobs(state: State, id: Str) -> Bool {
 }
 
 // A tube starts to wait only if there's no room for it. A clearance stands until a retest, except
-// that a lower limit may take back one that no engineer gave.
-fn waits_for_cause(before: State, after: State, id: Str, was: Tube, now: Tube) -> Bool {
+// that an engineer may take back an approval, and a lower limit one that no engineer gave.
+fn waits_for_cause(before: State, after: State, tx: Tx, id: Str, was: Tube, now: Tube) -> Bool {
   :condemned(_, plugging) = now else return true
   if was is :condemned(_, earlier) {
     if earlier.clearance is :awaited or earlier.clearance == plugging.clearance { return true }
+
+    if earlier.clearance is :approved(_) {
+      return access.is_engineer(tx.role)
+        and plug_count(now) == 0
+        and after.inspections.get(id) is some(terms)
+        and before.inspections.get(id) == terms
+        and match plugging.clearance {
+          :awaited => after.count_cleared(id) >= terms.plug_limit
+          :within_limit => true
+          :approved(_) => false
+        }
+    }
 
     return (earlier.clearance, plugging.clearance) is (:within_limit, :awaited)
       and before.inspections.get(id) is some(old_terms)

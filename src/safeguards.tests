@@ -147,8 +147,24 @@ test "plugging beyond the limit waits for approval" {
 test "a condemned tube's jobs are held back only by the limit" {
   expect may_set([held(by_tom), :plugged_earlier], ruined(:awaited))
   expect not may_set([held(by_tom)], ruined(:awaited))
-  for later in [ruined(:awaited), ruined(:approved(by_tom))] {
-    expect not may_set([ruined(:approved(by_una)), :plugged_earlier], later, :admin)
+  row: List<Tube> = [ruined(:approved(by_una)), :plugged_earlier]
+  expect not may_set(row, ruined(:approved(by_tom)), :admin)
+}
+
+test "only an engineer takes back an approval, and the tube then waits just if there's no room" {
+  (role, has_room, waits) = (each(Role.all), each(false, true), each(false, true))
+  row: List<Tube> = [ruined(:approved(by_una)), if has_room { :untested } else { :plugged_earlier }]
+  expect may_set(row, ruined(if waits { :awaited } else { :within_limit }), role)
+    == (role is not :technician and waits != has_room)
+}
+
+test "taking back an approval loses no reading, and comes before any plug" {
+  unapproved = Plugging { clearance: :within_limit }
+  expect not may_set([with_plugs([])], :condemned(loss_of(90), unapproved), :admin)
+
+  end = each(End.all)
+  for later in [unapproved, unapproved.confirmed(end, by_tom)] {
+    expect not may_set([with_plugs([end])], :condemned(loss_of(80), later), :admin)
   }
 }
 
@@ -302,12 +318,12 @@ test "a lower limit sends back no more tubes than it has to" {
   expect is_allowed == (sent_back == 1)
 }
 
-test "only a lower limit sends a tube back to wait, and never an approved one" {
+test "only a lower limit sends an unapproved tube back to wait, and no limit an approved one" {
   (plug_limit, clearance) = (each(0, 1, 2), each(Clearance.within_limit, :approved(by_una)))
   row: List<Tube> = [ruined(clearance), :plugged_earlier, :plugged_earlier]
   expect may_limit(row, plug_limit, it => it.tubes.put(key_at(1), ruined(:awaited)))
     == (plug_limit == 0 and clearance is :within_limit)
-  expect not may_set(row, ruined(:awaited), :admin)
+  expect may_set(row, ruined(:awaited), :admin) == (clearance is :approved(_))
   expect not may_limit([ruined(:within_limit)], 0, it => it.tubes.put(key_at(1), with_plugs([])))
 }
 

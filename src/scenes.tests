@@ -81,6 +81,10 @@ pub fn plug_end(technician: TestClient, path: Str, row: Int, position: Int, end:
   technician.post("{path}/plugs", place_json(row, position).put("end", end.name).finish())
 }
 
+pub fn take_back(engineer: TestClient, path: Str, row: Int, position: Int) -> Reply {
+  engineer.delete("{path}/approvals/{row}/{position}")
+}
+
 pub fn set_limit(engineer: TestClient, path: Str, plug_limit: Int) -> Reply {
   engineer.post("{path}/plug-limit", json.object().put("plug_limit", plug_limit).finish())
 }
@@ -99,6 +103,26 @@ pub fn conflict(reply: Reply) -> Text {
 pub fn load_row_of_nine(engineer: TestClient) -> Text {
   sheet = square_sheet(1, 9, plug_limit: 2).put("plugged_earlier", places([(1, 9)]))
   load_sheet(engineer, sheet.finish(), [(1, 2), (1, 6)])
+}
+
+// One row of nine tubes, with no old plug and no sample.
+pub fn load_row(engineer: TestClient, plug_limit: Int) -> Text {
+  load_sheet(engineer, square_sheet(1, 9, plug_limit).finish(), [])
+}
+
+// Samples and probes tubes of the first row in this order, given their positions and wall losses.
+pub fn read_row(engineer: TestClient, technician: TestClient, path: Str, losses: [(Ordinal, Int)]) {
+  for (position, loss) in losses {
+    expect engineer.post("{path}/sample", tube_list([(1, position)])).status() == 200
+    _ = probe(technician, path, 1, position, loss)
+  }
+}
+
+data Listed is Json { position: Int }
+
+pub fn positions_with(client: TestClient, path: Str, status: Str) -> List<Int> {
+  listed = client.get("{path}/tubes?status={status}").json_at("items")
+  json.decode<List<Listed>>(listed).map(tube => tube.position)
 }
 
 data Waiting is Json { row: Int, position: Int, reason: Text }

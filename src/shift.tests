@@ -29,6 +29,7 @@ type Step =
   | probe(Person, Position, Wear)  // Sample, claim and report, so that a short shift gets far.
   | retest(Position)
   | approve(Position)
+  | take_back(Person, Position)
   | set_limit(Person, Limit)
   | plug(Person, Position, Side)
   | cut_power
@@ -217,6 +218,26 @@ fn Shift.approve(edit self, position: Position) {
   }
 }
 
+fn Shift.take_back(edit self, person: Person, position: Position) {
+  reply = scenes.take_back(@clients[Int(person)], @path, 2, position)
+  if person is not :eve {
+    expect reply.status() == 403
+    return
+  }
+
+  if @comes_too_late(reply) { return }
+  tube = @tubes[position - 1]
+  if tube.inlet is not none or tube.outlet is not none {
+    expect conflict(reply) == "has_plug"
+  } else if tube.approved is none {
+    expect conflict(reply) == "not_approved"
+  } else {
+    @tubes[position - 1] = Shown { ..tube, status: "awaiting_approval", approved: none }
+    @fill_room()
+    expect reply.status() == 200 and json.decode<Shown>(reply.body) == @shown()[position - 1]
+  }
+}
+
 fn Shift.jobs(self) -> List<Job> {
   var jobs = List<Job>()
   for status in ["half_plugged", "to_plug"] {
@@ -298,6 +319,7 @@ fn Shift.apply(edit self, step: Step) {
     }
     :retest(position) => @retest(position)
     :approve(position) => @approve(position)
+    :take_back(person, position) => @take_back(person, position)
     :set_limit(person, plug_limit) => @set_limit(person, plug_limit)
     :plug(person, position, side) => @plug(person, position, side)
     :cut_power => {
@@ -389,6 +411,11 @@ test "a shift with every kind of step agrees with the model" with scenarios {
     :retest(3),  // The approved tube still fills the limit, so position 1 goes on waiting.
     :plug(:una, 4, :inlet),
     :retest(4),
+    :take_back(:eve, 4),
+    :take_back(:eve, 2),  // That's the old plug.
+    :approve(1),
+    :take_back(:tom, 1),
+    :take_back(:eve, 1),
     :approve(1),
     :retest(1),  // The approval goes with the reading.
     :probe(:una, 1, :holed),
@@ -457,6 +484,24 @@ test "any limits, among any work on three condemned tubes, agree with the model"
   var steps = [4, 1, 3].map(position => Step.probe(:tom, position, :holed))
   for (plug_limit, position, side, step) in rounds {
     steps += [:set_limit(:eve, plug_limit), :plug(:tom, position, side), step]
+  }
+
+  work_shift(steps)
+}
+
+test "taking back any approval, under any limit and after any step, agrees with the model" (
+  rounds: [(Position, Limit, Step, Position); 4],
+) with scenarios {
+  set_time_limit(120s)
+  var steps = [4, 1, 3].map(position => Step.probe(:tom, position, :holed))
+  for (approved, plug_limit, step, other) in rounds {
+    steps += [
+      :set_limit(:eve, 0),
+      :approve(approved),
+      :approve(other),
+      :set_limit(:eve, plug_limit),
+    ]
+    steps += [step, :take_back(:eve, approved)]
   }
 
   work_shift(steps)
