@@ -1,8 +1,8 @@
 import tasks
 import server/scenarios { TestClient, power_loss, start }
 import ./scenes {
-  claim_alone, conflict, follow, hire, inspect_again, inspect_row_of_nine, leave_work,
-  load_row_of_nine, next_terms, probe, queue_of, sign_off, tube_list, with_server,
+  claim_alone, conflict, follow, hire, inspect_again, inspect_row_of_nine, leave_work, load_row,
+  load_row_of_nine, next_terms, probe, queue_of, read_row, sign_off, tube_list, with_server,
 }
 
 data Measured is Json { wall_loss: Int?, blocked: Bool, inspection: Text }
@@ -199,5 +199,51 @@ test "a tube shows its earlier reading wherever it shows its status" with scenar
     _ = probe(eve, path, 1, 3, wall_loss: 80)
     expect scenes.plug_end(eve, path, 1, 3, :inlet).json_at("earlier") == expected
     expect eve.get("{path}/tubes/1/7").body == `{"row":1,"position":7,"status":"untested"}`
+  })
+}
+
+// Returns a signed-off inspection whose three sound tubes have lost 19, 10 and 9 in six months.
+fn find_fast_wear(engineer: TestClient, technician: TestClient) -> Text {
+  first = load_row(engineer, plug_limit: 0)
+  read_row(engineer, technician, first, [(2, 0), (5, 0), (8, 10)])
+  path = follow(engineer, first, next_terms(6, plug_limit: 0))
+  read_row(engineer, technician, path, [(2, 19), (5, 10), (8, 19)])
+  expect sign_off(engineer, path).status() == 200
+  path
+}
+
+test "a sound tube that's at risk is followed up until it's read" with scenarios {
+  with_server(() => {
+    (eve, tom) = (hire("eve", :engineer), hire("tom", :technician))
+    begun = eve.post("{find_fast_wear(eve, tom)}/next", next_terms(18))
+    path = "/inspections/{begun.text_at("id")}"
+    expect queue_of(tom, path) == ["1,2 follow_up"]
+    expect conflict(sign_off(eve, path)) == "work_left"
+
+    later = follow(eve, path, next_terms(18))
+    expect queue_of(tom, later) == ["1,2 follow_up"]
+    _ = probe(tom, later, 1, 2, wall_loss: 19)
+    expect queue_of(tom, follow(eve, later, next_terms(18))).is_empty()
+  })
+}
+
+test "the tubes at risk go by the next's months, and by the signed-off inspection's plug_at"
+    with scenarios {
+  cases: List<(Int, Int, List<Int>)> = [
+    (0, 60, []),
+    (12, 60, []),
+    (12, 20, []),
+    (13, 60, [2]),
+    (13, 100, [2]),
+    (29, 60, [2, 8]),
+    (30, 60, [2, 5, 8]),
+  ]
+
+  (months, plug_at, queued) = each(cases)
+  with_server(() => {
+    (eve, tom) = (hire("eve", :engineer), hire("tom", :technician))
+    begun = eve.post("{find_fast_wear(eve, tom)}/next", next_terms(months, plug_at: plug_at))
+    expect queue_of(tom, "/inspections/{begun.text_at("id")}")
+      == queued.map(position => "1,{position} follow_up")
   })
 }
