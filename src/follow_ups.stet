@@ -13,6 +13,7 @@ import ./state {
   plug_count,
 }
 import ./tubes { Percent, Thresholds }
+import ./wear
 
 pub fn add_routes(edit router: http.Router<Text>) {
   // allow(mass-assignment): the engineer chooses the next inspection's terms.
@@ -52,7 +53,8 @@ pub fn begin_next(edit state: State, previous: Str, id: Str, next: NextInspectio
         previous,
         id,
         place,
-        sign_offs.is_left_over(old state, previous, found, place),
+        sign_offs.is_left_over(old state, previous, found, place)
+          or wear.is_at_risk(old state, previous, next.months, place),
         next.thresholds.worn_at,
       )
     }
@@ -174,7 +176,7 @@ spec fn is_carried(
   previous: Str,
   id: Str,
   place: Place,
-  is_left_over: Bool,
+  is_wanted: Bool,
   worn_at: Int,
 ) -> Bool {
   was = state.tubes.row((previous, place)) else return true
@@ -182,7 +184,7 @@ spec fn is_carried(
   if was.status() is :plugged | :plugged_earlier { return now is :plugged_earlier }
 
   is_followed_up = was is :worn(_) | :condemned(_, _)
-    or is_left_over
+    or is_wanted
     or (state.earlier.row((id, place))?.reading.finding is some(:wall_loss(loss))
       and loss >= worn_at)
   if is_followed_up { now is :queued(:follow_up) } else { now is :untested }

@@ -15,6 +15,7 @@ type Side = inlet | outlet
 type Limit = Int where 0 <= it <= 4
 
 table Wear | loss: Int {
+  perfect  | 0
   light    | 19
   heavy    | 20
   severe   | 60
@@ -553,6 +554,7 @@ fn Shift.begin_next(edit self, terms: Terms, months: Int) {
   report = eve.get("{@path}/report").body
   reply =
     eve.post("{@path}/next", next_terms(months, terms.worn_at, terms.plug_at, terms.plug_limit))
+  at_risk = if months == 0 { List<Int>() } else { @advice(months).items.map(risk => risk.position) }
   @past.push(Past {
     id: @path.trim_prefix("/inspections/"),
     tubes: @shown(),
@@ -566,7 +568,7 @@ fn Shift.begin_next(edit self, terms: Terms, months: Int) {
     was_thin = @earlier(position) is some((earlier, _)) and earlier.wall_loss >= terms.worn_at
     if tube.status == "plugged" or tube.status == "plugged_earlier" {
       Shown { position, status: "plugged_earlier" }
-    } else if tube.status == "worn" or @is_left_over(tube) or was_thin {
+    } else if tube.status == "worn" or @is_left_over(tube) or was_thin or at_risk.has(position) {
       Shown { position, status: "queued", reason: "follow_up" }
     } else {
       Shown { position, status: "untested" }
@@ -659,4 +661,26 @@ test "a series with wear across a shutdown that read nothing agrees with the mod
 test "any series of shutdowns agrees with the model" (shutdowns: [Shutdown; 4]) with scenarios {
   set_time_limit(120s)
   work_shutdowns(shutdowns)
+}
+
+// Drawn series seldom read a tube as sound twice, with wear between.
+test "a series that finds sound tubes wearing agrees with the model, after any gap" with scenarios {
+  set_time_limit(120s)
+  first = Shutdown {
+    probes: [(1, :perfect), (4, :perfect)],
+    steps: [:probe(:tom, 3, :light), :sample(3), :sample(4)],
+    ahead: 1,
+    late: :sample(1),
+    next_terms: each(Terms.usual, :lax),
+    months: 1,
+  }
+
+  second = Shutdown {
+    ..first,
+    probes: [(1, :light), (4, :heavy)],
+    next_terms: :lax,
+    months: each(0..8),
+  }
+
+  work_shutdowns([first, second, Shutdown { ..first, probes: [(2, :light), (4, :light)] }])
 }

@@ -4,7 +4,7 @@ import server/http { Request }
 import server/verbs { Verbs }
 import ./access { Technician }
 import ./layout { Ordinal, Place }
-import ./state { database, Earlier, State }
+import ./state { database, Earlier, Months, State }
 import ./tubes { Percent }
 
 pub fn add_routes(edit router: http.Router<Text>) {
@@ -47,6 +47,16 @@ spec fn is_projection(state: State, id: Str, ahead: MonthsAhead, risk: Risk) -> 
   state.tubes.row((id, place)) is some(:sound(reading) | :worn(reading))
     and reading.finding == :wall_loss(risk.wall_loss)
     and project(risk.wall_loss, state.earlier.row((id, place)), ahead) == risk.projected_loss
+}
+
+// The tube won't last that many more months, by its own inspection's `plug_at`.
+pub spec fn is_at_risk(state: State, id: Str, months: Months, place: Place) -> Bool {
+  months > 0
+    and state.inspections.row(id) is some(terms)
+    and state.tubes.row((id, place)) is some(:sound(reading) | :worn(reading))
+    and reading.finding is :wall_loss(loss)
+    and project(loss, state.earlier.row((id, place)), months) is some(projected)
+    and projected >= terms.thresholds.plug_at
 }
 
 fn at_risk(state: State, id: Str, ahead: MonthsAhead) -> AtRisk {
