@@ -27,6 +27,8 @@ None.
     with who sent it.
 13. Changing the limit alters none of the inspection's other terms, no reading, and no other inspection.
 14. Only an engineer takes back an approval, and that never loses a reading or a plug.
+15. A tube that's at risk within the next inspection's `months` is queued there, and in each later one
+    until it's read. An inspection that an older build began stays as it is.
 
 ## Other rules
 - One server serves one station. Everyone who's signed in sees every inspection.

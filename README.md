@@ -84,9 +84,15 @@ untested edge, or queued for any reason but `sample`. Afterwards all work on it 
 
 A signed-off inspection can have one next, which shows its id as `previous`. `months` is the time in
 service between them, 0 to 600. Plugged tubes become `plugged_earlier`. Any other is queued as
-`follow_up` if it was worn or left over, or if its earlier wall loss reaches the new `worn_at`. The
-rest are `untested`. A tube's `earlier` is its latest reading in the inspections that led to this one,
-apart from any that was struck out, with the id of the `inspection` that took it.
+`follow_up` if it was worn or left over, if its earlier wall loss reaches the new `worn_at`, or if the
+signed-off inspection's `at-risk` lists it for these `months`, which goes by that inspection's `plug_at`.
+With `months` 0, no tube is at risk. The rest are `untested`. A tube's `earlier` is its latest reading in
+the inspections that led to this one, apart from any that was struck out, with the id of the
+`inspection` that took it.
+
+**Following up tubes at risk looks only one shutdown ahead.** A sound tube that will last these `months`
+isn't queued. Unless it's read again, no later `next` projects its wear, even if it won't last until then.
+To catch such tubes, ask the signed-off inspection's `at-risk` for more months, and sample them.
 
 **Check a `next` before you send it.** Only its `plug_limit` can be corrected. Its name, thresholds and
 `months` stay fixed, and there's no second `next`, so wrong `months` skew every rate that spans them.
@@ -94,7 +100,7 @@ apart from any that was struck out, with the id of the `inspection` that took it
 A sound or worn tube's rate is the wall that it has lost since its earlier reading, over all the months
 between. It's at risk if N more months at that rate, rounded up, reach `plug_at`. It has no rate if its
 earlier reading is missing or a blockage, or no months lie between, and `unrated` counts the worn tubes
-with none. The list is advice, and condemns no tube.
+with none. The list condemns no tube.
 
 ## Routes
 

@@ -77,7 +77,8 @@ pub fn begin_next(edit state: State, previous: Str, id: Str, next: NextInspectio
     fail error.conflict("That inspection already has a next.", code: "already_followed")
   }
 
-  left_over = sign_offs.left_over(state, previous)
+  wanted =
+    sign_offs.left_over(state, previous).union(wear.places_at_risk(state, previous, next.months))
   state.inspections.insert(id, Inspection {
     name: next.name,
     pattern,
@@ -87,7 +88,7 @@ pub fn begin_next(edit state: State, previous: Str, id: Str, next: NextInspectio
   })
 
   carry_readings(edit state, previous, id, next.months)
-  carry_tubes(edit state, previous, id, left_over, next.thresholds.worn_at)
+  carry_tubes(edit state, previous, id, wanted, next.thresholds.worn_at)
 }
 
 fn carry_readings(edit state: State, previous: Str, id: Str, months: Months) {
@@ -139,11 +140,11 @@ spec fn recalls_latest(state: State, previous: Str, id: Str, months: Int, place:
 }
 
 // This comes second, since it looks at the earlier readings that were carried.
-fn carry_tubes(edit state: State, previous: Str, id: Str, left_over: Set<Place>, worn_at: Percent) {
+fn carry_tubes(edit state: State, previous: Str, id: Str, wanted: Set<Place>, worn_at: Percent) {
   require previous != id
   claim every key: TubeKey { is_kept_or_new(old state, state, previous, id, key) }
   claim every place: Place {
-    is_carried(state, previous, id, place, left_over.has(place), worn_at)
+    is_carried(state, previous, id, place, wanted.has(place), worn_at)
   }
 
   claim state.tubes.sum_change((old state).tubes, plug_count) == 0
@@ -152,13 +153,13 @@ fn carry_tubes(edit state: State, previous: Str, id: Str, left_over: Set<Place>,
   for done, (_, place) in keys {
     invariant every key: TubeKey { is_kept_or_new(old state, state, previous, id, key) }
     invariant every i in 0..done {
-      is_carried(state, previous, id, keys[i].1, left_over.has(keys[i].1), worn_at)
+      is_carried(state, previous, id, keys[i].1, wanted.has(keys[i].1), worn_at)
     }
 
     tube = state.tubes.get((previous, place)) else panic("its key was just listed")
     is_worn_now =
       state.earlier.get((id, place))?.reading.wall_loss() is some(loss) and loss >= worn_at
-    state.tubes.insert((id, place), tube.carried_over(left_over.has(place) or is_worn_now))
+    state.tubes.insert((id, place), tube.carried_over(wanted.has(place) or is_worn_now))
   }
 }
 

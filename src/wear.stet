@@ -1,4 +1,4 @@
-// How fast tubes are wearing, and which of them won't last. It's advice, and condemns no tube.
+// How fast tubes are wearing, and which of them won't last. It condemns no tube.
 import json { Json }
 import server/http { Request }
 import server/verbs { Verbs }
@@ -37,7 +37,7 @@ fn project(loss: Percent, earlier: Earlier?, ahead: MonthsAhead) -> Int? {
 
 data Risk is Json { row: Ordinal, position: Ordinal, wall_loss: Percent, projected_loss: Int }
 
-spec fn Risk.place(self) -> Place { Place { row: @row, position: @position } }
+fn Risk.place(self) -> Place { Place { row: @row, position: @position } }
 
 // `unrated` counts the worn tubes that have no rate.
 data AtRisk is Json { items: List<Risk>, unrated: Int }
@@ -83,6 +83,23 @@ fn at_risk(state: State, id: Str, ahead: MonthsAhead) -> AtRisk {
     .filter(risk => risk.projected_loss >= plug_at)
     .sorted_by(risk => (-risk.projected_loss, risk.row, risk.position))
   AtRisk { items, unrated: worn.count(place => risk_at(state, id, place, ahead) is none) }
+}
+
+pub fn places_at_risk(state: State, id: Str, months: Months) -> Set<Place> {
+  claim if state.inspections.has(id) { succeeds }
+  claim if succeeds {
+    every place: Place { result.has(place) == is_at_risk(state, id, months, place) }
+  }
+
+  if months == 0 { return Set() }
+  listed = at_risk(state, id, months).items
+  prove every place: Place {
+    if is_at_risk(state, id, months, place) {
+      risk_at(state, id, place, months) is some(risk) and listed.has(risk) and risk.place() == place
+    }
+  }
+
+  Set.of(listed.map(risk => risk.place()))
 }
 
 fn risk_at(state: State, id: Str, place: Place, ahead: MonthsAhead) -> Risk? {
