@@ -1,8 +1,8 @@
 import tasks
 import server/scenarios { TestClient, power_loss, start, wait }
 import ./scenes {
-  conflict, follow, hire, load_sheet, log_in, next_terms, plug_end, positions_with, probe,
-  set_limit, sign_off, square_sheet, tube_list, with_server,
+  conflict, follow, hire, load_row, load_sheet, log_in, next_terms, plug_end, positions_with, probe,
+  read_row, set_limit, sign_off, square_sheet, tube_list, with_server,
 }
 import ./tubes { End, Reading, Tube }
 
@@ -140,6 +140,34 @@ test "a lower limit sends the last condemned tubes back to wait, where they keep
 
     expect set_limit(eve, path, 2).status() == 200
     expect positions_with(eve, path, "to_plug") == [3, 7]
+  })
+}
+
+// Sets a limit that has to be accepted, and returns the positions whose jobs it withdrew.
+fn withdrawn_by(engineer: TestClient, path: Str, plug_limit: Int) -> List<Int> {
+  reply = set_limit(engineer, path, plug_limit)
+  expect reply.status() == 200
+  json.decode<List<Place>>(reply.json_at("withdrawn")).map(place => place.position)
+}
+
+test "only a new limit's reply names the tubes whose jobs it withdrew" with scenarios {
+  with_server(() => {
+    (eve, tom) = (hire("eve", :engineer), hire("tom", :technician))
+    path = load_row(eve, plug_limit: 3)
+    for position in [5, 8, 2] {
+      read_row(eve, tom, path, [(position, 80)])
+      wait(1s)
+    }
+
+    keyed = eve.with_header("idempotency-key", "one")
+    for _ in 0..2 {
+      expect set_limit(keyed, path, 1).json_at("withdrawn")
+        == `[{"row":1,"position":2},{"row":1,"position":8}]`
+    }
+
+    for plug_limit in [1, 3] { expect withdrawn_by(eve, path, plug_limit).is_empty() }
+
+    for shown in [path, "/inspections"] { expect not tom.get(shown).contains("withdrawn") }
   })
 }
 
