@@ -2,7 +2,7 @@
 // a plain model of the rules. It covers what proofs can't see: the replies, and power failures.
 import json { Json }
 import server/scenarios { Reply, TestClient, power_loss, start, wait }
-import ./scenes { conflict, hire, next_terms, place_json, sign_off, tube_list, with_server }
+import ./scenes { conflict, hire, next_terms, place_json, places, sign_off, tube_list, with_server }
 
 const row_json = """
   \{"name":"Unit","pattern":"square","thresholds":\{"worn_at":20,"plug_at":60},"plug_limit":2,
@@ -291,6 +291,11 @@ fn Shift.set_limit(edit self, person: Person, plug_limit: Limit) {
   }
 
   expect reply.status() == 200 and json.decode<Limited>(reply.body) == tried.limit
+
+  // Every crew that loses a job is named, and no other.
+  lost = @jobs().filter(job => not tried.jobs().has(job))
+  withdrawn = [1, 2, 3, 4].filter(position => lost.any(job => job.position == position))
+  expect reply.json_at("withdrawn") == json.encode(places(withdrawn.map(position => (2, position))))
   self = tried
 }
 
