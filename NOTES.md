@@ -29,6 +29,8 @@ None.
 14. Only an engineer takes back an approval, and that never loses a reading or a plug.
 15. A tube that's at risk within the next inspection's `months` is queued there, and in each later one
     until it's read. An inspection that an older build began stays as it is.
+16. A new limit's reply names exactly the tubes that lost their jobs, and they're the last that were
+    condemned of those that could go back.
 
 ## Other rules
 - One server serves one station. Everyone who's signed in sees every inspection.
@@ -89,6 +91,8 @@ None.
 - Any engineer may sign off or follow any inspection. Neither can be undone.
 - A signed-off inspection still shows its queue, though nobody can claim from it. A well-formed write
   to it gets `signed_off` even if it names a tube or a run that doesn't exist, or no tubes at all.
-- A write that's repeated with its `Idempotency-Key` gets its first reply, even after sign-off.
+- A write that's repeated with its `Idempotency-Key` gets its first reply, even after sign-off. A key
+  lasts a day. A repeat gets `already_done` instead if it adds a person, or if the reply was over 1 MiB,
+  as it is when `withdrawn` or `queued` has some 40,000 tubes.
 - A tube that was worn is followed up even if the new `worn_at` is above its wall loss.
 - A tube whose wall loss has fallen or stayed the same has a rate, so it's neither at risk nor `unrated`.

@@ -54,7 +54,8 @@ Until sign-off, an engineer may set the limit to anything from 0 to 100,000. The
 already condemned:
 - If it has room, the tubes that have waited longest for approval become `to_plug`.
 - If it's lower, unapproved `to_plug` tubes beyond it go back to `awaiting_approval`, the last condemned
-  first. Their jobs are withdrawn, so tell the plugging crews.
+  first. Their jobs are withdrawn, so tell the plugging crews. The reply is the inspection along with
+  `withdrawn`, which lists those tubes as `{row, position}`, by row and then position. It isn't paged.
 - Plugs and approvals stand, and count against it. A half-plugged tube can't go back to wait, so a limit
   that would leave an unapproved one beyond it is refused as `half_plugged`. The message gives the lowest
   limit that's possible until its other end is confirmed.
@@ -127,7 +128,7 @@ An engineer may do all that a technician may, and an admin all that an engineer 
 | `POST …/plugs` | technician | Confirms `{row, position, end}`, as read off the tube sheet |
 | `POST …/approvals` | engineer | Approves `{tubes}` that are beyond the limit |
 | `DELETE …/approvals/:row/:position` | engineer | Takes back a tube's approval, and replies with the tube |
-| `POST …/plug-limit` | engineer | Changes the limit to `{plug_limit}` |
+| `POST …/plug-limit` | engineer | Changes the limit to `{plug_limit}`, and names the tubes whose jobs are `withdrawn` |
 | `GET …/clusters` | technician | Each cluster's tubes and untested edge, and whether it's closed |
 | `GET …/report` | technician | Counts, and the capacity lost now and once every condemned tube is plugged |
 | `POST …/sign-off` | engineer | Ends the inspection for good. `defer` is optional |

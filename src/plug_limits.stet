@@ -1,10 +1,11 @@
 // Changing an inspection's plugging limit, and which condemned tubes it has room for.
 import error
+import format { Flat }
 import json { Json }
 import server/http { Request, Response }
 import server/verbs { Verbs }
 import ./access { Engineer }
-import ./inspections
+import ./inspections { InspectionView }
 import ./layout { Place }
 import ./state { database, Inspection, plug_count, State, TubeCount, TubeKey }
 import ./tubes { Clearance, Plugging, Signature, Status, Tube }
@@ -16,7 +17,13 @@ pub fn add_routes(edit router: http.Router<Text>) {
   )
 }
 
-pub fn change_limit(edit state: State, id: Str, plug_limit: TubeCount, signed: Signature) {
+// Returns the tubes whose jobs it withdraws.
+pub fn change_limit(
+  edit state: State,
+  id: Str,
+  plug_limit: TubeCount,
+  signed: Signature,
+) -> List<Place> {
   claim if succeeds {
     (old state).inspections.row(id) is some(was)
       and state.inspections.row(id) == Inspection { ..was, plug_limit, limit_changed: signed }
@@ -49,16 +56,30 @@ pub fn change_limit(edit state: State, id: Str, plug_limit: TubeCount, signed: S
     }
   }
 
+  // The engineer is told of every tube that loses its jobs, and of no other.
+  claim if succeeds {
+    every place: Place {
+      result.has(place) == loses_jobs(old state, state, (id, place))
+    }
+  }
+
   state.check_not_signed_off(id)
   inspection = state.inspection(id)
   cleared = state.count_cleared(id)
+  var withdrawn = List<Place>()
   if cleared <= plug_limit {
     fill_room(edit state, id, plug_limit - cleared)
   } else if plug_limit < inspection.plug_limit {
-    withdraw_jobs(edit state, id, cleared - plug_limit)
+    withdrawn = withdraw_jobs(edit state, id, cleared - plug_limit)
   }
 
   state.inspections.put(id, Inspection { ..inspection, plug_limit, limit_changed: signed })
+  withdrawn
+}
+
+spec fn loses_jobs(before: State, after: State, key: TubeKey) -> Bool {
+  before.tubes.row(key)?.status() is some(:to_plug | :half_plugged)
+    and after.tubes.row(key)?.status() != before.tubes.row(key)?.status()
 }
 
 // Only the clearance of a tube with no plug has changed.
@@ -102,9 +123,15 @@ pub fn fill_room(edit state: State, id: Str, room: Size) {
   prove if line.size < room { state.tally(id, [:awaiting_approval]) == 0 }
 }
 
-// Sends up to `excess` unapproved tubes back to wait, the last condemned first. One that's half
-// plugged can't go back, and its other end mustn't be plugged beyond the limit.
-fn withdraw_jobs(edit state: State, id: Str, excess: Size) {
+// Sends up to `excess` unapproved tubes back to wait, the last condemned first, and returns them.
+// One that's half plugged can't go back, and its other end mustn't be plugged beyond the limit.
+fn withdraw_jobs(edit state: State, id: Str, excess: Size) -> List<Place> {
+  claim if succeeds {
+    every place: Place {
+      result.has(place) == loses_jobs(old state, state, (id, place))
+    }
+  }
+
   claim if fails {
     any place: Place { is_unapproved(old state, id, place, :half_plugged) }
   }
@@ -133,7 +160,9 @@ fn withdraw_jobs(edit state: State, id: Str, excess: Size) {
     )
   }
 
-  set_clearance(edit state, id, line.last_items(excess), from: :within_limit, to: :awaited)
+  last = line.last_items(excess)
+  set_clearance(edit state, id, last, from: :within_limit, to: :awaited)
+  copy last
 }
 
 spec fn is_unapproved(state: State, id: Str, place: Place, status: Status) -> Bool {
@@ -191,6 +220,7 @@ fn set_clearance(edit state: State, id: Str, places: [Place], from: Clearance, t
 }
 
 data NewLimit is Json { plug_limit: TubeCount }
+data LimitView is Json { inspection: Flat<InspectionView>, withdrawn: List<Place> }
 
 fn post_limit(engineer: Engineer, request: Request, id: Str, new: NewLimit) -> Response {
   claim before change_limit(_, inspection, plug_limit, _) {
@@ -199,7 +229,7 @@ fn post_limit(engineer: Engineer, request: Request, id: Str, new: NewLimit) -> R
 
   database.write(request, engineer.caller, (state, tx) => {
     access.check_engineer(tx)
-    change_limit(edit state, id, new.plug_limit, access.signature(tx))
-    http.json_of(200, inspections.view(state, id))
+    withdrawn = change_limit(edit state, id, new.plug_limit, access.signature(tx)).sorted()
+    http.json_of(200, LimitView { inspection: Flat(inspections.view(state, id)), withdrawn })
   })
 }

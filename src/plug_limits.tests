@@ -19,10 +19,11 @@ test "an engineer changes the limit until sign-off, and then the next inspection
     expect not tom.get(path).contains("limit_changed")
     changed = set_limit(eve, path, 2)
     expect changed.status() == 200 and changed.text_at("limit_changed.at").starts_with("2027-03-01")
+    shown = changed.body.replace(`,"withdrawn":[]`, "")
     for _ in 0..2 {
       expect_limit(tom, path, 2, "eve")
-      expect tom.get(path).body == changed.body
-      expect tom.get("/inspections").json_at("items.0") == changed.body
+      expect tom.get(path).body == shown
+      expect tom.get("/inspections").json_at("items.0") == shown
       power_loss()
       start([])
     }
@@ -181,7 +182,7 @@ test "tubes that were condemned at the same moment take their turns by position"
   for place in reverse row { state.tubes.put(("unit", place), blocked) }
 
   for plug_limit in [30, 5, 6] {
-    change_limit(edit state, "unit", plug_limit, signed)
+    _ = change_limit(edit state, "unit", plug_limit, signed)
     expect state.places_with("unit", :to_plug) == row[..plug_limit]
   }
 }

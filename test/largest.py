@@ -170,6 +170,7 @@ def correct_the_limit(admin):
     first = call(admin, f"{path}/plug-limit", {"plug_limit": 5}, key="five")
     latest = call(fay, f"{path}/plug-limit", {"plug_limit": 100_000})
     assert call(admin, f"{path}/plug-limit", {"plug_limit": 5}, key="five") == first
+    assert latest.pop("withdrawn") == []
     assert call(admin, path) == latest and latest["plug_limit"] == 100_000
     assert latest["limit_changed"]["by"] != first["limit_changed"]["by"]
     return path
