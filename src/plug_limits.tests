@@ -1,5 +1,5 @@
 import tasks
-import server/scenarios { TestClient, power_loss, start, wait }
+import server/scenarios { TestClient, move_clock, power_loss, start, wait }
 import ./scenes {
   conflict, follow, hire, load_row, load_sheet, log_in, next_terms, plug_end, positions_with, probe,
   read_row, set_limit, sign_off, square_sheet, tube_list, with_server,
@@ -169,6 +169,34 @@ test "only a new limit's reply names the tubes whose jobs it withdrew" with scen
     for plug_limit in [1, 3] { expect withdrawn_by(eve, path, plug_limit).is_empty() }
 
     for shown in [path, "/inspections"] { expect not tom.get(shown).contains("withdrawn") }
+  })
+}
+
+test "tubes take their turns as their readings were accepted, whatever the clock says"
+    with scenarios {
+  with_server(() => {
+    (eve, tom) = (hire("eve", :engineer), hire("tom", :technician))
+    path = load_row(eve, plug_limit: 2)
+    read_row(eve, tom, path, [(8, 80)])
+    restarts = each(false, true)
+    if restarts {
+      power_loss()
+      move_clock(-5m)
+      start([])
+    } else {
+      move_clock(-30s)  // The store's time stands still through so small a step back.
+    }
+
+    read_row(eve, tom, path, [(2, 80)])
+    times = [8, 2].map(position => tom.get("{path}/tubes/1/{position}").text_at("reading.at"))
+    expect if restarts { times[1] < times[0] } else { times[1] == times[0] }
+
+    expect withdrawn_by(eve, path, 1) == [2]
+    expect withdrawn_by(eve, path, 0) == [8]
+    expect withdrawn_by(eve, path, 1).is_empty()
+    expect positions_with(tom, path, "to_plug") == [8]
+    expect eve.post("{path}/retests", `{"row":1,"position":8}`).status() == 201
+    expect positions_with(tom, path, "to_plug") == [2]
   })
 }
 
