@@ -1,7 +1,7 @@
 // Shifts of work on one row of tubes, done through the routes and compared after each request with
 // a plain model of the rules. It covers what proofs can't see: the replies, and power failures.
 import json { Json }
-import server/scenarios { Reply, TestClient, power_loss, start, wait }
+import server/scenarios { Reply, TestClient, move_clock, power_loss, start, wait }
 import ./scenes { conflict, hire, next_terms, place_json, places, sign_off, tube_list, with_server }
 
 const row_json = """
@@ -22,6 +22,13 @@ table Wear | loss: Int {
   holed    | 100
 }
 
+// The store's time stands still through a step back of up to a minute.
+table Jump | by: Duration {
+  forward  | 5m
+  stall    | -30s
+  back     | -5m
+}
+
 type Step =
   | sample(Position)
   | claim_tube(Person, Position)
@@ -34,6 +41,7 @@ type Step =
   | set_limit(Person, Limit)
   | plug(Person, Position, Side)
   | cut_power
+  | move_clock(Jump)
 
 // What a reply says about a tube. The model keeps the same.
 data Signed is Json { by: Text }
@@ -332,6 +340,7 @@ fn Shift.apply(edit self, step: Step) {
       power_loss()
       start([])
     }
+    :move_clock(jump) => move_clock(jump.by)
   }
 }
 
@@ -511,6 +520,23 @@ test "taking back any approval, under any limit and after any step, agrees with 
   }
 
   work_shift(steps)
+}
+
+test "tubes that are condemned in any order, on any clock, take their turns as in the model" (
+  rounds: [(Jump, Position, Bool); 5],
+) with scenarios {
+  set_time_limit(120s)
+  var steps = [4, 3, 1].map(position => Step.probe(:tom, position, :holed))
+  for (jump, position, restarts) in rounds {
+    steps += [:move_clock(jump), :retest(position)]
+    if restarts { steps.push(:cut_power) }
+    steps.push(:probe(:tom, position, :holed))
+  }
+
+  // Each of these moves one tube: by a limit in each direction, and then by taking back an
+  // approval.
+  steps += [3, 4, 3, 2, 1].map(plug_limit => Step.set_limit(:eve, plug_limit))
+  work_shift(steps + [:approve(3), :set_limit(:eve, 2), :take_back(:eve, 3)])
 }
 
 test "any shift agrees with the model" (steps: [Step; 24]) with scenarios {
