@@ -72,8 +72,9 @@ None.
 - A tube counts against the limit as soon as its plugging jobs are offered. So do approved tubes and
   old plugs. Room under the limit goes to tubes in the order that they're condemned.
 - Room that's freed by a retest, a higher limit or taking back an approval goes at once to the tubes
-  that have waited longest, by the time of their readings, and then by row and position. If a retested
-  tube is condemned again, it joins the back of the line.
+  that have waited longest. If a retested tube is condemned again, it joins the back of the line.
+- Condemned tubes are in line as their readings were accepted, whatever the clock says, so their `at`
+  may be out of order. Those that an older build saved come first, by `at`, and then by row and position.
 - A lower limit sends unapproved `to_plug` tubes back to await approval, the last condemned first, until
   the tubes that count against it fit or none is left to send. They keep their places in the line.
 - A lower limit is refused as `half_plugged` if an unapproved tube is half plugged, and the tubes that

@@ -126,8 +126,8 @@ test "a search tests just what the model does, and ends with every cluster close
     expect find_all(actual, "unit") == expected
     for i, cell in run {
       expect i == 0 or condenser.ring(run[..i]).has(cell)
-      reading = Reading { finding: condenser.truths[cell].finding(), signed }
-      _ = readings.record(edit actual, "unit", place_of(cell), reading)
+      finding = condenser.truths[cell].finding()
+      _ = readings.record(edit actual, "unit", place_of(cell), finding, signed)
       tested.push(cell)
     }
   }

@@ -112,7 +112,7 @@ pub fn fill_room(edit state: State, id: Str, room: Size) {
     or state.count(id, :awaiting_approval) == 0
   claim state.tubes.sum_change((old state).tubes, plug_count) == 0
 
-  line = state.places_with(id, :awaiting_approval).sorted_by(place => state.read_at(id, place))
+  line = state.places_with(id, :awaiting_approval).sorted_by(place => state.rank_in_line(id, place))
   set_clearance(edit state, id, line.first_items(room), from: :awaited, to: :within_limit)
   prove if line.size < room {
     every place: Place {
@@ -151,7 +151,7 @@ fn withdraw_jobs(edit state: State, id: Str, excess: Size) -> List<Place> {
 
   claim state.tubes.sum_change((old state).tubes, plug_count) == 0
 
-  line = unapproved(state, id, :to_plug).sorted_by(place => state.read_at(id, place))
+  line = unapproved(state, id, :to_plug).sorted_by(place => state.rank_in_line(id, place))
   if line.size < excess and not unapproved(state, id, :half_plugged).is_empty() {
     lowest = state.count_cleared(id) - line.size
     fail error.conflict(

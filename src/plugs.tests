@@ -1,5 +1,5 @@
 import tasks
-import server/scenarios { power_loss, start, wait }
+import server/scenarios { power_loss, start }
 import ./scenes {
   conflict, follow, hire, load_row, next_terms, plug_end, positions_with, probe, queue_of, read_row,
   set_limit, sign_off, start_inspection, take_back, tube_list, with_server,
@@ -119,10 +119,7 @@ test "the room that an approval took goes to the longest waiting, which may be i
   with_server(() => {
     (eve, tom) = (hire("eve", :engineer), hire("tom", :technician))
     path = load_row(eve, plug_limit: 1)
-    for position in [8, 5, 2] {
-      read_row(eve, tom, path, [(position, 80)])
-      wait(1s)
-    }
+    read_row(eve, tom, path, [(8, 80), (5, 80), (2, 80)])
 
     expect conflict(take_back(eve, path, 1, 8)) == "not_approved"
     expect eve.post("{path}/approvals", tube_list([(1, 2)])).status() == 204

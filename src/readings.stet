@@ -7,7 +7,7 @@ import ./access { Technician }
 import ./layout { Ordinal, Place }
 import ./queue
 import ./state { Care, database, plug_count, State, TubeKey, widening_keeps_search, widens_around }
-import ./tubes { Finding, Hold, Percent, Reading, Tube }
+import ./tubes { Finding, Hold, Percent, Reading, Signature, Tube }
 import ./views { TubeView }
 
 pub fn add_routes(edit router: http.Router<Text>) {
@@ -18,12 +18,22 @@ pub fn add_routes(edit router: http.Router<Text>) {
 }
 
 // Returns the tubes that this reading adds to the queue, and not those that it only moves up.
-pub fn record(edit state: State, id: Str, place: Place, reading: Reading) -> List<Place> {
+pub fn record(
+  edit state: State,
+  id: Str,
+  place: Place,
+  finding: Finding,
+  signed: Signature,
+) -> List<Place> {
   claim succeeds
     == (state.is_under_way(id)
       and (old state).tubes.row((id, place)) is some(:claimed(hold))
-      and hold.signed.by == reading.signed.by)
-  claim if succeeds { state.tubes.row((id, place))?.reading() == reading }
+      and hold.signed.by == signed.by)
+  claim if succeeds {
+    state.tubes.row((id, place))?.reading() == Reading { finding, signed, turn: state.last_turn }
+  }
+
+  claim if succeeds { state.last_turn == old state.last_turn + 1 }
 
   // It takes no other tube from its holder.
   claim every key: TubeKey {
@@ -68,10 +78,12 @@ pub fn record(edit state: State, id: Str, place: Place, reading: Reading) -> Lis
 
   state.check_not_signed_off(id)
   inspection = state.inspection(id)
-  if not (state.tube(id, place) is :claimed(hold) and hold.signed.by == reading.signed.by) {
+  if not (state.tube(id, place) is :claimed(hold) and hold.signed.by == signed.by) {
     fail error.conflict("That tube isn't in a run of yours.", code: "not_held")
   }
 
+  state.last_turn += 1
+  reading = Reading { finding, signed, turn: state.last_turn }
   has_room = state.count_cleared(id) < inspection.plug_limit
   tube = inspection.thresholds.judge(reading, if has_room { :within_limit } else { :awaited })
   state.tubes.put((id, place), tube)
@@ -122,20 +134,17 @@ fn NewReading.finding(self) -> Finding {
 data RecordedView is Json { tube: TubeView, queued: List<Place> }
 
 fn post_reading(caller: Technician, request: Request, id: Str, new: NewReading) -> Response {
-  claim before record(_, inspection, at, reading) {
-    inspection == id
-      and at.row == new.row
-      and at.position == new.position
-      and match reading.finding {
-        :wall_loss(loss) => new.wall_loss == loss and not new.blocked
-        :blocked => new.wall_loss is none and new.blocked
-      }
+  claim before record(_, inspection, at, found, _) {
+    inspection == id and at.row == new.row and at.position == new.position and match found {
+      :wall_loss(loss) => new.wall_loss == loss and not new.blocked
+      :blocked => new.wall_loss is none and new.blocked
+    }
   }
 
   place = Place { row: new.row, position: new.position }
   finding = new.finding()
   database.write(request, caller, (state, tx) => {
-    queued = record(edit state, id, place, Reading { finding, signed: access.signature(tx) })
+    queued = record(edit state, id, place, finding, access.signature(tx))
     Created(RecordedView { tube: TubeView.at(state, id, place), queued: queued.sorted() }).respond()
   })
 }

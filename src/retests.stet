@@ -57,7 +57,7 @@ fn longest_waiting(state: State, id: Str) -> Place? {
   }
 
   waiting = state.places_with(id, :awaiting_approval)
-  waiting.min_by(place => state.read_at(id, place))
+  waiting.min_by(place => state.rank_in_line(id, place))
 }
 
 fn post_retest(engineer: Engineer, request: Request, id: Str, place: Place) -> Response {

@@ -8,7 +8,7 @@ pub State is saved_state.Stored {
 
   fn rules(before: State, after: State, edit tx: Tx) {
     // A new table won't compile until it's listed here.
-    State { inspections: _, tubes: _, retests: _, earlier: _ } = after
+    State { inspections: _, tubes: _, retests: _, earlier: _, last_turn: _ } = after
     is_engineer = access.is_engineer(tx.role)
 
     terms = after.inspections.all_changes(before.inspections, (_, was, now) => {
@@ -94,6 +94,11 @@ pub State is saved_state.Stored {
     kept_verdicts =
       tx.keeps_rule("a tube is sound, worn or condemned as its reading says", verdicts)
     proved require kept_verdicts
+
+    order = before.last_turn <= after.last_turn
+      and all_edits(before, after, (_, was, now) => joins_line(before, after, was, now))
+    kept_order = tx.keeps_rule("a new reading comes after every earlier one", order)
+    proved require kept_order
 
     limit = all_edits(
       before,
@@ -277,6 +282,11 @@ fn fits_reading(after: State, id: Str, was: Tube, now: Tube) -> Bool {
   :wall_loss(loss) = reading.finding else return now is :condemned(_, _)
   (now is :sound(_)) == (loss < terms.thresholds.worn_at)
     and (now is :condemned(_, _)) == (loss >= terms.thresholds.plug_at)
+}
+
+fn joins_line(before: State, after: State, was: Tube, now: Tube) -> Bool {
+  reading = now.reading() else return true
+  was.reading() == reading or before.last_turn < reading.turn <= after.last_turn
 }
 
 fn respects_limit(before: State, after: State, tx: Tx, id: Str, was: Tube, now: Tube) -> Bool {

@@ -8,7 +8,10 @@ const by_tom = Signature { by: "tom", at: Moment.epoch() }
 const by_una = Signature { by: "una", at: Moment.epoch() }
 
 fn key_at(position: Ordinal) -> TubeKey { ("unit", Place { row: 1, position }) }
-fn loss_of(percent: Percent) -> Reading { Reading { finding: :wall_loss(percent), signed: by_tom } }
+
+fn loss_of(percent: Percent) -> Reading {
+  Reading { finding: :wall_loss(percent), signed: by_tom, turn: 1 }
+}
 
 fn held(signed: Signature, reason: Reason = :sample) -> Tube {
   :claimed(Hold { run: "run", reason, signed })
@@ -37,6 +40,7 @@ fn unit_of(row: [Tube], signed_off: Signature? = none) -> State {
 // Whether Tom may make this edit.
 fn may_change(before: State, role: Role, make_edit: fn(edit State)) -> Bool {
   var after = copy before, tx = saved_state.fake_tx("tom", Moment.epoch(), role.rank)
+  after.last_turn += 1  // So that only the edit decides whether a reading may be saved.
   make_edit(edit after)
   saved_state.run_rules(before, after, edit tx)
   tx.broken_rule is none
@@ -129,8 +133,18 @@ test "a tube is what its reading says" {
   expect not may_set([held(by_tom)], :sound(loss_of(20)))
   expect not may_set([held(by_tom)], :worn(loss_of(60)))
   expect not may_set([held(by_tom)], :condemned(loss_of(59), Plugging { clearance: :within_limit }))
-  expect not may_set([held(by_tom)], :worn(Reading { finding: :blocked, signed: by_tom }))
+  expect not may_set([held(by_tom)], :worn(Reading { ..loss_of(0), finding: :blocked }))
   expect not may_set([:worn(loss_of(30))], :sound(loss_of(30)), :engineer)
+}
+
+test "a new reading comes after every earlier one" {
+  var before = unit_of([held(by_tom)])
+  before.last_turn = 5
+  turn = each(0, 5, 6, 7)
+  reading = Reading { ..loss_of(0), turn }
+  expect may_change(before, :technician, it => it.tubes.put(key_at(1), :sound(reading)))
+    == (turn == 6)
+  expect not may_change(before, :admin, it => { it.last_turn = 4 })
 }
 
 test "plugging beyond the limit waits for approval" {

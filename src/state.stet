@@ -71,6 +71,7 @@ pub type State {
   pub tubes: store.Table<TubeKey, Tube, store.InMemory, TubeIndexes> = store.Table(),
   pub retests: store.Table<(Text, Text), Retest> = store.Table(),  // By inspection and its own id.
   pub earlier: store.Table<TubeKey, Earlier> = store.Table(),
+  pub last_turn: Size = 0,  // That of the latest reading, in any inspection.
 }
 
 pub State is store.Tables
@@ -112,9 +113,11 @@ pub fn State.places_with(self, id: Str, status: Status) -> List<Place> {
   @tubes.all_with_key(it => it.status, (id, status.name)).keys().map(((_, place)) => place)
 }
 
-// Room under the plugging limit goes to condemned tubes in the order of this time.
-pub fn State.read_at(self, id: Str, place: Place) -> Moment {
-  @tubes.get((id, place))?.reading()?.signed.at else panic("a condemned tube has a reading")
+// Room under the plugging limit goes to condemned tubes in the order of this key. The time only
+// orders the readings that an older build saved.
+pub fn State.rank_in_line(self, id: Str, place: Place) -> (Size, Moment) {
+  reading = @tubes.get((id, place))?.reading() else panic("a condemned tube has a reading")
+  (reading.turn, reading.signed.at)
 }
 
 // How many of an inspection's tubes have one of these statuses. It reads the rows, and no index.

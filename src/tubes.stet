@@ -15,7 +15,8 @@ pub type Percent = Int where 0 <= it <= 100
 
 pub type Finding = wall_loss(Percent) | blocked
 
-pub data Reading { finding: Finding, signed: Signature }
+// `turn` numbers readings as they're accepted, from 1. It's 0 in those that an older build saved.
+pub data Reading { finding: Finding, signed: Signature, turn: Size = 0 }
 
 pub fn Reading.wall_loss(self) -> Percent? {
   if @finding is :wall_loss(loss) { loss } else { none }
