@@ -275,6 +275,24 @@ test "a limit is refused while it would leave an unapproved tube half plugged be
   })
 }
 
+test "a refusal names the lowest limit that would be accepted, even beside approvals"
+    with scenarios {
+  with_server(() => {
+    (eve, tom) = (hire("eve", :engineer), hire("tom", :technician))
+    path = load_row(eve, plug_limit: 1)
+    read_row(eve, tom, path, [(2, 80), (5, 80), (8, 80)])
+    expect eve.post("{path}/approvals", tube_list([(1, 5), (1, 8)])).status() == 204
+    expect plug_end(tom, path, 1, 2, :inlet).status() == 201
+
+    for (in_force, wanted, lowest) in [(1, 0, 1), (2, 1, 2), (5, 2, 3)] {
+      if in_force > 1 { expect set_limit(eve, path, in_force).status() == 200 }
+      refused = set_limit(eve, path, wanted)
+      expect conflict(refused) == "half_plugged" and refused.contains("under {lowest}.")
+      expect set_limit(eve, path, lowest).status() == 200
+    }
+  })
+}
+
 test "of a plug and a limit with no room for it at the same moment, one is refused" with scenarios {
   with_server(() => {
     (eve, tom) = (hire("eve", :engineer), hire("tom", :technician))
