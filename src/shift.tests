@@ -273,17 +273,10 @@ fn Shift.room(self) -> Int {
   @limit.plug_limit - @count(["to_plug", "half_plugged", "plugged", "plugged_earlier"])
 }
 
-// It tries the change on a copy, and keeps that unless it leaves an unapproved job beyond the
+// It tries the change on a copy, and returns that unless it leaves an unapproved job beyond the
 // limit.
-fn Shift.set_limit(edit self, person: Person, plug_limit: Limit) {
-  reply = scenes.set_limit(@clients[Int(person)], @path, plug_limit)
-  if person is not :eve {
-    expect reply.status() == 403
-    return
-  }
-
-  if @comes_too_late(reply) { return }
-  var tried = Shift { ..self, limit: Limited { plug_limit, limit_changed: @signed(person) } }
+fn Shift.with_limit(self, plug_limit: Int) -> Shift? {
+  var tried = Shift { ..self, limit: Limited { plug_limit, limit_changed: @signed(:eve) } }
   if plug_limit < @limit.plug_limit {
     for position in reverse @line {
       tube = @tubes[position - 1]
@@ -293,9 +286,27 @@ fn Shift.set_limit(edit self, person: Person, plug_limit: Limit) {
     }
 
     if tried.room() < 0 and tried.jobs().any(job => @tubes[job.position - 1].approved is none) {
-      expect conflict(reply) == "half_plugged"
-      return
+      return none
     }
+  }
+
+  tried
+}
+
+fn Shift.set_limit(edit self, person: Person, plug_limit: Limit) {
+  reply = scenes.set_limit(@clients[Int(person)], @path, plug_limit)
+  if person is not :eve {
+    expect reply.status() == 403
+    return
+  }
+
+  if @comes_too_late(reply) { return }
+  tried = @with_limit(plug_limit) else {
+    var lowest = 0
+    while @with_limit(lowest) is none { lowest += 1 }
+
+    expect conflict(reply) == "half_plugged" and reply.contains("under {lowest}.")
+    return
   }
 
   expect reply.status() == 200 and json.decode<Limited>(reply.body) == tried.limit
@@ -537,6 +548,20 @@ test "tubes that are condemned in any order, on any clock, take their turns as i
   // approval.
   steps += [3, 4, 3, 2, 1].map(plug_limit => Step.set_limit(:eve, plug_limit))
   work_shift(steps + [:approve(3), :set_limit(:eve, 2), :take_back(:eve, 3)])
+}
+
+test "each limit beside a half-plugged tube, with or without approvals, agrees with the model"
+    with scenarios {
+  set_time_limit(120s)
+  var steps = [4, 1, 3].map(position => Step.probe(:tom, position, :holed))
+  steps.push(:plug(:tom, 4, :inlet))
+  steps += [1, 3].first_items(each(0, 1, 2)).map(position => Step.approve(position))
+  for in_force in 2..=4 {
+    steps.push(:set_limit(:eve, in_force))
+    for plug_limit in 0..in_force { steps.push(:set_limit(:eve, plug_limit)) }
+  }
+
+  work_shift(steps)
 }
 
 test "any shift agrees with the model" (steps: [Step; 24]) with scenarios {
