@@ -58,7 +58,7 @@ already condemned:
   `withdrawn`, which lists those tubes as `{row, position}`, by row and then position. It isn't paged.
 - Plugs and approvals stand, and count against it. A half-plugged tube can't go back to wait, so a limit
   that would leave an unapproved one beyond it is refused as `half_plugged`. The message gives the lowest
-  limit that's possible until its other end is confirmed.
+  limit that would be accepted at that moment, which is never above the one in force.
 
 ## Taking back an approval
 

@@ -70,7 +70,7 @@ pub fn change_limit(
   if cleared <= plug_limit {
     fill_room(edit state, id, plug_limit - cleared)
   } else if plug_limit < inspection.plug_limit {
-    withdrawn = withdraw_jobs(edit state, id, cleared - plug_limit)
+    withdrawn = withdraw_jobs(edit state, id, cleared - plug_limit, in_force: inspection.plug_limit)
   }
 
   state.inspections.put(id, Inspection { ..inspection, plug_limit, limit_changed: signed })
@@ -125,7 +125,7 @@ pub fn fill_room(edit state: State, id: Str, room: Size) {
 
 // Sends up to `excess` unapproved tubes back to wait, the last condemned first, and returns them.
 // One that's half plugged can't go back, and its other end mustn't be plugged beyond the limit.
-fn withdraw_jobs(edit state: State, id: Str, excess: Size) -> List<Place> {
+fn withdraw_jobs(edit state: State, id: Str, excess: Size, in_force: TubeCount) -> List<Place> {
   claim if succeeds {
     every place: Place {
       result.has(place) == loses_jobs(old state, state, (id, place))
@@ -153,7 +153,8 @@ fn withdraw_jobs(edit state: State, id: Str, excess: Size) -> List<Place> {
 
   line = unapproved(state, id, :to_plug).sorted_by(place => state.rank_in_line(id, place))
   if line.size < excess and not unapproved(state, id, :half_plugged).is_empty() {
-    lowest = state.count_cleared(id) - line.size
+    // Approvals may have taken the count beyond the limit in force, which is accepted all the same.
+    lowest = min(in_force, state.count_cleared(id) - line.size)
     fail error.conflict(
       "A half-plugged tube would be beyond a limit under {lowest}. Confirm its other end first.",
       code: "half_plugged",
