@@ -63,6 +63,9 @@ pub fn change_limit(
     }
   }
 
+  claim clears_in_turn(old state, state, id)
+  claim withdraws_in_turn(old state, state, id)
+
   state.check_not_signed_off(id)
   inspection = state.inspection(id)
   cleared = state.count_cleared(id)
@@ -83,7 +86,7 @@ spec fn loses_jobs(before: State, after: State, key: TubeKey) -> Bool {
 }
 
 // Only the clearance of a tube with no plug has changed.
-spec fn is_moved(
+pub spec fn is_moved(
   before: State,
   after: State,
   key: TubeKey,
@@ -93,6 +96,38 @@ spec fn is_moved(
   before.tubes.row(key) is some(:condemned(reading, plugging))
     and plugging == Plugging { clearance: from }
     and after.tubes.row(key) == Tube.condemned(reading, Plugging { clearance: to })
+}
+
+// The first tube's reading was accepted before the second's. This doesn't call `rank_in_line`, so
+// that a mistake there can't pass here too.
+spec fn is_ahead(state: State, id: Str, first: Place, second: Place) -> Bool {
+  state.tubes.row((id, first))?.reading() is some(a)
+    and state.tubes.row((id, second))?.reading() is some(b)
+    and (a.turn < b.turn or (a.turn == b.turn and a.signed.at < b.signed.at))
+}
+
+// No tube is given room while one that's ahead of it goes on waiting.
+pub spec fn clears_in_turn(before: State, after: State, id: Str) -> Bool {
+  every given: Place {
+    every waiting: Place {
+      if is_unapproved(after, id, given, :to_plug)
+          and not is_unapproved(before, id, given, :to_plug)
+          and after.tubes.row((id, waiting))?.status() == Status.awaiting_approval {
+        not is_ahead(before, id, waiting, given)
+      }
+    }
+  }
+}
+
+// No tube loses its jobs while one that's behind it, and could go back, keeps its own.
+spec fn withdraws_in_turn(before: State, after: State, id: Str) -> Bool {
+  every lost: Place {
+    every kept: Place {
+      if loses_jobs(before, after, (id, lost)) and is_unapproved(after, id, kept, :to_plug) {
+        not is_ahead(before, id, lost, kept)
+      }
+    }
+  }
 }
 
 spec fn cleared_rows(state: State, id: Str) -> Int {
@@ -107,6 +142,7 @@ pub fn fill_room(edit state: State, id: Str, room: Size) {
       or (key.0 == id and is_moved(old state, state, key, :awaited, :within_limit))
   }
 
+  claim clears_in_turn(old state, state, id)
   claim cleared_rows(state, id) <= cleared_rows(old state, id) + room
   claim cleared_rows(state, id) == cleared_rows(old state, id) + room
     or state.count(id, :awaiting_approval) == 0
@@ -141,6 +177,7 @@ fn withdraw_jobs(edit state: State, id: Str, excess: Size, in_force: TubeCount) 
       or (key.0 == id and is_moved(old state, state, key, :within_limit, :awaited))
   }
 
+  claim withdraws_in_turn(old state, state, id)
   claim cleared_rows(state, id) >= cleared_rows(old state, id) - min(excess, 1 << 48)
   claim if succeeds and cleared_rows(state, id) != cleared_rows(old state, id) - excess {
     every place: Place {

@@ -185,6 +185,28 @@ fn post_approval(engineer: Engineer, request: Request, id: Str, approval: Approv
 
 // Sends an approved tube back to its place in the line, where the limit may have room for it.
 pub fn take_back_approval(edit state: State, id: Str, place: Place) {
+  claim succeeds
+    == (state.is_under_way(id)
+      and (old state).tubes.row((id, place)) is some(:condemned(_, plugging))
+      and plugging is Plugging { clearance: :approved(_), inlet: none, outlet: none })
+
+  // The tube loses only its approval, and any other can only be given room.
+  claim every key: TubeKey {
+    if succeeds and key.0 == id and key.1 == place {
+      state.tubes.row(key) is some(:condemned(reading, plugging))
+        and (old state).tubes.row(key)?.reading() == reading
+        and plugging is Plugging { clearance: :awaited | :within_limit, inlet: none, outlet: none }
+    } else {
+      state.tubes.row(key) == (old state).tubes.row(key)
+        or (key.0 == id and plug_limits.is_moved(old state, state, key, :awaited, :within_limit))
+    }
+  }
+
+  claim plug_limits.clears_in_turn(old state, state, id)
+  claim if succeeds and state.inspections.row(id) is some(terms) {
+    state.count(id, :awaiting_approval) == 0 or state.count_cleared(id) >= terms.plug_limit
+  }
+
   state.check_not_signed_off(id)
   plug_limit = state.inspection(id).plug_limit
   tube = state.tube(id, place)

@@ -6,6 +6,7 @@ import server/verbs { Verbs }
 import ./access { Engineer, Technician }
 import ./layout { Place }
 import ./paging { Page, Paging }
+import ./plug_limits
 import ./plugs
 import ./state { database, Retest, State }
 import ./tubes { Plugging, Signature, Status }
@@ -24,6 +25,8 @@ pub fn order(edit state: State, id: Str, place: Place, retest_id: Str, signed: S
       and (old state).tubes.row((id, place))?.status()
         is some(:sound | :worn | :awaiting_approval | :to_plug))
   claim if succeeds { state.tubes.row((id, place)) is some(:queued(:retest)) }
+
+  claim plug_limits.clears_in_turn(old state, state, id)
 
   // This is for the proof of the rule on freed room, in safeguards.stet.
   claim if succeeds
