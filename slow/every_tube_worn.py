@@ -1,6 +1,7 @@
 #!/usr/bin/env python3
 """Reads all 100,000 tubes as worn in two shutdowns, which is the most that can be carried on.
 Then it condemns them all, which is the most that a new limit can clear or send back.
+Last, it finds them all sound but wearing, which is the most that can be followed up as at risk.
 
 It can take over a minute, so the gate leaves it out. After `stet build`, run it as
 `slow/every_tube_worn.py tmp/main 2>server.log`.
@@ -30,18 +31,18 @@ class Client:
         if token:
             self.headers["Authorization"] = f"Bearer {token}"
 
-    def call(self, path, body=None):
-        method, data = ("GET", None) if body is None else ("POST", json.dumps(body).encode())
-        self.connection.request(method, path, data, self.headers)
+    def call(self, path, body=None, method=None):
+        usual, data = ("GET", None) if body is None else ("POST", json.dumps(body).encode())
+        self.connection.request(method or usual, path, data, self.headers)
         reply = self.connection.getresponse()
-        answer = json.load(reply)
+        answer = json.loads(reply.read() or "{}")
         assert reply.status < 300 or answer["error"] == "queue_empty", (path, reply.status, answer)
         return answer
 
 
-def timed(token, path, body=None):
+def timed(token, path, body=None, method=None):
     began = time.monotonic()
-    answer = Client(token).call(path, body)
+    answer = Client(token).call(path, body, method)
     print(f"{time.monotonic() - began:.2f} s for {path}", flush=True)
     return answer
 
@@ -57,21 +58,24 @@ def read_the_queue(token, path, wall_loss):
         list(pool.map(work, range(8)))
 
 
-def follow(token, path):
+def follow(token, path, months=10, queued=100_000):
     timed(token, f"{path}/sign-off", {})
-    path = "/inspections/" + timed(token, f"{path}/next", {**TERMS, "months": 10})["id"]
-    assert timed(token, f"{path}/report")["by_status"]["queued"] == 100_000
+    path = "/inspections/" + timed(token, f"{path}/next", {**TERMS, "months": months})["id"]
+    assert timed(token, f"{path}/report")["by_status"]["queued"] == queued
     return path
 
 
-def inspect_twice(token):
+def inspect_first(token, wall_loss):
     layout = [{"row": row, "first": 1, "last": POSITIONS} for row in range(1, ROWS + 1)]
     first = timed(token, "/inspections", {**TERMS, "pattern": "square", "layout": layout})
     path = f"/inspections/{first['id']}"
     timed(token, f"{path}/sample", {"tubes": PLACES})
-    read_the_queue(token, path, 30)
+    read_the_queue(token, path, wall_loss)
+    return path
 
-    path = follow(token, path)
+
+def inspect_twice(token):
+    path = follow(token, inspect_first(token, 30))
     read_the_queue(token, path, 40)
     assert timed(token, f"{path}/at-risk?months=19") == {"items": [], "unrated": 0}
     at_risk = timed(token, f"{path}/at-risk?months=20")["items"]
@@ -85,10 +89,30 @@ def inspect_twice(token):
 
 def move_the_limit(token, path):
     read_the_queue(token, path, 80)
+    was = TERMS["plug_limit"]
     for plug_limit in (0, 100_000, 99_999, 0, 1, 100_000, 50_000):
-        timed(token, f"{path}/plug-limit", {"plug_limit": plug_limit})
+        reply = timed(token, f"{path}/plug-limit", {"plug_limit": plug_limit})
+        withdrawn = [(tube["row"], tube["position"]) for tube in reply["withdrawn"]]
+        assert len(withdrawn) == max(was - plug_limit, 0) and withdrawn == sorted(set(withdrawn))
+        was = plug_limit
         counts = Client(token).call(f"{path}/report")["by_status"]
         assert (counts["to_plug"], counts["awaiting_approval"]) == (plug_limit, 100_000 - plug_limit)
+
+
+def take_back_an_approval(token, path):
+    """Its room goes to one of 100,000 waiting tubes."""
+    timed(token, f"{path}/plug-limit", {"plug_limit": 0})
+    timed(token, f"{path}/approvals", {"tubes": PLACES[-1:]})
+    timed(token, f"{path}/plug-limit", {"plug_limit": 1})
+    assert "approved" not in timed(token, f"{path}/approvals/{ROWS}/{POSITIONS}", method="DELETE")
+    assert Client(token).call(f"{path}/report")["by_status"]["to_plug"] == 1
+
+
+def follow_up_sound_tubes(token):
+    path = follow(token, inspect_first(token, 0), queued=0)
+    timed(token, f"{path}/sample", {"tubes": PLACES})
+    read_the_queue(token, path, 19)
+    follow(token, path, months=22)
 
 
 with tempfile.TemporaryDirectory() as folder:
@@ -97,6 +121,9 @@ with tempfile.TemporaryDirectory() as folder:
         try:
             assert server.stdout.readline(), "the server didn't start"
             admin = Client().call("/login", {"name": "root", "password": PASSWORD})["token"]
-            move_the_limit(admin, inspect_twice(admin))
+            path = inspect_twice(admin)
+            move_the_limit(admin, path)
+            take_back_an_approval(admin, path)
+            follow_up_sound_tubes(admin)
         finally:
             server.kill()
