@@ -52,7 +52,8 @@ api $UNIT/plug-limit --json '{"plug_limit":8}'
 Until sign-off, an engineer may set the limit to anything from 0 to 100,000. The inspection then shows
 `limit_changed: {by, at}` for the latest change. The new limit applies at once, even to tubes that are
 already condemned:
-- If it has room, the tubes that have waited longest for approval become `to_plug`.
+- If it has room, the tubes that have waited longest for approval become `to_plug`. That goes by the order
+  in which their readings were accepted, and not by the clock.
 - If it's lower, unapproved `to_plug` tubes beyond it go back to `awaiting_approval`, the last condemned
   first. Their jobs are withdrawn, so tell the plugging crews. The reply is the inspection along with
   `withdrawn`, which lists those tubes as `{row, position}`, by row and then position. It isn't paged.
@@ -161,6 +162,9 @@ count against the limit.
   other term, no reading and no other inspection.
 - After a new limit, no tube waits while the limit has room. After a lower one, either the tubes that
   count against it fit, or every plugging job that's left was approved. It withdraws no approval.
+- Only an engineer takes back an approval, and only from a tube with no plug. Unless that's by a retest,
+  the tube keeps its reading.
+- A new reading is numbered after every reading before it, and its number never changes.
 - A change confirms at most one end of one tube, in its sender's name, and only on a tube that was
   already cleared. A confirmed plug or an old one is never changed or undone.
 - Only an engineer strikes out a reading. The reading, its tube and the engineer go on record in the
@@ -191,6 +195,12 @@ only tested for the rest.
 - A sample of tubes in the layout is accepted, and none of them stays `untested`. A retest is accepted
   just when its tube has a reading and no plug, and queues it.
 - An approval is accepted just when all its tubes are waiting. It clears them, and no others.
+- Taking back an approval is accepted just when the tube has one, and no plug. It changes no other tube,
+  except to clear one that waits, and leaves none waiting while the limit has room.
+- Room that's freed by that, a retest or a new limit never goes to a tube while one that was condemned
+  before it goes on waiting. That goes by the readings' numbers, or by their times among an older build's.
+- A new limit lists as withdrawn exactly the tubes that lose their jobs. None of them was condemned before an
+  unapproved `to_plug` tube that keeps its own.
 - A new limit is stored as it was sent, and moves only tubes with no plug, between waiting and cleared.
   It's refused only if it's lower, too many tubes count against it, and an unapproved one is half plugged.
 - A holder's reading is accepted, and is filed with the finding, row and position that were sent.
@@ -205,8 +215,8 @@ only tested for the rest.
 - A sign-off is accepted just when no tube is held or has a plugging job, and either none is left over
   or it has `defer`.
 - A next is accepted just when the inspection is signed off and has no next yet. It's stored with the
-  thresholds, limit and months that it's given. It queues exactly the unplugged tubes that were worn or
-  left over, or whose earlier wall loss reaches the new `worn_at`.
+  thresholds, limit and months that it's given. It queues exactly the unplugged tubes that were worn,
+  left over or at risk within those months, or whose earlier wall loss reaches the new `worn_at`.
 - A tube's latest reading is carried on to the next inspection, with all the months since it was taken.
 - The tubes at risk are exactly the sound and worn ones that have a rate, and whose projection reaches
   `plug_at`. A projection is rounded up by less than 1, and stops at 100.
@@ -217,8 +227,9 @@ only tested for the rest.
   away from damage keeps its turn.
 - That a claim or a release is accepted. That a run begins at `start` or the most urgent tube, and takes
   as many tubes as it may.
-- Which waiting tube gets freed room, and which tube a lower limit sends back. That a lower limit is
-  accepted beside a half-plugged tube, if sending others back makes room for it.
+- The order of `withdrawn`, and that an older build's readings of the same moment go by row and position.
+- That a lower limit is accepted beside a half-plugged tube, if sending others back makes room for it,
+  and the lowest limit that a refusal names.
 - `unrated`, the report's `by_status` and `untested_edge`, and that a signed-off report reads the same.
 - Which roles count as an engineer, who may release a run, and who may use the other routes.
 - That a disabled account is shut out, and that an admin is left when two disable each other at once.
@@ -227,5 +238,5 @@ only tested for the rest.
 
 Whole searches, whole shifts through the routes, and series of shutdowns and of disablings are compared
 with slow models. test/largest.py runs the built server on 100,000 tubes. slow/every_tube_worn.py, which
-is run by hand, carries on a reading of every one, and then condemns them all and moves the limit across
-them.
+is run by hand, carries on a reading of every one, condemns them all and moves the limit across them,
+and follows them all up as at risk.
