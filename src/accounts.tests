@@ -1,6 +1,6 @@
 import tasks
 import server/scenarios { TestClient, anonymous, as_user }
-import ./scenes { hire, logged_in, probe, start_inspection, tube_list, with_server }
+import ./scenes { conflict, hire, logged_in, probe, start_inspection, tube_list, with_server }
 
 test "only an admin adds people" with scenarios {
   with_server(() => {
@@ -10,6 +10,16 @@ test "only an admin adds people" with scenarios {
     expect hire("eve", :engineer).post("/people", person).status() == 403
     expect logged_in("root").post("/people", person).text_at("role") == "engineer"
     expect logged_in("root").post("/people", person).status() == 409
+  })
+}
+
+test "adding a person again with the same key gets already_done, and adds nobody" with scenarios {
+  with_server(() => {
+    root = logged_in("root").with_header("idempotency-key", "kim")
+    person = `{"name":"kim","password":"kim password","role":"technician"}`
+    expect root.post("/people", person).status() == 201
+    expect conflict(root.post("/people", person)) == "already_done"
+    expect root.get("/people").body.count(`"name":"kim"`) == 1
   })
 }
 
@@ -130,6 +140,30 @@ test "a person can replace the password that the admin gave them" with scenarios
     expect hire("tom", :technician).put("/me/password", change).status() == 200
     expect anonymous().post("/login", "name=tom&password=tom+password", :form).status() == 401
     expect anonymous().post("/login", "name=tom&password=only+tom+knows", :form).status() == 200
+  })
+}
+
+test "logging out ends only that session" with scenarios {
+  with_server(() => {
+    (first, second) = (hire("tom", :technician), logged_in("tom"))
+    expect second.post("/logout", "").status() == 204
+    expect second.get("/people").status() == 401
+    expect first.get("/people").status() == 200
+  })
+}
+
+test "a change of password needs the old one, and then ends every older session" with scenarios {
+  with_server(() => {
+    sessions = [hire("una", :technician), logged_in("una")]
+    change = `{"old_password":"una password","password":"only una knows"}`
+    refused = sessions[0].put("/me/password", change.replace("una password", "a wrong guess"))
+    expect refused.status() == 403 and refused.text_at("error") == "bad_password"
+    for session in sessions { expect session.get("/people").status() == 200 }
+
+    changed = sessions[0].put("/me/password", change)
+    for session in sessions { expect session.get("/people").status() == 401 }
+
+    expect as_user("una").with_login(changed).get("/people").status() == 200
   })
 }
 

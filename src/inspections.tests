@@ -1,5 +1,5 @@
 import server/scenarios { anonymous }
-import ./scenes { five_by_five, hire, start_inspection, with_server }
+import ./scenes { five_by_five, hire, load_sheet, square_sheet, start_inspection, with_server }
 
 test "an engineer loads a layout, and a technician can read it" with scenarios {
   with_server(() => {
@@ -45,7 +45,7 @@ test "an inspection that makes no sense is refused" with scenarios {
 test "an inspection shows the terms that were sent, wherever it's shown" with scenarios {
   with_server(() => {
     eve = hire("eve", :engineer)
-    created = eve.post("/inspections", scenes.square_sheet(3, 9).finish())
+    created = eve.post("/inspections", square_sheet(3, 9).finish())
     id = created.text_at("id")
     expected = json.object()
       .put("id", id)
@@ -59,5 +59,36 @@ test "an inspection shows the terms that were sent, wherever it's shown" with sc
     expect created.body == expected
     expect eve.get("/inspections/{id}").body == expected
     expect eve.get("/inspections").json_at("items") == "[{expected}]"
+  })
+}
+
+test "inspections are listed newest first, in pages of 1 to 1,000" with scenarios {
+  with_server(() => {
+    eve = hire("eve", :engineer)
+    sheet = square_sheet(1, 9, plug_limit: 0).finish()
+    for name in ["A", "B", "C"] { _ = load_sheet(eve, sheet.replace("Unit 2", name), []) }
+
+    first = eve.get("/inspections?limit=2")
+    expect names_in(first) == ["C", "B"]
+    rest = eve.get("/inspections?limit=2&from={first.text_at("next")}")
+    expect names_in(rest) == ["A"] and rest.json_at("next") == "null"
+
+    for (limit, status) in [(0, 400), (1_000, 200), (1_001, 400)] {
+      expect eve.get("/inspections?limit={limit}").status() == status
+    }
+  })
+}
+
+fn names_in(page: scenarios.Reply) -> List<Text> {
+  json.decode<List<InspectionView>>(page.json_at("items")).map(it => it.name)
+}
+
+test "a page has 200 items unless another number is asked for" with scenarios {
+  with_server(() => {
+    eve = hire("eve", :engineer)
+    path = load_sheet(eve, square_sheet(1, 201, plug_limit: 0).finish(), [])
+    first = eve.get("{path}/tubes")
+    expect first.int_at("items.size") == 200
+    expect eve.get("{path}/tubes?from={first.text_at("next")}").int_at("items.0.position") == 201
   })
 }

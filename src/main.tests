@@ -4,7 +4,8 @@ import server/access_test { Customer }
 import server/request_search
 import server/scenarios { Reply, TestClient }
 import ./scenes {
-  follow, hire, logged_in, plug_end, probe, sign_off, start_inspection, tube_list, with_server,
+  follow, hire, logged_in, next_terms, plug_end, probe, set_limit, sign_off, start_inspection,
+  take_back, tube_list, with_server,
 }
 
 // A reading and a plug, sent at the same time. Their keys make them safe to send again.
@@ -40,12 +41,45 @@ test "whatever fails, accepted work is kept, and a reading is saved with its new
   })
 }
 
+test "each route under an unknown inspection gets not_found, whatever tubes it names"
+    with scenarios {
+  with_server(() => {
+    eve = hire("eve", :engineer)
+    path = "/inspections/nothing"
+    reads = [
+      "", "/tubes", "/tubes?status=worn", "/tubes/1/1", "/queue", "/retests", "/plug-jobs",
+      "/clusters", "/report", "/at-risk?months=1",
+    ]
+
+    writes = [
+      eve.post("{path}/sample", tube_list([(1, 1)])),
+      eve.post("{path}/sample", tube_list([])),
+      eve.post("{path}/runs", `{}`),
+      eve.post("{path}/runs", `{"start":{"row":1,"position":1}}`),
+      eve.delete("{path}/runs/nothing"),
+      eve.post("{path}/readings", `{"row":1,"position":1,"wall_loss":5}`),
+      eve.post("{path}/retests", `{"row":1,"position":1}`),
+      plug_end(eve, path, 1, 1, :inlet),
+      eve.post("{path}/approvals", tube_list([(1, 1)])),
+      eve.post("{path}/approvals", tube_list([])),
+      take_back(eve, path, 1, 1),
+      set_limit(eve, path, 5),
+      sign_off(eve, path),
+      eve.post("{path}/next", next_terms(12)),
+    ]
+
+    for reply in reads.map(route => eve.get("{path}{route}")) + writes {
+      expect reply.status() == 404 and reply.text_at("error") == "not_found"
+    }
+  })
+}
+
 // Takes an inspection through every stage, so that the tests below find work for each route.
 fn set_up_crew(name: Str) -> Customer {
   (engineer, technician) = (hire(name, :engineer), hire("{name}-tech", :technician))
   earlier = start_inspection(engineer, [(5, 5)])
   _ = probe(technician, earlier, 5, 5, wall_loss: 30)
-  path = follow(engineer, earlier, scenes.next_terms(12))
+  path = follow(engineer, earlier, next_terms(12))
   expect sign_off(engineer, start_inspection(engineer, [(1, 1)])).status() == 200
 
   expect engineer.post("{path}/sample", tube_list([(1, 1)])).status() == 200

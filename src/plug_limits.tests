@@ -100,6 +100,19 @@ test "a change that's repeated with its key doesn't undo a later one" with scena
   })
 }
 
+test "a key serves one request of one sender" with scenarios {
+  with_server(() => {
+    (eve, fay) = (hire("eve", :engineer), hire("fay", :engineer))
+    path = load_row(eve, plug_limit: 0)
+    keyed = eve.with_header("idempotency-key", "limit")
+    expect set_limit(keyed, path, 5).status() == 200
+    expect conflict(set_limit(keyed, path, 6)) == "key_reused"
+    expect_limit(eve, path, 5, "eve")
+    expect set_limit(fay.with_header("idempotency-key", "limit"), path, 6).status() == 200
+    expect_limit(eve, path, 6, "fay")
+  })
+}
+
 // Loads one row of tubes, and condemns these positions in this order.
 fn condemn(engineer: TestClient, plug_limit: Int, positions: [Int]) -> Text {
   sheet = square_sheet(1, 9, plug_limit).finish()

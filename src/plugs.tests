@@ -69,6 +69,22 @@ test "an approval may name a tube twice, as a sample may" with scenarios {
   })
 }
 
+test "an approval that names a missing tube is refused whole, and one of no tubes is accepted"
+    with scenarios {
+  with_server(() => {
+    (eve, tom) = (hire("eve", :engineer), hire("tom", :technician))
+    path = load_row(eve, plug_limit: 0)
+    read_row(eve, tom, path, [(5, 80)])
+    refused = eve.post("{path}/approvals", tube_list([(1, 5), (1, 10)]))
+    expect refused.status() == 404 and refused.text_at("error") == "no_such_tube"
+    expect positions_with(tom, path, "awaiting_approval") == [5]
+    expect eve.post("{path}/approvals", tube_list([])).status() == 204
+
+    expect sign_off(eve, path, defers: true).status() == 200
+    expect conflict(take_back(eve, path, 1, 10)) == "signed_off"
+  })
+}
+
 test "readings that arrive together don't overshoot the limit" with scenarios {
   with_server(() => {
     eve = hire("eve", :engineer)

@@ -1,7 +1,10 @@
 import tasks
 import server/scenarios
 import ./layout { Ordinal }
-import ./scenes { hire, load_sheet, square_sheet, start_inspection, tube_list, with_server }
+import ./scenes {
+  conflict, hire, load_sheet, log_in, logged_in, queue_of, square_sheet, start_inspection,
+  tube_list, with_server,
+}
 
 test "a sample queues each tube once, and only in its own inspection" with scenarios {
   with_server(() => {
@@ -66,6 +69,24 @@ test "a run is released by its holder or an engineer, and nobody else" with scen
       expect releaser.delete(run).status() == 404
       expect una.get("{path}/queue").int_at("items.size") == 2
     }
+  })
+}
+
+test "a disabled technician's run stays held until an engineer releases it" with scenarios {
+  with_server(() => {
+    (eve, tom, una) = (hire("eve", :engineer), hire("tom", :technician), hire("una", :technician))
+    path = load_sheet(eve, square_sheet(1, 9, plug_limit: 0).finish(), [(1, 1), (1, 2), (1, 3)])
+    run = "{path}/runs/{tom.post("{path}/runs", `{}`).text_at("id")}"
+    expect tom.post("{path}/readings", `{"row":1,"position":1,"wall_loss":5}`).status() == 201
+    toms_id = log_in("tom").text_at("id")
+    expect logged_in("root").delete("/people/{toms_id}").status() == 204
+
+    expect conflict(una.post("{path}/runs", `{}`)) == "queue_empty"
+    expect una.delete(run).status() == 403
+    expect eve.delete(run).status() == 204
+    reported = una.get("{path}/tubes/1/1")
+    expect reported.text_at("status") == "sound" and reported.text_at("reading.by") == toms_id
+    expect queue_of(una, path) == ["1,2 sample", "1,3 sample"]
   })
 }
 

@@ -1,5 +1,6 @@
 import json
 import server/scenarios { TestClient }
+import ./layout { Pattern, Span }
 import ./scenes {
   claim_alone, hire, load_sheet, places, probe, queue_of, square_sheet, start_inspection,
   with_server,
@@ -28,6 +29,38 @@ test "the search widens to the untested neighbors, ahead of the sample" with sce
     expect probe(tom, path, 5, 5, wall_loss: 30).json_at("queued")
       == `[{"row":4,"position":4},{"row":4,"position":5}]`
     expect tom.post("{path}/runs", `{}`).int_at("tubes.0.row") == 4
+  })
+}
+
+test "a triangular search goes by which rows are shifted, and doesn't cross a gap" with scenarios {
+  cases: List<(Pattern, List<(Ordinal, Ordinal)>)> = [
+    (:odd_rows_shifted, [(1, 2), (1, 3), (2, 2), (3, 2), (3, 3)]),
+    (:even_rows_shifted, [(1, 3), (1, 4), (2, 2), (3, 3), (3, 4)]),
+  ]
+
+  (pattern, ring) = each(cases)
+  sheet = json.object()
+    .put("name", "Unit 2")
+    .put("pattern", pattern)
+    .object("thresholds", json.object().put("worn_at", 20).put("plug_at", 60))
+    .put("plug_limit", 0)
+    .put("layout", [
+      Span { row: 1, first: 1, last: 5 },
+      Span { row: 2, first: 1, last: 3 },
+      Span { row: 2, first: 5, last: 5 },
+      Span { row: 3, first: 1, last: 5 },
+    ])
+    .finish()
+
+  with_server(() => {
+    path = load_sheet(hire("eve", :engineer), sheet, [(2, 3)])
+    tom = hire("tom", :technician)
+    expect probe(tom, path, 2, 3, wall_loss: 30).json_at("queued") == json.encode(places(ring))
+    for (row, position) in ring { _ = probe(tom, path, row, position, wall_loss: 0) }
+
+    expect tom.get("{path}/clusters").json_at("items")
+      == `[{"is_closed":true,"tubes":[{"row":2,"position":3}],"untested_edge":[]}]`
+    expect tom.get("{path}/tubes/2/5").text_at("status") == "untested"
   })
 }
 

@@ -1,5 +1,7 @@
 import server/scenarios
-import ./scenes { hire, plug_end, probe, start_inspection, with_server }
+import ./scenes {
+  hire, load_row, place_json, plug_end, probe, read_row, start_inspection, with_server,
+}
 
 const corner = `{"row":1,"position":1}`
 
@@ -56,5 +58,29 @@ test "a tube with a plug in either end can't be retested" with scenarios {
       _ = plug_end(eve, path, 1, 1, end)
       expect eve.post("{path}/retests", corner).text_at("error") == "has_plug"
     }
+  })
+}
+
+data Measured is Json { wall_loss: Int }
+data Listed is Json { position: Int, struck: Measured }
+
+// The position and the wall loss of each reading on a page of retests.
+fn struck_in(page: scenarios.Reply) -> List<(Int, Int)> {
+  json.decode<List<Listed>>(page.json_at("items")).map(it => (it.position, it.struck.wall_loss))
+}
+
+test "retests are listed oldest first, in pages" with scenarios {
+  with_server(() => {
+    (eve, tom) = (hire("eve", :engineer), hire("tom", :technician))
+    path = load_row(eve, plug_limit: 0)
+    for (position, loss) in [(8, 5), (2, 7), (8, 9)] {
+      read_row(eve, tom, path, [(position, loss)])
+      expect eve.post("{path}/retests", place_json(1, position).finish()).status() == 201
+    }
+
+    first = tom.get("{path}/retests?limit=2")
+    expect struck_in(first) == [(8, 5), (2, 7)]
+    rest = tom.get("{path}/retests?limit=2&from={first.text_at("next")}")
+    expect struck_in(rest) == [(8, 9)] and rest.json_at("next") == "null"
   })
 }
