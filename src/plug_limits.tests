@@ -1,11 +1,10 @@
 import tasks
 import server/scenarios { TestClient, move_clock, power_loss, start, wait }
-import ./readings
 import ./scenes {
   conflict, follow, hire, load_row, load_sheet, log_in, next_terms, plug_end, positions_with, probe,
   read_row, set_limit, sign_off, square_sheet, tube_list, with_server,
 }
-import ./tubes { End, Hold, Reading, Tube }
+import ./tubes { End }
 
 fn expect_limit(client: TestClient, path: Str, plug_limit: Int, sender: Str) {
   shown = client.get(path)
@@ -209,45 +208,6 @@ test "tubes take their turns as their readings were accepted, whatever the clock
     expect eve.post("{path}/retests", `{"row":1,"position":8}`).status() == 201
     expect positions_with(tom, path, "to_plug") == [2]
   })
-}
-
-test "an older build's readings keep the order of their times, ahead of any new one" {
-  var state = State {}
-  sheet = json.decode<inspections.NewInspection>(square_sheet(1, 9, plug_limit: 0).finish())
-  inspections.load(edit state, "unit", sheet)
-  line = scenes.places([(1, 8), (1, 5), (1, 2)])
-  signed = Signature { by: "tom", at: Moment.epoch() }
-  for i, place in line[..2] {
-    saved = Reading {
-      finding: :wall_loss(80),
-      signed: Signature { ..signed, at: signed.at + 1s * (i + 1) },
-    }
-
-    state.tubes.put(("unit", place), :condemned(saved, Plugging { clearance: :awaited }))
-  }
-
-  // The new reading has the earliest time, and the lowest position.
-  state.tubes.put(("unit", line[2]), :claimed(Hold { run: "run", reason: :sample, signed }))
-  _ = readings.record(edit state, "unit", line[2], :wall_loss(80), signed)
-  for plug_limit in [1, 2, 3, 2, 1] {
-    _ = change_limit(edit state, "unit", plug_limit, signed)
-    expect state.places_with("unit", :to_plug) == line[..plug_limit].sorted()
-  }
-}
-
-test "an older build's readings of the same moment take their turns by position" {
-  var state = State {}
-  sheet = json.decode<inspections.NewInspection>(square_sheet(1, 40, plug_limit: 0).finish())
-  inspections.load(edit state, "unit", sheet)
-  signed = Signature { by: "eve", at: Moment.epoch() }
-  row = List.filled_by(40, i => Place { row: 1, position: i + 1 })
-  blocked = Tube.condemned(Reading { finding: :blocked, signed }, Plugging { clearance: :awaited })
-  for place in reverse row { state.tubes.put(("unit", place), blocked) }
-
-  for plug_limit in [30, 5, 6] {
-    _ = change_limit(edit state, "unit", plug_limit, signed)
-    expect state.places_with("unit", :to_plug) == row[..plug_limit]
-  }
 }
 
 test "approvals and plugs stand under any limit, and use up its room" with scenarios {

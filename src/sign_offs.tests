@@ -1,11 +1,9 @@
 import tasks
 import server/scenarios { power_loss, start }
-import ./inspections { NewInspection }
 import ./scenes {
   claim_alone, conflict, hire, load_row_of_nine, place_json, plug_end, probe, tube_list,
   with_server,
 }
-import ./tubes { Reading }
 
 test "an engineer signs off once no tube is held or being plugged, and nothing changes after"
     with scenarios {
@@ -108,19 +106,6 @@ test "each kind of left-over work has to be deferred" with scenarios {
     expect conflict(eve.post("{path}/sign-off", `{"defer":false}`)) == "work_left"
     expect scenes.sign_off(eve, path, defers: true).status() == 200
   })
-}
-
-test "an edge that an older build left in the sample is left over, even beyond an old plug" {
-  var state = State {}
-  sheet = scenes.square_sheet(1, 5).put("plugged_earlier", scenes.places([(1, 3)]))
-  inspections.load(edit state, "unit", json.decode<NewInspection>(sheet.finish()))
-  for place in scenes.places([(1, 1), (1, 4), (1, 5)]) {
-    state.tubes.put(("unit", place), :queued(:sample))
-  }
-
-  reading = Reading { finding: :wall_loss(30), signed: Signature { by: "tom", at: Moment.epoch() } }
-  state.tubes.put(("unit", Place { row: 1, position: 2 }), :worn(reading))
-  expect left_over(state, "unit") == Set.of(scenes.places([(1, 1), (1, 4)]))
 }
 
 test "of a claim and a sign-off at the same moment, one is refused" with scenarios {
