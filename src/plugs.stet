@@ -6,7 +6,7 @@ import server/verbs { Verbs }
 import ./access { Engineer, Technician }
 import ./inspections
 import ./layout { Ordinal, Place, Places }
-import ./plug_limits
+import ./line
 import ./state { database, State, TubeKey }
 import ./tubes { End, Plugging, PlugRefusal, Signature, Status, Tube }
 import ./views { TubeView }
@@ -198,11 +198,11 @@ pub fn take_back_approval(edit state: State, id: Str, place: Place) {
         and plugging is Plugging { clearance: :awaited | :within_limit, inlet: none, outlet: none }
     } else {
       state.tubes.row(key) == (old state).tubes.row(key)
-        or (key.0 == id and plug_limits.is_moved(old state, state, key, :awaited, :within_limit))
+        or (key.0 == id and line.is_moved(old state, state, key, :awaited, :within_limit))
     }
   }
 
-  claim plug_limits.clears_in_turn(old state, state, id)
+  claim line.clears_in_turn(old state, state, id)
   claim if succeeds and state.inspections.row(id) is some(terms) {
     state.count(id, :awaiting_approval) == 0 or state.count_cleared(id) >= terms.plug_limit
   }
@@ -216,7 +216,7 @@ pub fn take_back_approval(edit state: State, id: Str, place: Place) {
 
   state.tubes.put((id, place), :condemned(reading, Plugging { clearance: :awaited }))
   cleared = state.count_cleared(id)
-  if cleared < plug_limit { plug_limits.fill_room(edit state, id, plug_limit - cleared) }
+  if cleared < plug_limit { line.fill_room(edit state, id, plug_limit - cleared) }
 }
 
 pub fn check_has_no_plug(tube: Tube) {

@@ -5,6 +5,7 @@ import server/http { Created, Reply, Request, Response }
 import server/verbs { Verbs }
 import ./access { Technician }
 import ./layout { Ordinal, Place }
+import ./line
 import ./queue
 import ./state { Care, database, plug_count, State, TubeKey, widening_keeps_search, widens_around }
 import ./tubes { Finding, Hold, Percent, Reading, Signature, Tube }
@@ -84,8 +85,8 @@ pub fn record(
 
   state.last_turn += 1
   reading = Reading { finding, signed, turn: state.last_turn }
-  has_room = state.count_cleared(id) < inspection.plug_limit
-  tube = inspection.thresholds.judge(reading, if has_room { :within_limit } else { :awaited })
+  clearance = line.clearance_on_joining(state, id, inspection.plug_limit)
+  tube = inspection.thresholds.judge(reading, clearance)
   state.tubes.put((id, place), tube)
   if not tube.is_damaged() {
     proof widening_keeps_search(old state, state, id, [], :in_hand)

@@ -5,11 +5,11 @@ import server/http { Created, Reply, Request, Response }
 import server/verbs { Verbs }
 import ./access { Engineer, Technician }
 import ./layout { Place }
+import ./line
 import ./paging { Page, Paging }
-import ./plug_limits
 import ./plugs
 import ./state { database, Retest, State }
-import ./tubes { Plugging, Signature, Status }
+import ./tubes { Signature }
 import ./views { ReadingView, TubeView }
 
 pub fn add_routes(edit router: http.Router<Text>) {
@@ -26,7 +26,7 @@ pub fn order(edit state: State, id: Str, place: Place, retest_id: Str, signed: S
         is some(:sound | :worn | :awaiting_approval | :to_plug))
   claim if succeeds { state.tubes.row((id, place)) is some(:queued(:retest)) }
 
-  claim plug_limits.clears_in_turn(old state, state, id)
+  claim line.clears_in_turn(old state, state, id)
 
   // This is for the proof of the rule on freed room, in safeguards.stet.
   claim if succeeds
@@ -44,23 +44,8 @@ pub fn order(edit state: State, id: Str, place: Place, retest_id: Str, signed: S
   state.retests.insert((id, retest_id), Retest { place, struck, signed })
   state.tubes.put((id, place), :queued(:retest))
 
-  // A cleared tube gives up its room under the limit.
-  if state.count_cleared(id) < plug_limit and longest_waiting(state, id) is some(next) {
-    :condemned(reading, _) = state.tube(id, next) else panic("only condemned tubes wait")
-    state.tubes.put((id, next), :condemned(reading, Plugging { clearance: :within_limit }))
-  }
-}
-
-// Of the tubes that await approval, returns the one that was condemned first.
-fn longest_waiting(state: State, id: Str) -> Place? {
-  claim if result is some(place) {
-    state.tubes.row((id, place))?.status() == Status.awaiting_approval
-  } else {
-    state.count(id, :awaiting_approval) == 0
-  }
-
-  waiting = state.places_with(id, :awaiting_approval)
-  waiting.min_by(place => state.rank_in_line(id, place))
+  // A cleared tube gives up its room under the limit, which goes to one tube at most.
+  if state.count_cleared(id) < plug_limit { line.fill_room(edit state, id, room: 1) }
 }
 
 fn post_retest(engineer: Engineer, request: Request, id: Str, place: Place) -> Response {

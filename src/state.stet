@@ -113,13 +113,6 @@ pub fn State.places_with(self, id: Str, status: Status) -> List<Place> {
   @tubes.all_with_key(it => it.status, (id, status.name)).keys().map(((_, place)) => place)
 }
 
-// Room under the plugging limit goes to condemned tubes in the order of this key. The time only
-// orders the readings that an older build saved.
-pub fn State.rank_in_line(self, id: Str, place: Place) -> (Size, Moment) {
-  reading = @tubes.get((id, place))?.reading() else panic("a condemned tube has a reading")
-  (reading.turn, reading.signed.at)
-}
-
 // How many of an inspection's tubes have one of these statuses. It reads the rows, and no index.
 pub spec fn State.tally(self, id: Str, statuses: [Status]) -> Int {
   @tubes.entries().count(((key, tube)) => key.0 == id and statuses.has(tube.status()))
