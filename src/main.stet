@@ -10,6 +10,7 @@ import server/members
 import server/saved_state
 import ./access { Role }
 import ./accounts
+import ./approvals
 import ./follow_ups
 import ./inspections
 import ./plug_limits
@@ -42,6 +43,7 @@ fn add_routes(edit router: http.Router<Text>) {
   readings.add_routes(edit router)
   retests.add_routes(edit router)
   plugs.add_routes(edit router)
+  approvals.add_routes(edit router)
   plug_limits.add_routes(edit router)
   reports.add_routes(edit router)
   sign_offs.add_routes(edit router)
