@@ -4,33 +4,50 @@
 None.
 
 ## Rules that must always hold
-1. A cluster is closed only when every tube that borders it has tested sound.
-2. No tube next to damage is forgotten: it's in the queue, claimed or tested. That includes the tubes
-   beyond an old plug, so every open cluster's edge is queued or claimed. None of that edge has the
-   reason `follow_up`, or `sample` unless a build from before that rule began the inspection.
-3. A tube counts as plugged only when both ends are confirmed at the same row and position. Each end
-   takes a request of its own, and is signed by its sender.
-4. No tube is plugged beyond the engineer's limit until an engineer approves it, and none waits for
-   approval while the limit has room.
-5. Each of the worst tubes gets a plugging job at both ends, and no other tube gets one.
-6. Two technicians never hold the same tube, and only the one who holds it reports on it. A reading
-   never takes another tube away from its holder.
+The comments in src/safeguards.stet cite these by number.
+
+**An inspection's terms**
+
+1. An inspection is never deleted, and its layout and terms never change, apart from the limit.
+2. Only an engineer changes the limit, and the inspection shows the latest one that was accepted, with who
+   sent it. That change alters no reading and no other inspection.
+
+**The search**
+
+3. Two technicians never hold the same tube, and only the one who holds it reports on it. A reading never
+   takes another tube away from its holder.
+4. No tube next to damage is forgotten: it's queued, claimed or tested. That includes the tubes beyond an
+   old plug, so every open cluster's edge is queued or claimed. None of that edge has the reason
+   `follow_up`, or `sample` unless a build from before that rule began the inspection.
+5. A cluster is closed only when every tube that borders it has tested sound.
+
+**Readings and plugs**
+
+6. Each of the worst tubes gets a plugging job at both ends, and no other tube gets one.
 7. A reading or a plug that was accepted is never lost. A reading that's struck out stays on record.
-8. There's always an admin who isn't disabled, even if two try to disable each other at once.
-9. A signed-off inspection's tubes, readings and report never change, and none of its tubes is held or
-   half plugged.
-10. No worn tube, unplugged condemned tube or untested edge is lost between shutdowns: it's queued in
-    each later inspection until it's read.
-11. The next inspection's old plugs are exactly the previous one's old plugs and its tubes confirmed at
-    both ends.
-12. Only an engineer changes the limit, and the inspection shows the latest limit that was accepted,
-    with who sent it.
-13. Changing the limit alters none of the inspection's other terms, no reading, and no other inspection.
-14. Only an engineer takes back an approval, and that never loses a reading or a plug.
-15. A tube that's at risk within the next inspection's `months` is queued there, and in each later one
-    until it's read. An inspection that an older build began stays as it is.
-16. A new limit's reply names exactly the tubes that lost their jobs, and they're the last that were
-    condemned of those that could go back.
+8. A tube counts as plugged only when both ends are confirmed at the same row and position. Each end takes
+   a request of its own, and is signed by its sender.
+
+**The limit and the line**
+
+9. No tube is plugged beyond the limit until an engineer approves it, and none waits for approval while
+   the limit has room. Only an engineer takes an approval back.
+10. Condemned tubes stand in one line, as their readings were accepted, whatever the clock says. Room that's
+    freed goes at once to the first that wait. A lower limit sends back the last of those that can go back,
+    and its reply names exactly those.
+
+**From one shutdown to the next**
+
+11. A signed-off inspection's tubes, readings and report never change, and none of its tubes is held or
+    half plugged.
+12. The next inspection has the previous one's layout. Its old plugs are exactly that one's old plugs and
+    its tubes confirmed at both ends.
+13. No worn tube, unplugged condemned tube, untested edge or tube that's at risk within the next
+    inspection's `months` is lost between shutdowns. It's queued in each later inspection until it's read.
+
+**Accounts**
+
+14. There's always an admin who isn't disabled, even if two try to disable each other at once.
 
 ## Other rules
 - One server serves one station. Everyone who's signed in sees every inspection.
