@@ -8,7 +8,7 @@ import ./inspections { InspectionView }
 import ./layout { Place }
 import ./line { clears_in_turn, is_moved, is_unapproved, loses_jobs, withdraws_in_turn }
 import ./state { database, Inspection, State, TubeCount, TubeKey }
-import ./tubes { Signature }
+import ./tubes { Plugging, Signature }
 
 pub fn add_routes(edit router: http.Router<Text>) {
   router.with(
@@ -39,13 +39,19 @@ pub fn change_limit(
   // No approval, plug or reading is lost, and no job is withdrawn unless the limit is lower.
   claim every key: TubeKey {
     state.tubes.row(key) == (old state).tubes.row(key)
-      or (key.0 == id
-        and is_moved(old state, state, key, :awaited, :within_limit)
-        and state.count_cleared(id) <= plug_limit)
+      or (key.0 == id and is_moved(old state, state, key, :awaited, :within_limit))
       or (key.0 == id
         and is_moved(old state, state, key, :within_limit, :awaited)
         and (old state).inspections.row(id) is some(was)
         and plug_limit < min(was.plug_limit, (old state).count_cleared(id)))
+  }
+
+  // No tube is given room beyond the limit.
+  claim if succeeds and state.count_cleared(id) > plug_limit {
+    every key: TubeKey {
+      state.tubes.row(key) == (old state).tubes.row(key)
+        or state.tubes.row(key) is some(:condemned(_, Plugging { clearance: :awaited, .. }))
+    }
   }
 
   // Nobody is sent to plug a tube beyond a lower limit that no engineer approved.
