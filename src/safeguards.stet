@@ -295,33 +295,42 @@ fn respects_limit(before: State, after: State, tx: Tx, id: Str, was: Tube, now: 
   }
 }
 
-// A tube starts to wait only if there's no room for it. A clearance stands until a retest, except
-// that an engineer may take back an approval, and a lower limit one that no engineer gave.
+// A tube starts to wait only if there's no room for it. Short of a retest, it loses an approval
+// only to an engineer, and its room only to a lower limit.
 fn waits_for_cause(before: State, after: State, tx: Tx, id: Str, was: Tube, now: Tube) -> Bool {
-  :condemned(_, plugging) = now else return true
-  if was is :condemned(_, earlier) {
-    if earlier.clearance is :awaited or earlier.clearance == plugging.clearance { return true }
-
-    if earlier.clearance is :approved(_) {
-      return access.is_engineer(tx.role)
-        and plug_count(now) == 0
-        and after.inspections.get(id) is some(terms)
-        and before.inspections.get(id) == terms
-        and match plugging.clearance {
-          :awaited => after.count_cleared(id) >= terms.plug_limit
-          :within_limit => true
-          :approved(_) => false
-        }
-    }
-
-    return (earlier.clearance, plugging.clearance) is (:within_limit, :awaited)
-      and before.inspections.get(id) is some(old_terms)
-      and after.inspections.get(id) is some(terms)
-      and terms.plug_limit < old_terms.plug_limit
+  match (clearance_of(was), clearance_of(now)) {
+    (none, some(:awaited)) => is_limit_reached(after, id)
+    (none | some(:awaited), _) | (_, none) => true
+    (some(:within_limit), some(:within_limit)) => true
+    (some(:within_limit), some(:awaited)) => has_lower_limit(before, after, id)
+    (some(:within_limit), some(:approved(_))) => false
+    (some(:approved(first)), some(:approved(second))) => first == second
+    (some(:approved(_)), some(:within_limit)) => may_take_back(before, after, tx, id, now)
+    (some(:approved(_)), some(:awaited)) =>
+      may_take_back(before, after, tx, id, now) and is_limit_reached(after, id)
   }
+}
 
-  plugging.clearance is not :awaited
-    or (after.inspections.get(id) is some(terms) and after.count_cleared(id) >= terms.plug_limit)
+fn clearance_of(tube: Tube) -> read Clearance? {
+  if tube is :condemned(_, plugging) { plugging.clearance } else { none }
+}
+
+fn is_limit_reached(state: State, id: Str) -> Bool {
+  state.inspections.get(id) is some(terms) and state.count_cleared(id) >= terms.plug_limit
+}
+
+fn has_lower_limit(before: State, after: State, id: Str) -> Bool {
+  before.inspections.get(id) is some(was)
+    and after.inspections.get(id) is some(now)
+    and now.plug_limit < was.plug_limit
+}
+
+// It's an engineer's own change, and not part of a new limit, and the tube has no plug.
+fn may_take_back(before: State, after: State, tx: Tx, id: Str, tube: Tube) -> Bool {
+  access.is_engineer(tx.role)
+    and plug_count(tube) == 0
+    and after.inspections.get(id) is some(terms)
+    and before.inspections.get(id) == terms
 }
 
 // With `waits_for_cause`, this leaves no way for a tube to wait while there's room for it.

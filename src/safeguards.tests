@@ -2,7 +2,7 @@
 // were weakened.
 import ./access { Role }
 import ./layout { Ordinal }
-import ./tubes { Clearance, Hold, Percent, Plugging, Reason }
+import ./tubes { Hold, Percent, Plugging, Reason }
 
 const by_tom = Signature { by: "tom", at: Moment.epoch() }
 const by_una = Signature { by: "una", at: Moment.epoch() }

@@ -6,7 +6,7 @@ import server/saved_state { Tx }
 import server/store
 import ./access
 import ./layout { Pattern, Place }
-import ./tubes { End, Reading, Signature, Status, Thresholds, Tube }
+import ./tubes { Clearance, End, Reading, Signature, Status, Thresholds, Tube }
 
 pub type Name = Text where 1 <= it.size <= 200
 
