@@ -40,7 +40,7 @@ pub fn approve(edit state: State, id: Str, places: [Place], signed: Signature) {
   }
 
   state.check_not_signed_off(id)
-  _ = state.inspection(id)
+  state.check_has_inspection(id)
   for place in places {
     if state.tube(id, place).status() is not :awaiting_approval {
       fail error.conflict(

@@ -98,8 +98,8 @@ pub fn find_all(state: State, id: Str) -> List<Cluster> {
     }
   }
 
-  // No cluster stays open for want of a job, or behind the sample. safeguards.stet proves that
-  // every change keeps the condition true.
+  // No cluster stays open for want of a job, or behind less urgent ones. safeguards.stet proves
+  // that every change keeps the condition true.
   claim every care: Care {
     if succeeds and state.is_searched(id, care) {
       every cluster in result { cluster.has_edge_in_hand(state, id, care) }
@@ -128,21 +128,21 @@ pub fn find_all(state: State, id: Str) -> List<Cluster> {
     invariant every i in 0..done { covered.has(damaged[i].1) }
     invariant every seen: Place {
       if covered.has(seen) {
-        any earlier in found { earlier.tubes.has(seen) }
+        any listed in found { listed.tubes.has(seen) }
       }
     }
 
-    invariant every earlier in found {
-      earlier.is_one_patch(state, id, pattern) and earlier.is_whole(state, id, pattern)
+    invariant every listed in found {
+      listed.is_one_patch(state, id, pattern) and listed.is_whole(state, id, pattern)
     }
 
-    invariant every earlier in found {
-      every seen in earlier.tubes { covered.has(seen) }
+    invariant every listed in found {
+      every seen in listed.tubes { covered.has(seen) }
     }
 
     invariant every care: Care {
       if state.is_searched(id, care) {
-        every earlier in found { earlier.has_edge_in_hand(state, id, care) }
+        every listed in found { listed.has_edge_in_hand(state, id, care) }
       }
     }
 
@@ -158,8 +158,8 @@ pub fn find_all(state: State, id: Str) -> List<Cluster> {
     }
 
     prove cluster.is_one_patch(state, id, pattern)
-    prove every earlier in found { cluster.is_apart_from(earlier) } by {
-      patches_do_not_overlap(state, id, pattern, cluster, earlier, place)
+    prove every listed in found { cluster.is_apart_from(listed) } by {
+      patches_do_not_overlap(state, id, pattern, cluster, listed, place)
     }
 
     covered.extend(cluster.tubes)
@@ -196,7 +196,7 @@ fn cluster_at(state: State, id: Str, pattern: Pattern, start: Place) -> Cluster 
   tubes = inside.sorted()
   proof layout.chain_is_connected(pattern, chain, tubes)
   proof chain_has_ring_queued(state, id, pattern, chain, :in_hand)
-  proof chain_has_ring_queued(state, id, pattern, chain, :ahead_of_sample)
+  proof chain_has_ring_queued(state, id, pattern, chain, :urgent)
   proof permutation_distinct(chain, tubes, place => place)
   Cluster { is_closed: edge.is_empty(), tubes, untested_edge: edge.sorted() }
 }

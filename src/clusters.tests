@@ -142,10 +142,10 @@ test "a search tests just what the model does, and ends with every cluster close
     )
   }
 
-  earlier = condenser.truths.count(truth => truth is :old_plug)
-  all = earlier + tested.count(cell => condenser.truths[cell] is :holed | :choked)
+  old_plugs = condenser.truths.count(truth => truth is :old_plug)
+  all = old_plugs + tested.count(cell => condenser.truths[cell] is :holed | :choked)
   report = reports.report(actual, "unit")
   expect report.open_clusters == 0
-  expect report.capacity_lost.tubes == max(earlier, min(all, plug_limit))
+  expect report.capacity_lost.tubes == max(old_plugs, min(all, plug_limit))
   expect report.capacity_lost_when_all_plugged.tubes == all
 }

@@ -147,7 +147,7 @@ data TubeSearch is http.Query {
 
 fn list_tubes(_: Technician, request: Request, id: Str, wanted: TubeSearch) -> Page<TubeView> {
   database.read(request, state => {
-    _ = state.inspection(id)
+    state.check_has_inspection(id)
     page = if wanted.status is some(status) {
       state.tubes
         .all_with_key(it => it.status, (id, status.name))
@@ -171,7 +171,7 @@ fn show_tube(
 ) -> TubeView {
   place = Place { row, position }
   database.read(request, state => {
-    _ = state.inspection(id)
+    state.check_has_inspection(id)
     TubeView.at(state, id, place)
   })
 }

@@ -77,9 +77,9 @@ test "each route under an unknown inspection gets not_found, whatever tubes it n
 // Takes an inspection through every stage, so that the tests below find work for each route.
 fn set_up_crew(name: Str) -> Customer {
   (engineer, technician) = (hire(name, :engineer), hire("{name}-tech", :technician))
-  earlier = start_inspection(engineer, [(5, 5)])
-  _ = probe(technician, earlier, 5, 5, wall_loss: 30)
-  path = follow(engineer, earlier, next_terms(12))
+  previous = start_inspection(engineer, [(5, 5)])
+  _ = probe(technician, previous, 5, 5, wall_loss: 30)
+  path = follow(engineer, previous, next_terms(12))
   expect sign_off(engineer, start_inspection(engineer, [(1, 1)])).status() == 200
 
   expect engineer.post("{path}/sample", tube_list([(1, 1)])).status() == 200

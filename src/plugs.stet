@@ -78,25 +78,26 @@ data JobsView is Json { items: List<Plug> }
 
 fn list_jobs(_: Technician, request: Request, id: Str, wanted: JobSearch) -> JobsView {
   database.read(request, state => {
-    _ = state.inspection(id)
+    state.check_has_inspection(id)
     JobsView { items: open_jobs(state, id, wanted.end) }
   })
 }
 
 pub fn confirm(edit state: State, id: Str, place: Place, end: End, signed: Signature) {
   claim succeeds == (state.is_under_way(id) and is_open_job(old state, id, place, end))
-  claim if succeeds { state.tubes.row((id, place))?.plug_at(end) == signed }
+  claim if succeeds { state.tubes.row((id, place))?.confirmation(end) == signed }
 
   // No other end of any tube gains or loses a plug.
   claim every key: TubeKey {
     every other: End {
       (succeeds and key.0 == id and key.1 == place and other == end)
-        or state.tubes.row(key)?.plug_at(other) == (old state).tubes.row(key)?.plug_at(other)
+        or state.tubes.row(key)?.confirmation(other)
+          == (old state).tubes.row(key)?.confirmation(other)
     }
   }
 
   state.check_not_signed_off(id)
-  _ = state.inspection(id)
+  state.check_has_inspection(id)
   :condemned(reading, plugging) = state.tube(id, place) else fail error.conflict(
     "That tube isn't to be plugged. Check the row and position, and take out any plug that's there.",
     code: "wrong_tube",
@@ -114,7 +115,7 @@ fn refusal(why: PlugRefusal) -> error.Error {
 }
 
 pub fn check_has_no_plug(tube: Tube) {
-  if tube.plug_at(:inlet) is not none or tube.plug_at(:outlet) is not none {
+  if tube.confirmation(:inlet) is not none or tube.confirmation(:outlet) is not none {
     fail error.conflict("That tube already has a plug in it.", code: "has_plug")
   }
 }

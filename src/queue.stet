@@ -70,8 +70,8 @@ pub fn add_sample(edit state: State, id: Str, places: [Place]) -> List<Place> {
   }
 
   state.check_not_signed_off(id)
-  _ = state.inspection(id)
-  for place in places { _ = state.tube(id, place) }
+  state.check_has_inspection(id)
+  for place in places { state.check_has_tube(id, place) }
 
   enqueue(edit state, id, places, :sample)
 }
@@ -87,7 +87,7 @@ fn post_sample(engineer: Engineer, request: Request, id: Str, sample: Sample) ->
 
 fn list(_: Technician, request: Request, id: Str, wanted: Paging) -> Page<TubeView> {
   database.read(request, state => {
-    _ = state.inspection(id)
+    state.check_has_inspection(id)
     queued = state.tubes.all_by(it => it.queue).under(id)
     page = queued.page(wanted.from, wanted.limit, (key, tube) => TubeView.of(state, key, tube))
     Page { items: page.items, next: page.next }

@@ -60,7 +60,7 @@ pub fn record(
   claim if succeeds
       and state.tubes.row((id, place)) is some(:worn(_) | :condemned(_, _))
       and state.inspections.row(id) is some(terms) {
-    state.is_ring_queued(id, terms.pattern, place, :ahead_of_sample)
+    state.is_ring_queued(id, terms.pattern, place, :urgent)
   }
 
   claim every key: TubeKey {
@@ -90,7 +90,7 @@ pub fn record(
   state.tubes.put((id, place), tube)
   if not tube.is_damaged() {
     proof widening_keeps_search(old state, state, id, [], :in_hand)
-    proof widening_keeps_search(old state, state, id, [], :ahead_of_sample)
+    proof widening_keeps_search(old state, state, id, [], :urgent)
     return []
   }
 
@@ -105,7 +105,7 @@ pub fn record(
   }
 
   prove every inside in core {
-    state.is_ring_queued(id, inspection.pattern, inside, :ahead_of_sample)
+    state.is_ring_queued(id, inspection.pattern, inside, :urgent)
   }
 
   prove every care: Care {
@@ -113,7 +113,7 @@ pub fn record(
   }
 
   proof widening_keeps_search(old state, state, id, core, :in_hand)
-  proof widening_keeps_search(old state, state, id, core, :ahead_of_sample)
+  proof widening_keeps_search(old state, state, id, core, :urgent)
   queued
 }
 

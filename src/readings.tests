@@ -109,7 +109,7 @@ test "old plugs count against the limit, and the search goes through them" with 
   })
 }
 
-test "a sample tube that borders damage takes its turn with the rest of the edge" with scenarios {
+test "a sample tube that borders damage moves up with the rest of the edge" with scenarios {
   with_server(() => {
     (eve, tom) = (hire("eve", :engineer), hire("tom", :technician))
     path = load_sheet(eve, square_sheet(3, 9).finish(), [(1, 1), (3, 8), (3, 9)])
@@ -119,7 +119,7 @@ test "a sample tube that borders damage takes its turn with the rest of the edge
   })
 }
 
-test "a sample tube that borders a sound one keeps its turn" with scenarios {
+test "a sample tube that borders a sound one stays in the sample" with scenarios {
   with_server(() => {
     (eve, tom) = (hire("eve", :engineer), hire("tom", :technician))
     path = load_sheet(eve, square_sheet(3, 9).finish(), [(1, 1), (3, 8), (3, 9)])

@@ -65,7 +65,7 @@ fn RetestView.of(retest: Retest) -> RetestView {
 
 fn list(_: Technician, request: Request, id: Str, wanted: Paging) -> Page<RetestView> {
   database.read(request, state => {
-    _ = state.inspection(id)
+    state.check_has_inspection(id)
     rows = state.retests.all().under(id)
     page = rows.page(wanted.from, wanted.limit, (_, retest) => RetestView.of(retest))
     Page { items: page.items, next: page.next }

@@ -85,13 +85,13 @@ inline fn check_terms(before: State, after: State, edit tx: Tx) {
 }
 
 // The only edits that an inspection takes are a new limit and its sign-off, and none after that.
-fn keeps_terms(tx: Tx, was: Inspection?, now: Inspection?) -> Bool {
-  later = now else return false
-  earlier = was else return later.signed_off is none and later.limit_changed is none
+fn keeps_terms(tx: Tx, old_row: Inspection?, new_row: Inspection?) -> Bool {
+  now = new_row else return false
+  was = old_row else return now.signed_off is none and now.limit_changed is none
   signed = Signature { by: tx.user_id, at: tx.now }
-  earlier.signed_off is none
-    and (later == Inspection { ..earlier, signed_off: signed }
-      or later == Inspection { ..earlier, plug_limit: later.plug_limit, limit_changed: signed })
+  was.signed_off is none
+    and (now == Inspection { ..was, signed_off: signed }
+      or now == Inspection { ..was, plug_limit: now.plug_limit, limit_changed: signed })
 }
 
 // Other rules tie retests and earlier readings to changes in these two tables.
@@ -115,15 +115,15 @@ inline fn check_search(before: State, after: State, edit tx: Tx) {
   proved require kept_search
 
   // Rule 4.
-  turns = all_edits(before, after, (_, was, now) => keeps_turn(was, now))
-  kept_turns = tx.keeps_rule("a tube's reason only moves up to widening", turns)
-  proved require kept_turns
+  reasons = all_edits(before, after, (_, was, now) => keeps_reason(was, now))
+  kept_reasons = tx.keeps_rule("a tube's reason only moves up to widening", reasons)
+  proved require kept_reasons
 }
 
 fn respects_hold(tx: Tx, was: Tube, now: Tube) -> Bool {
   if now is :claimed(hold) {
-    if was is :claimed(earlier) {
-      return hold.run == earlier.run and hold.signed == earlier.signed
+    if was is :claimed(old_hold) {
+      return hold.run == old_hold.run and hold.signed == old_hold.signed
     }
 
     return was is :queued(_) and hold.signed.by == tx.user_id
@@ -153,9 +153,9 @@ fn widens_search(after: State, key: TubeKey, was: Tube, now: Tube) -> Bool {
   })
 }
 
-fn keeps_turn(was: Tube, now: Tube) -> Bool {
-  (some(earlier), some(later)) = (was.reason(), now.reason()) else return true
-  later == earlier or (earlier is :follow_up | :sample and later is :widening)
+fn keeps_reason(was: Tube, now: Tube) -> Bool {
+  (some(old_reason), some(new_reason)) = (was.reason(), now.reason()) else return true
+  new_reason == old_reason or (old_reason is :follow_up | :sample and new_reason is :widening)
 }
 
 // What a reading makes of its tube, and how one is struck out.
@@ -201,8 +201,9 @@ fn fits_reading(after: State, id: Str, was: Tube, now: Tube) -> Bool {
 
 fn keeps_work(is_engineer: Bool, was: Tube, now: Tube) -> Bool {
   was is not :plugged_earlier
-    and (was.plug_at(:inlet) is none or now.plug_at(:inlet) == was.plug_at(:inlet))
-    and (was.plug_at(:outlet) is none or now.plug_at(:outlet) == was.plug_at(:outlet))
+    and (was.confirmation(:inlet) is none or now.confirmation(:inlet) == was.confirmation(:inlet))
+    and (was.confirmation(:outlet) is none
+      or now.confirmation(:outlet) == was.confirmation(:outlet))
     and (was.reading() is none
       or now.reading() == was.reading()
       or (is_engineer and now is :queued(:retest)))
@@ -241,13 +242,13 @@ inline fn check_plugs(before: State, after: State, edit tx: Tx) {
 
 // The tube was cleared before this change, so a plug can't come with its own reading or approval.
 fn fits_job(tx: Tx, was: Tube, now: Tube, end: End) -> Bool {
-  signed = now.plug_at(end) else return true
-  was.plug_at(end) == signed
+  signed = now.confirmation(end) else return true
+  was.confirmation(end) == signed
     or (was.status() is :to_plug | :half_plugged and is_signed_now(tx, signed))
 }
 
 pub fn plug_count(tube: Tube) -> Int {
-  Int(tube.plug_at(:inlet) is not none) + Int(tube.plug_at(:outlet) is not none)
+  Int(tube.confirmation(:inlet) is not none) + Int(tube.confirmation(:outlet) is not none)
 }
 
 // Which condemned tubes are cleared, and which wait.
@@ -255,7 +256,7 @@ inline fn check_line(before: State, after: State, edit tx: Tx) {
   // Rule 10. The claims in line.stet go by these numbers.
   order = before.last_turn <= after.last_turn
     and all_edits(before, after, (_, was, now) => joins_line(before, after, was, now))
-  kept_order = tx.keeps_rule("a new reading comes after every earlier one", order)
+  kept_order = tx.keeps_rule("a new reading is numbered after all the others", order)
   proved require kept_order
 
   // Rule 9, as are the rest.
@@ -285,7 +286,9 @@ fn joins_line(before: State, after: State, was: Tube, now: Tube) -> Bool {
 
 fn respects_limit(before: State, after: State, tx: Tx, id: Str, was: Tube, now: Tube) -> Bool {
   :condemned(_, plugging) = now else return true
-  if was is :condemned(_, earlier) and earlier.clearance == plugging.clearance { return true }
+  if was is :condemned(_, old_plugging) and old_plugging.clearance == plugging.clearance {
+    return true
+  }
 
   match plugging.clearance {
     :awaited => true

@@ -31,7 +31,7 @@ fn unit_of(row: [Tube], signed_off: Signature? = none) -> State {
     signed_off,
   })
 
-  state.retests.insert(("unit", "earlier"), Retest { ..true_record(), struck: loss_of(5) })
+  state.retests.insert(("unit", "on record"), Retest { ..true_record(), struck: loss_of(5) })
   for i, tube in row { state.tubes.insert(key_at(i + 1), tube) }
 
   state
@@ -137,7 +137,7 @@ test "a tube is what its reading says" {
   expect not may_set([:worn(loss_of(30))], :sound(loss_of(30)), :engineer)
 }
 
-test "a new reading comes after every earlier one" {
+test "a new reading is numbered after all the others" {
   var before = unit_of([held(by_tom)])
   before.last_turn = 5
   turn = each(0, 5, 6, 7)
@@ -226,10 +226,10 @@ test "a reading that's struck out goes on record, as it was" {
 }
 
 test "a retest stays on record" {
-  expect not may_edit([], :admin, it => it.retests.remove(("unit", "earlier")))
+  expect not may_edit([], :admin, it => it.retests.remove(("unit", "on record")))
   expect not may_edit([ruined(:within_limit)], :admin, it => {
     it.tubes.put(key_at(1), :queued(:retest))
-    it.retests.put(("unit", "earlier"), true_record())
+    it.retests.put(("unit", "on record"), true_record())
   })
 }
 

@@ -4,12 +4,14 @@
 part of state
 
 // What the tubes around damage are owed. Each is proved of each inspection by itself, since one
-// that an older build began may have only the first. The second puts them ahead of follow-ups too.
-pub type Care = in_hand | ahead_of_sample
+// that an older build began may have only the first.
+pub type Care =
+  | in_hand  // None is untested.
+  | urgent   // Nor is any left among the follow-ups or in the sample.
 
 pub spec fn State.is_neglected(self, id: Str, place: Place, care: Care) -> Bool {
   tube = @tubes.row((id, place)) else return false
-  tube is :untested or (care is :ahead_of_sample and tube.reason() is some(:follow_up | :sample))
+  tube is :untested or (care is :urgent and tube.reason() is some(:follow_up | :sample))
 }
 
 // The tube is damaged, or at most `steps` old plugs lead to it from one that is.
@@ -57,7 +59,7 @@ pub proof fn new_state_is_searched(id: Str, care: Care) { claim State {}.is_sear
 // So an inspection that's loaded beside older ones starts out with every care.
 pub proof fn unused_id_is_searched(state: State, id: Str) {
   claim if not state.inspections.has(id) and state.is_searched(id, :in_hand) {
-    state.is_searched(id, :ahead_of_sample)
+    state.is_searched(id, :urgent)
   }
 }
 

@@ -82,6 +82,9 @@ pub fn State.inspection(self, id: Str) -> Inspection {
   @inspections.get(id) else fail error.not_found("There's no such inspection.")
 }
 
+// Fails with 404 `not_found` if the inspection is unknown, where it would otherwise seem empty.
+pub fn State.check_has_inspection(self, id: Str) { _ = @inspection(id) }
+
 pub fn State.is_signed_off(self, id: Str) -> Bool { @inspections.get(id)?.signed_off is not none }
 
 pub spec fn State.is_under_way(self, id: Str) -> Bool {
@@ -102,6 +105,9 @@ pub fn State.tube(self, id: Str, place: Place) -> Tube {
     code: "no_such_tube",
   )
 }
+
+// Fails with 404 `no_such_tube` if the layout has no tube there.
+pub fn State.check_has_tube(self, id: Str, place: Place) { _ = @tube(id, place) }
 
 pub fn State.places_with(self, id: Str, status: Status) -> List<Place> {
   claim every place: Place {

@@ -15,7 +15,8 @@ pub type Percent = Int where 0 <= it <= 100
 
 pub type Finding = wall_loss(Percent) | blocked
 
-// `turn` numbers readings as they're accepted, from 1. It's 0 in those that an older build saved.
+// `turn` numbers readings as they're accepted, from 1, and orders the line of condemned tubes. It's
+// 0 in those that an older build saved.
 pub data Reading { finding: Finding, signed: Signature, turn: Size = 0 }
 
 pub fn Reading.wall_loss(self) -> Percent? {
@@ -86,7 +87,7 @@ pub fn Tube.is_cleared(self) -> Bool {
     or (self is :condemned(_, plugging) and plugging.clearance is not :awaited)
 }
 
-pub fn Tube.plug_at(self, end: End) -> Signature? {
+pub fn Tube.confirmation(self, end: End) -> Signature? {
   claim if self is :condemned(_, ends) {
     result == if end is :inlet { ends.inlet } else { ends.outlet }
   } else {
