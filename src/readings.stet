@@ -1,4 +1,4 @@
-// Taking a technician's reading, and widening the search around a bad one.
+// Taking a technician's reading.
 import error
 import json { Json }
 import server/http { Created, Reply, Request, Response }
@@ -6,10 +6,10 @@ import server/verbs { Verbs }
 import ./access { Technician }
 import ./layout { Ordinal, Place }
 import ./line
-import ./queue
-import ./state { Care, database, plug_count, State, TubeKey, widening_keeps_search, widens_around }
-import ./tubes { Finding, Hold, Percent, Reading, Signature, Tube }
+import ./state { Care, database, quiet_change_keeps_search, State, TubeKey }
+import ./tubes { Finding, Percent, Reading, Signature, Tube }
 import ./views { TubeView }
+import ./widening
 
 pub fn add_routes(edit router: http.Router<Text>) {
   // One reading can queue the whole border of a large block of old plugs.
@@ -45,76 +45,27 @@ pub fn record(
     }
   }
 
-  // The rest are for the proof of the rules in safeguards.stet.
-  claim state.tubes.sum_change((old state).tubes, plug_count) == 0
-  claim if succeeds
-      and state.tubes.row((id, place)) is some(:condemned(_, plugging))
-      and state.inspections.row(id) is some(terms) {
-    if plugging.clearance is :awaited {
-      state.count_cleared(id) >= terms.plug_limit
-    } else {
-      state.count_cleared(id) <= terms.plug_limit
-    }
-  }
-
-  claim if succeeds
-      and state.tubes.row((id, place)) is some(:worn(_) | :condemned(_, _))
-      and state.inspections.row(id) is some(terms) {
-    state.is_ring_queued(id, terms.pattern, place, :urgent)
-  }
-
-  claim every key: TubeKey {
-    (key.0 == id and key.1 == place)
-      or state.tubes.row(key) == (old state).tubes.row(key)
-      or ((old state).tubes.row(key) is some(:untested | :queued(:follow_up | :sample))
-        and state.tubes.row(key) is some(:queued(:widening)))
-      or ((old state).tubes.row(key) is some(:claimed(was))
-        and was.reason is :follow_up | :sample
-        and state.tubes.row(key) == Tube.claimed(Hold { ..was, reason: :widening }))
-  }
-
+  // No tube beside damage is forgotten.
   claim every care: Care {
     if succeeds and (old state).is_searched(id, care) { state.is_searched(id, care) }
   }
 
   state.check_not_signed_off(id)
   inspection = state.inspection(id)
-  if not (state.tube(id, place) is :claimed(hold) and hold.signed.by == signed.by) {
-    fail error.conflict("That tube isn't in a run of yours.", code: "not_held")
-  }
+  check_holds(state.tube(id, place), signed)
 
   state.last_turn += 1
+  proof quiet_change_keeps_search(old state, state)
   reading = Reading { finding, signed, turn: state.last_turn }
   clearance = line.clearance_on_joining(state, id, inspection.plug_limit)
   tube = inspection.thresholds.judge(reading, clearance)
-  state.tubes.put((id, place), tube)
-  if not tube.is_damaged() {
-    proof widening_keeps_search(old state, state, id, [], :in_hand)
-    proof widening_keeps_search(old state, state, id, [], :urgent)
-    return []
-  }
+  widening.put_and_widen(edit state, id, inspection.pattern, place, tube)
+}
 
-  // Old plugs can't be tested, so the search goes through them to the tubes beyond.
-  core =
-    inspection.pattern.spread(place, near => state.tubes.get((id, near)) is some(:plugged_earlier))
-  queued = queue.enqueue(edit state, id, inspection.pattern.border(core), :widening)
-  prove core.has(place)
-  prove every near: Place {
-    (state.tubes.row((id, near)) is some(:plugged_earlier))
-      == ((old state).tubes.row((id, near)) is some(:plugged_earlier))
+fn check_holds(tube: Tube, signed: Signature) {
+  if not (tube is :claimed(hold) and hold.signed.by == signed.by) {
+    fail error.conflict("That tube isn't in a run of yours.", code: "not_held")
   }
-
-  prove every inside in core {
-    state.is_ring_queued(id, inspection.pattern, inside, :urgent)
-  }
-
-  prove every care: Care {
-    widens_around(old state, state, id, inspection.pattern, core, care)
-  }
-
-  proof widening_keeps_search(old state, state, id, core, :in_hand)
-  proof widening_keeps_search(old state, state, id, core, :urgent)
-  queued
 }
 
 data NewReading is Json {
