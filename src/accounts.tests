@@ -1,6 +1,6 @@
 import tasks
 import server/scenarios { TestClient, anonymous, as_user }
-import ./scenes { conflict, hire, logged_in, probe, start_inspection, tube_list, with_server }
+import ./scenes { approve_tubes, conflict, hire, logged_in, probe, start_inspection, with_server }
 
 test "only an admin adds people" with scenarios {
   with_server(() => {
@@ -9,7 +9,7 @@ test "only an admin adds people" with scenarios {
     expect hire("tom", :technician).post("/people", person).status() == 403
     expect hire("eve", :engineer).post("/people", person).status() == 403
     expect logged_in("root").post("/people", person).text_at("role") == "engineer"
-    expect logged_in("root").post("/people", person).status() == 409
+    expect conflict(logged_in("root").post("/people", person)) == "taken"
   })
 }
 
@@ -60,10 +60,10 @@ test "a former admin can't approve plugging, but what they approved stands" with
     path = start_inspection(ada, [(1, 1)])
     for position in 1..=4 { _ = probe(ada, path, 1, position, wall_loss: 80) }
 
-    expect ada.post("{path}/approvals", tube_list([(1, 3)])).status() == 204
+    expect approve_tubes(ada, path, [(1, 3)]).status() == 204
     signed = root.get("{path}/tubes").body
     expect root.delete(path_of("ada")).status() == 204
-    expect ada.post("{path}/approvals", tube_list([(1, 4)])).status() == 401
+    expect approve_tubes(ada, path, [(1, 4)]).status() == 401
     expect root.get("{path}/tubes").body == signed
   })
 }

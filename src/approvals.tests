@@ -1,8 +1,9 @@
 import tasks
 import server/scenarios { power_loss, start }
 import ./scenes {
-  conflict, follow, hire, load_row, next_terms, plug_end, positions_with, probe, queue_of, read_row,
-  set_limit, sign_off, start_inspection, take_back, tube_list, with_server,
+  approve_tubes, conflict, follow, hire, load_row, next_terms, order_retest, plug_end,
+  positions_with, probe, queue_of, read_row, set_limit, sign_off, start_inspection, take_back,
+  with_server,
 }
 
 test "plugging beyond the limit waits for an engineer to approve that tube" with scenarios {
@@ -14,15 +15,14 @@ test "plugging beyond the limit waits for an engineer to approve that tube" with
     expect statuses == ["to_plug", "to_plug", "awaiting_approval", "awaiting_approval"]
     expect tom.get("{path}/plug-jobs").int_at("items.size") == 4
 
-    approvals = "{path}/approvals"
-    expect tom.post(approvals, tube_list([(1, 3)])).status() == 403
-    expect eve.post(approvals, tube_list([(1, 3), (1, 1)])).text_at("error") == "not_awaiting"
-    expect plug_end(tom, path, 1, 3, :inlet).text_at("error") == "needs_approval"
+    expect approve_tubes(tom, path, [(1, 3)]).status() == 403
+    expect conflict(approve_tubes(eve, path, [(1, 3), (1, 1)])) == "not_awaiting"
+    expect conflict(plug_end(tom, path, 1, 3, :inlet)) == "needs_approval"
 
-    expect eve.post(approvals, tube_list([(1, 3)])).status() == 204
+    expect approve_tubes(eve, path, [(1, 3)]).status() == 204
     expect tom.get("{path}/plug-jobs").int_at("items.size") == 6
     expect plug_end(tom, path, 1, 3, :inlet).contains(`"approved":`)
-    expect plug_end(tom, path, 1, 4, :inlet).text_at("error") == "needs_approval"
+    expect conflict(plug_end(tom, path, 1, 4, :inlet)) == "needs_approval"
   })
 }
 
@@ -32,7 +32,7 @@ test "an approval may name a tube twice, as a sample may" with scenarios {
     path = start_inspection(eve, [(1, 1)])
     for position in 1..=4 { _ = probe(eve, path, 1, position, wall_loss: 80) }
 
-    expect eve.post("{path}/approvals", tube_list([(1, 3), (1, 4), (1, 3)])).status() == 204
+    expect approve_tubes(eve, path, [(1, 3), (1, 4), (1, 3)]).status() == 204
     expect eve.get("{path}/plug-jobs").int_at("items.size") == 8
   })
 }
@@ -43,10 +43,10 @@ test "an approval that names a missing tube is refused whole, and one of no tube
     (eve, tom) = (hire("eve", :engineer), hire("tom", :technician))
     path = load_row(eve, plug_limit: 0)
     read_row(eve, tom, path, [(5, 80)])
-    refused = eve.post("{path}/approvals", tube_list([(1, 5), (1, 10)]))
+    refused = approve_tubes(eve, path, [(1, 5), (1, 10)])
     expect refused.status() == 404 and refused.text_at("error") == "no_such_tube"
     expect positions_with(tom, path, "awaiting_approval") == [5]
-    expect eve.post("{path}/approvals", tube_list([])).status() == 204
+    expect approve_tubes(eve, path, []).status() == 204
 
     expect sign_off(eve, path, defers: true).status() == 200
     expect conflict(take_back(eve, path, 1, 10)) == "signed_off"
@@ -76,7 +76,7 @@ test "taking back an approval lets its tube be deferred with its true reading" w
     waiting = tom.get("{path}/tubes/1/5")
     expect waiting.text_at("status") == "awaiting_approval" and not waiting.contains("approved")
     expect waiting.int_at("reading.wall_loss") == 95
-    expect eve.post("{path}/approvals", tube_list([(1, 5)])).status() == 204
+    expect approve_tubes(eve, path, [(1, 5)]).status() == 204
     expect conflict(sign_off(eve, path, defers: true)) == "unfinished"
 
     expect take_back(tom, path, 1, 5).status() == 403
@@ -106,13 +106,13 @@ test "the room that an approval took goes to the longest waiting, which may be i
     read_row(eve, tom, path, [(8, 80), (5, 80), (2, 80)])
 
     expect conflict(take_back(eve, path, 1, 8)) == "not_approved"
-    expect eve.post("{path}/approvals", tube_list([(1, 2)])).status() == 204
-    expect eve.post("{path}/retests", `{"row":1,"position":8}`).status() == 201
+    expect approve_tubes(eve, path, [(1, 2)]).status() == 204
+    expect order_retest(eve, path, 1, 8).status() == 201
     expect positions_with(tom, path, "awaiting_approval") == [5]
     expect take_back(eve, path, 1, 2).text_at("status") == "awaiting_approval"
     expect positions_with(tom, path, "to_plug") == [5]
 
-    expect eve.post("{path}/approvals", tube_list([(1, 2)])).status() == 204
+    expect approve_tubes(eve, path, [(1, 2)]).status() == 204
     expect set_limit(eve, path, 2).status() == 200
     taken = take_back(eve, path, 1, 2)
     expect taken.text_at("status") == "to_plug" and not taken.contains("approved")
@@ -127,7 +127,7 @@ test "of a plug and the taking back of its approval at the same moment, one is r
     (eve, tom) = (hire("eve", :engineer), hire("tom", :technician))
     path = load_row(eve, plug_limit: 0)
     read_row(eve, tom, path, [(5, 80)])
-    expect eve.post("{path}/approvals", tube_list([(1, 5)])).status() == 204
+    expect approve_tubes(eve, path, [(1, 5)]).status() == 204
 
     // With a slow body, the plug is let in first and carried out second.
     delay = each(0s, 1s)

@@ -2,7 +2,8 @@ import tasks
 import server/scenarios { TestClient, power_loss, start }
 import ./scenes {
   claim_alone, conflict, follow, hire, inspect_again, inspect_row_of_nine, leave_work, load_row,
-  load_row_of_nine, next_terms, probe, queue_of, read_row, sign_off, tube_list, with_server,
+  load_row_of_nine, next_terms, order_retest, probe, queue_of, read_row, sample_tubes, sign_off,
+  with_server,
 }
 
 data Measured is Json { wall_loss: Int?, blocked: Bool, inspection: Text }
@@ -89,7 +90,7 @@ test "a follow-up comes before the sample, until a bad reading moves it up" with
   with_server(() => {
     (eve, tom) = (hire("eve", :engineer), hire("tom", :technician))
     path = follow(eve, inspect_row_of_nine(eve, tom), next_terms(18))
-    expect eve.post("{path}/sample", tube_list([(1, 1), (1, 3), (1, 4)])).int_at("added") == 2
+    expect sample_tubes(eve, path, [(1, 1), (1, 3), (1, 4)]).int_at("added") == 2
     expect queue_of(tom, path) == ["1,3 follow_up", "1,1 sample", "1,4 sample"]
 
     expect probe(tom, path, 1, 4, wall_loss: 35).json_at("queued") == `[{"row":1,"position":5}]`
@@ -103,7 +104,7 @@ test "a held follow-up keeps its reason through a sample, and its holder as it m
     (eve, tom) = (hire("eve", :engineer), hire("tom", :technician))
     path = follow(eve, inspect_row_of_nine(eve, tom), next_terms(18))
     run = claim_alone(eve, path, 1, 3)
-    expect eve.post("{path}/sample", tube_list([(1, 3), (1, 4)])).int_at("added") == 1
+    expect sample_tubes(eve, path, [(1, 3), (1, 4)]).int_at("added") == 1
     expect eve.delete("{path}/runs/{run}").status() == 204
     expect queue_of(tom, path) == ["1,3 follow_up", "1,4 sample"]
 
@@ -195,7 +196,7 @@ test "a tube shows its earlier reading wherever it shows its status" with scenar
     expect eve.get("{path}/tubes?status=queued").json_at("items.0.earlier") == expected
     expect eve.get("{path}/queue").json_at("items.0.earlier") == expected
     expect probe(eve, path, 1, 3, wall_loss: 40).json_at("tube.earlier") == expected
-    expect eve.post("{path}/retests", `{"row":1,"position":3}`).json_at("earlier") == expected
+    expect order_retest(eve, path, 1, 3).json_at("earlier") == expected
     _ = probe(eve, path, 1, 3, wall_loss: 80)
     expect scenes.plug_end(eve, path, 1, 3, :inlet).json_at("earlier") == expected
     expect eve.get("{path}/tubes/1/7").body == `{"row":1,"position":7,"status":"untested"}`

@@ -11,7 +11,8 @@ test "an engineer loads a layout, and a technician can read it" with scenarios {
     expect tom.get("/inspections").text_at("items.0.name") == "Unit 2"
     expect tom.get(path).int_at("tubes") == 25
     expect tom.get("{path}/tubes/5/5").body == `{"row":5,"position":5,"status":"untested"}`
-    expect tom.get("{path}/tubes/5/6").text_at("error") == "no_such_tube"
+    missing = tom.get("{path}/tubes/5/6")
+    expect missing.status() == 404 and missing.text_at("error") == "no_such_tube"
     expect tom.get("/inspections/nothing/tubes").status() == 404
 
     next = tom.get("{path}/tubes?limit=20").text_at("next")

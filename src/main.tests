@@ -4,8 +4,8 @@ import server/access_test { Customer }
 import server/request_search
 import server/scenarios { Reply, TestClient }
 import ./scenes {
-  follow, hire, logged_in, next_terms, plug_end, probe, set_limit, sign_off, start_inspection,
-  take_back, tube_list, with_server,
+  approve_tubes, follow, hire, logged_in, next_terms, order_retest, plug_end, probe, sample_tubes,
+  set_limit, sign_off, start_inspection, take_back, with_server,
 }
 
 // A reading and a plug, sent at the same time. Their keys make them safe to send again.
@@ -52,16 +52,16 @@ test "each route under an unknown inspection gets not_found, whatever tubes it n
     ]
 
     writes = [
-      eve.post("{path}/sample", tube_list([(1, 1)])),
-      eve.post("{path}/sample", tube_list([])),
+      sample_tubes(eve, path, [(1, 1)]),
+      sample_tubes(eve, path, []),
       eve.post("{path}/runs", `{}`),
       eve.post("{path}/runs", `{"start":{"row":1,"position":1}}`),
       eve.delete("{path}/runs/nothing"),
       eve.post("{path}/readings", `{"row":1,"position":1,"wall_loss":5}`),
-      eve.post("{path}/retests", `{"row":1,"position":1}`),
+      order_retest(eve, path, 1, 1),
       plug_end(eve, path, 1, 1, :inlet),
-      eve.post("{path}/approvals", tube_list([(1, 1)])),
-      eve.post("{path}/approvals", tube_list([])),
+      approve_tubes(eve, path, [(1, 1)]),
+      approve_tubes(eve, path, []),
       take_back(eve, path, 1, 1),
       set_limit(eve, path, 5),
       sign_off(eve, path),
@@ -82,12 +82,12 @@ fn set_up_crew(name: Str) -> Customer {
   path = follow(engineer, previous, next_terms(12))
   expect sign_off(engineer, start_inspection(engineer, [(1, 1)])).status() == 200
 
-  expect engineer.post("{path}/sample", tube_list([(1, 1)])).status() == 200
+  expect sample_tubes(engineer, path, [(1, 1)]).status() == 200
   for position in 1..=5 { _ = probe(technician, path, 1, position, wall_loss: 80) }
 
   expect plug_end(technician, path, 1, 1, :inlet).status() == 201
-  expect engineer.post("{path}/approvals", tube_list([(1, 3)])).status() == 204
-  expect engineer.post("{path}/retests", `{"row":1,"position":5}`).status() == 201
+  expect approve_tubes(engineer, path, [(1, 3)]).status() == 204
+  expect order_retest(engineer, path, 1, 5).status() == 201
   expect technician.post("{path}/runs", `{"max_tubes":2}`).status() == 201
   Customer {
     people: [engineer, technician],

@@ -1,8 +1,8 @@
 import tasks
 import server/scenarios { TestClient, move_clock, power_loss, start, wait }
 import ./scenes {
-  conflict, follow, hire, load_row, load_sheet, log_in, next_terms, plug_end, positions_with, probe,
-  read_row, set_limit, sign_off, square_sheet, tube_list, with_server,
+  approve_tubes, conflict, follow, hire, load_row, load_sheet, log_in, next_terms, order_retest,
+  plug_end, positions_with, probe, read_row, set_limit, sign_off, square_sheet, with_server,
 }
 import ./tubes { End }
 
@@ -32,7 +32,7 @@ test "an engineer changes the limit until sign-off, and then the next inspection
     expect set_limit(fay, path, 1).status() == 200
     expect_limit(tom, path, 1, "fay")
     expect probe(tom, path, 1, 5, wall_loss: 80).text_at("tube.status") == "awaiting_approval"
-    expect eve.post("{path}/approvals", tube_list([(1, 5)])).status() == 204
+    expect approve_tubes(eve, path, [(1, 5)]).status() == 204
 
     expect set_limit(eve, path, 3).status() == 200
     expect probe(tom, path, 1, 8, wall_loss: 90).text_at("tube.status") == "to_plug"
@@ -129,7 +129,7 @@ test "a higher limit clears the tubes that have waited longest, as far as it has
   with_server(() => {
     eve = hire("eve", :engineer)
     (path, other) = (condemn(eve, 0, [7, 3, 9, 1, 5]), condemn(eve, 0, [3]))
-    expect eve.post("{path}/approvals", tube_list([(1, 5)])).status() == 204
+    expect approve_tubes(eve, path, [(1, 5)]).status() == 204
 
     steps: List<(Int, List<Int>)> = [(1, [5]), (3, [3, 5, 7]), (9, [1, 3, 5, 7, 9])]
     for (plug_limit, cleared) in steps {
@@ -205,7 +205,7 @@ test "tubes take their turns as their readings were accepted, whatever the clock
     expect withdrawn_by(eve, path, 0) == [8]
     expect withdrawn_by(eve, path, 1).is_empty()
     expect positions_with(tom, path, "to_plug") == [8]
-    expect eve.post("{path}/retests", `{"row":1,"position":8}`).status() == 201
+    expect order_retest(eve, path, 1, 8).status() == 201
     expect positions_with(tom, path, "to_plug") == [2]
   })
 }
@@ -214,7 +214,7 @@ test "approvals and plugs stand under any limit, and use up its room" with scena
   with_server(() => {
     eve = hire("eve", :engineer)
     path = condemn(eve, 3, [1, 3, 5, 7])
-    expect eve.post("{path}/approvals", tube_list([(1, 7)])).status() == 204
+    expect approve_tubes(eve, path, [(1, 7)]).status() == 204
     for end in End.all { expect plug_end(eve, path, 1, 5, end).status() == 201 }
 
     expect plug_end(eve, path, 1, 7, :inlet).status() == 201
@@ -254,7 +254,7 @@ test "a refusal names the lowest limit that would be accepted, even beside appro
     (eve, tom) = (hire("eve", :engineer), hire("tom", :technician))
     path = load_row(eve, plug_limit: 1)
     read_row(eve, tom, path, [(2, 80), (5, 80), (8, 80)])
-    expect eve.post("{path}/approvals", tube_list([(1, 5), (1, 8)])).status() == 204
+    expect approve_tubes(eve, path, [(1, 5), (1, 8)]).status() == 204
     expect plug_end(tom, path, 1, 2, :inlet).status() == 201
 
     for (in_force, wanted, lowest) in [(1, 0, 1), (2, 1, 2), (5, 2, 3)] {

@@ -1,6 +1,6 @@
 import tasks
 import server/scenarios
-import ./scenes { hire, plug_end, probe, start_inspection, with_server }
+import ./scenes { conflict, hire, plug_end, probe, start_inspection, with_server }
 
 test "a tube is plugged only when both ends are confirmed at the same place" with scenarios {
   with_server(() => {
@@ -12,8 +12,8 @@ test "a tube is plugged only when both ends are confirmed at the same place" wit
     // The outlet crew is one tube off, and then two.
     expect plug_end(tom, path, 2, 2, :inlet).text_at("status") == "half_plugged"
     expect plug_end(tom, path, 2, 3, :outlet).text_at("status") == "half_plugged"
-    expect plug_end(tom, path, 2, 4, :outlet).text_at("error") == "wrong_tube"
-    expect plug_end(tom, path, 2, 2, :inlet).text_at("error") == "already_confirmed"
+    expect conflict(plug_end(tom, path, 2, 4, :outlet)) == "wrong_tube"
+    expect conflict(plug_end(tom, path, 2, 2, :inlet)) == "already_confirmed"
     expect tom.get("{path}/tubes?status=plugged").int_at("items.size") == 0
     expect tom.get("{path}/plug-jobs?end=outlet").json_at("items")
       == `[{"row":2,"position":2,"end":"outlet"}]`

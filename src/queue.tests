@@ -2,15 +2,15 @@ import tasks
 import server/scenarios
 import ./layout { Ordinal }
 import ./scenes {
-  conflict, hire, load_sheet, log_in, logged_in, queue_of, square_sheet, start_inspection,
-  tube_list, with_server,
+  conflict, hire, load_sheet, log_in, logged_in, queue_of, sample_tubes, square_sheet,
+  start_inspection, with_server,
 }
 
 test "a sample queues each tube once, and only in its own inspection" with scenarios {
   with_server(() => {
     eve = hire("eve", :engineer)
     (path, other) = (start_inspection(eve, [(3, 3)]), start_inspection(eve, []))
-    expect eve.post("{path}/sample", tube_list([(3, 3), (1, 2), (1, 2)])).int_at("added") == 1
+    expect sample_tubes(eve, path, [(3, 3), (1, 2), (1, 2)]).int_at("added") == 1
 
     queued = eve.get("{path}/queue")
     expect queued.int_at("items.size") == 2
@@ -24,7 +24,7 @@ test "a sample that names a missing tube is refused whole" with scenarios {
   with_server(() => {
     eve = hire("eve", :engineer)
     path = start_inspection(eve, [])
-    refused = eve.post("{path}/sample", tube_list([(1, 1), (2, 6)]))
+    refused = sample_tubes(eve, path, [(1, 1), (2, 6)])
     expect refused.text_at("message") == "Row 2 has no tube at position 6."
     expect eve.get("{path}/queue").int_at("items.size") == 0
   })
@@ -40,9 +40,9 @@ test "a run has only neighboring tubes, up to the number that was asked for" wit
 
     chosen = `{"start":{"row":4,"position":4}}`
     expect tom.post("{path}/runs", chosen).json_at("tubes") == `[{"row":4,"position":4}]`
-    expect tom.post("{path}/runs", chosen).text_at("error") == "not_queued"
+    expect conflict(tom.post("{path}/runs", chosen)) == "not_queued"
     expect tom.post("{path}/runs", `{}`).json_at("tubes") == `[{"row":1,"position":5}]`
-    expect tom.post("{path}/runs", `{}`).text_at("error") == "queue_empty"
+    expect conflict(tom.post("{path}/runs", `{}`)) == "queue_empty"
   })
 }
 

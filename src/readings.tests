@@ -2,8 +2,8 @@ import json
 import server/scenarios { TestClient }
 import ./layout { Pattern, Span }
 import ./scenes {
-  claim_alone, hire, load_sheet, places, probe, queue_of, square_sheet, start_inspection,
-  with_server,
+  claim_alone, conflict, hire, load_sheet, order_retest, places, probe, queue_of, sample_tubes,
+  square_sheet, start_inspection, with_server,
 }
 
 test "a reading on a threshold counts as the worse side" with scenarios {
@@ -69,9 +69,9 @@ test "only the holder reports on a tube, once, and with one finding" with scenar
     (eve, tom) = (hire("eve", :engineer), hire("tom", :technician))
     path = start_inspection(eve, [(1, 1)])
     blocked = `{"row":1,"position":1,"blocked":true}`
-    expect tom.post("{path}/readings", blocked).text_at("error") == "not_held"
+    expect conflict(tom.post("{path}/readings", blocked)) == "not_held"
     expect tom.post("{path}/runs", `{}`).status() == 201
-    expect eve.post("{path}/readings", blocked).text_at("error") == "not_held"
+    expect conflict(eve.post("{path}/readings", blocked)) == "not_held"
 
     for unclear in [
       `false`,
@@ -84,7 +84,7 @@ test "only the holder reports on a tube, once, and with one finding" with scenar
 
     reply = tom.post("{path}/readings", blocked)
     expect reply.text_at("tube.status") == "to_plug" and reply.int_at("queued.size") == 3
-    expect tom.post("{path}/readings", blocked).text_at("error") == "not_held"
+    expect conflict(tom.post("{path}/readings", blocked)) == "not_held"
   })
 }
 
@@ -94,7 +94,7 @@ test "old plugs count against the limit, and the search goes through them" with 
     old_plugs = `"plugged_earlier":[{"row":1,"position":2},{"row":1,"position":3}],"layout"`
     created = eve.post("/inspections", scenes.five_by_five().replace(`"layout"`, old_plugs))
     path = "/inspections/{created.text_at("id")}"
-    expect eve.post("{path}/sample", scenes.tube_list([(1, 1), (1, 2)])).int_at("added") == 1
+    expect sample_tubes(eve, path, [(1, 1), (1, 2)]).int_at("added") == 1
     expect eve.get("{path}/clusters").int_at("items.size") == 0
     expect eve.get("{path}/report").int_at("capacity_lost.tubes") == 2
 
@@ -151,7 +151,7 @@ test "a held sample tube moves up too, even beyond an old plug, and stays held" 
     expect queue_of(tom, path) == ["1,2 widening", "1,5 widening", "1,1 sample"]
 
     // Striking out the reading moves nothing back.
-    expect eve.post("{path}/retests", `{"row":1,"position":3}`).status() == 201
+    expect order_retest(eve, path, 1, 3).status() == 201
     expect queue_of(tom, path) == ["1,3 retest", "1,2 widening", "1,5 widening", "1,1 sample"]
   })
 }
@@ -165,7 +165,7 @@ test "a blockage is shown as one, with no wall loss, even once it's struck out" 
     expect shown.contains(`"blocked":true`) and not shown.contains("wall_loss")
     expect tom.get("{path}/tubes/1/3").json_at("reading") == shown
 
-    expect eve.post("{path}/retests", `{"row":1,"position":3}`).status() == 201
+    expect order_retest(eve, path, 1, 3).status() == 201
     expect tom.get("{path}/retests").json_at("items.0.struck") == shown
 
     measured = probe(tom, path, 1, 3, wall_loss: 70).json_at("tube.reading")

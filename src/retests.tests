@@ -1,19 +1,17 @@
 import server/scenarios
 import ./scenes {
-  hire, load_row, place_json, plug_end, probe, read_row, start_inspection, with_server,
+  conflict, hire, load_row, order_retest, plug_end, probe, read_row, start_inspection, with_server,
 }
-
-const corner = `{"row":1,"position":1}`
 
 test "a retest withdraws a tube's plugging jobs, and keeps the old reading" with scenarios {
   with_server(() => {
     (eve, tom) = (hire("eve", :engineer), hire("tom", :technician))
     path = start_inspection(eve, [(1, 1)])
-    expect eve.post("{path}/retests", corner).text_at("error") == "no_reading"
+    expect conflict(order_retest(eve, path, 1, 1)) == "no_reading"
     _ = probe(tom, path, 1, 1, wall_loss: 80)
 
-    expect tom.post("{path}/retests", corner).status() == 403
-    expect eve.post("{path}/retests", corner).text_at("reason") == "retest"
+    expect order_retest(tom, path, 1, 1).status() == 403
+    expect order_retest(eve, path, 1, 1).text_at("reason") == "retest"
     expect tom.get("{path}/plug-jobs").int_at("items.size") == 0
     expect probe(tom, path, 1, 1, wall_loss: 8).text_at("tube.status") == "sound"
     expect tom.get("{path}/retests").int_at("items.0.struck.wall_loss") == 80
@@ -29,7 +27,7 @@ test "room that a retest frees goes to the tube that has waited longest" with sc
       scenarios.wait(1m)
     }
 
-    expect eve.post("{path}/retests", corner).status() == 201
+    expect order_retest(eve, path, 1, 1).status() == 201
     expect eve.get("{path}/plug-jobs?end=inlet").json_at("items")
       == `[{"row":1,"position":2,"end":"inlet"},{"row":2,"position":2,"end":"inlet"}]`
     expect probe(eve, path, 1, 3, wall_loss: 80).text_at("tube.status") == "awaiting_approval"
@@ -44,7 +42,7 @@ test "retesting a bordering tube reopens its cluster" with scenarios {
     for (row, position) in [(1, 2), (2, 1), (2, 2)] { _ = probe(eve, path, row, position, 0) }
 
     expect eve.get("{path}/report").int_at("closed_clusters") == 1
-    expect eve.post("{path}/retests", `{"row":2,"position":2}`).status() == 201
+    expect order_retest(eve, path, 2, 2).status() == 201
     expect eve.get("{path}/report").int_at("closed_clusters") == 0
   })
 }
@@ -56,7 +54,7 @@ test "a tube with a plug in either end can't be retested" with scenarios {
       path = start_inspection(eve, [(1, 1)])
       _ = probe(eve, path, 1, 1, wall_loss: 80)
       _ = plug_end(eve, path, 1, 1, end)
-      expect eve.post("{path}/retests", corner).text_at("error") == "has_plug"
+      expect conflict(order_retest(eve, path, 1, 1)) == "has_plug"
     }
   })
 }
@@ -75,7 +73,7 @@ test "retests are listed oldest first, in pages" with scenarios {
     path = load_row(eve, plug_limit: 0)
     for (position, loss) in [(8, 5), (2, 7), (8, 9)] {
       read_row(eve, tom, path, [(position, loss)])
-      expect eve.post("{path}/retests", place_json(1, position).finish()).status() == 201
+      expect order_retest(eve, path, 1, position).status() == 201
     }
 
     first = tom.get("{path}/retests?limit=2")

@@ -39,14 +39,18 @@ pub fn places(pairs: [(Ordinal, Ordinal)]) -> List<Place> {
   pairs.map(((row, position)) => Place { row, position })
 }
 
-pub fn tube_list(pairs: [(Ordinal, Ordinal)]) -> Text {
+fn tube_list(pairs: [(Ordinal, Ordinal)]) -> Text {
   json.object().put("tubes", places(pairs)).finish()
+}
+
+pub fn sample_tubes(engineer: TestClient, path: Str, tubes: [(Ordinal, Ordinal)]) -> Reply {
+  engineer.post("{path}/sample", tube_list(tubes))
 }
 
 // Loads a sheet with this sample, and returns the inspection's path.
 pub fn load_sheet(engineer: TestClient, sheet: Str, sample: [(Ordinal, Ordinal)]) -> Text {
   path = "/inspections/{engineer.post("/inspections", sheet).text_at("id")}"
-  expect engineer.post("{path}/sample", tube_list(sample)).status() == 200
+  expect sample_tubes(engineer, path, sample).status() == 200
   path
 }
 
@@ -81,6 +85,14 @@ pub fn plug_end(technician: TestClient, path: Str, row: Int, position: Int, end:
   technician.post("{path}/plugs", place_json(row, position).put("end", end.name).finish())
 }
 
+pub fn order_retest(engineer: TestClient, path: Str, row: Int, position: Int) -> Reply {
+  engineer.post("{path}/retests", place_json(row, position).finish())
+}
+
+pub fn approve_tubes(engineer: TestClient, path: Str, tubes: [(Ordinal, Ordinal)]) -> Reply {
+  engineer.post("{path}/approvals", tube_list(tubes))
+}
+
 pub fn take_back(engineer: TestClient, path: Str, row: Int, position: Int) -> Reply {
   engineer.delete("{path}/approvals/{row}/{position}")
 }
@@ -113,7 +125,7 @@ pub fn load_row(engineer: TestClient, plug_limit: Int) -> Text {
 // Samples and probes tubes of the first row in this order, given their positions and wall losses.
 pub fn read_row(engineer: TestClient, technician: TestClient, path: Str, losses: [(Ordinal, Int)]) {
   for (position, loss) in losses {
-    expect engineer.post("{path}/sample", tube_list([(1, position)])).status() == 200
+    expect sample_tubes(engineer, path, [(1, position)]).status() == 200
     _ = probe(technician, path, 1, position, loss)
   }
 }
@@ -164,7 +176,7 @@ pub fn inspect_row_of_nine(engineer: TestClient, technician: TestClient) -> Text
 // Follows `inspect_row_of_nine` after 18 months, and finds positions 3 to 5 worn.
 pub fn inspect_again(engineer: TestClient, technician: TestClient, first: Str) -> Text {
   path = follow(engineer, first, next_terms(18))
-  expect engineer.post("{path}/sample", tube_list([(1, 1), (1, 3), (1, 4)])).status() == 200
+  expect sample_tubes(engineer, path, [(1, 1), (1, 3), (1, 4)]).status() == 200
   for (position, loss) in [(4, 35), (3, 44), (5, 25), (1, 8)] {
     _ = probe(technician, path, 1, position, loss)
   }
@@ -177,5 +189,5 @@ pub fn leave_work(engineer: TestClient, technician: TestClient, path: Str) {
   _ = claim_alone(technician, path, 1, 6)
   blocked = technician.post("{path}/readings", `{"row":1,"position":6,"blocked":true}`)
   expect blocked.text_at("tube.status") == "awaiting_approval"
-  expect engineer.post("{path}/retests", place_json(1, 3).finish()).status() == 201
+  expect order_retest(engineer, path, 1, 3).status() == 201
 }

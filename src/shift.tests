@@ -2,7 +2,11 @@
 // a plain model of the rules. It covers what proofs can't see: the replies, and power failures.
 import json { Json }
 import server/scenarios { Reply, TestClient, move_clock, power_loss, start, wait }
-import ./scenes { conflict, hire, next_terms, place_json, places, sign_off, tube_list, with_server }
+import ./scenes {
+  approve_tubes, conflict, hire, next_terms, order_retest, place_json, places, plug_end, probe,
+  sample_tubes, sign_off, with_server,
+}
+import ./tubes { End }
 
 const row_json = """
   \{"name":"Unit","pattern":"square","thresholds":\{"worn_at":20,"plug_at":60},"plug_limit":2,
@@ -11,7 +15,6 @@ const row_json = """
 
 type Position = Int where 1 <= it <= 4
 type Person = eve | tom | una  // Eve is the engineer.
-type Side = inlet | outlet
 type Limit = Int where 0 <= it <= 4
 
 table Wear | loss: Int {
@@ -39,7 +42,7 @@ type Step =
   | approve(Position)
   | take_back(Person, Position)
   | set_limit(Person, Limit)
-  | plug(Person, Position, Side)
+  | plug(Person, Position, End)
   | cut_power
   | move_clock(Jump)
 
@@ -124,16 +127,10 @@ fn Shift.comes_too_late(self, reply: Reply) -> Bool {
   @is_signed_off
 }
 
-// Sends a request, and returns whether the model allows it, which the server has to agree with.
-fn Shift.sends(
-  self,
-  person: Person,
-  route: Str,
-  body: Str,
-  is_allowed: Bool,
-  success: Int = 201,
-) -> Bool {
-  reply = @clients[Int(person)].post("{@path}/{route}", body)
+fn Shift.client(self, person: Person) -> TestClient { @clients[Int(person)] }
+
+// Returns whether the model accepts a request. The server's reply has to agree.
+fn Shift.accepts(self, reply: Reply, is_allowed: Bool, success: Int = 201) -> Bool {
   if @comes_too_late(reply) { return false }
   expect reply.status() == if is_allowed { success } else { 409 }
   is_allowed
@@ -147,7 +144,7 @@ fn Shift.enqueue(edit self, position: Int, reason: Str) {
 
 fn Shift.claim_tube(edit self, person: Person, position: Position) {
   wanted = json.object().put("max_tubes", 1).object("start", place_json(2, position)).finish()
-  reply = @clients[Int(person)].post("{@path}/runs", wanted)
+  reply = @client(person).post("{@path}/runs", wanted)
   if @comes_too_late(reply) { return }
   tube = @tubes[position - 1]
   expect reply.status() == if tube.status == "queued" { 201 } else { 409 }
@@ -165,7 +162,7 @@ fn Shift.release(edit self, person: Person, position: Position) {
   tube = @tubes[position - 1]
   run = tube.run else return
   may_release = person is :eve or tube.claimed == @signed(person)
-  expect @clients[Int(person)].delete("{@path}/runs/{run}").status()
+  expect @client(person).delete("{@path}/runs/{run}").status()
     == if may_release { 204 } else { 403 }
   if may_release {
     @tubes[position - 1] = Shown { position, status: "queued", reason: tube.reason }
@@ -174,9 +171,8 @@ fn Shift.release(edit self, person: Person, position: Position) {
 
 fn Shift.report(edit self, person: Person, position: Position, wear: Wear) {
   body = place_json(2, position).put("wall_loss", wear.loss).finish()
-  if not @sends(person, "readings", body, @tubes[position - 1].claimed == @signed(person)) {
-    return
-  }
+  reply = @client(person).post("{@path}/readings", body)
+  if not @accepts(reply, @tubes[position - 1].claimed == @signed(person)) { return }
 
   status = if wear.loss < @terms.worn_at {
     "sound"
@@ -207,8 +203,8 @@ fn Shift.are_neighbors(self, a: Int, b: Int) -> Bool {
 fn Shift.retest(edit self, position: Position) {
   tube = @tubes[position - 1]
   may_strike = tube.reading is not none and tube.inlet is none and tube.outlet is none
-  if @sends(:eve, "retests", place_json(2, position).finish(), may_strike)
-      and tube.reading is some(struck) {
+  reply = order_retest(@client(:eve), @path, 2, position)
+  if @accepts(reply, may_strike) and tube.reading is some(struck) {
     @struck.push(Struck { position, struck, ordered: @signed(:eve) })
     @tubes[position - 1] = Shown { position, status: "queued", reason: "retest" }
   }
@@ -216,19 +212,14 @@ fn Shift.retest(edit self, position: Position) {
 
 fn Shift.approve(edit self, position: Position) {
   tube = @tubes[position - 1]
-  if @sends(
-    :eve,
-    "approvals",
-    tube_list([(2, position)]),
-    tube.status == "awaiting_approval",
-    204,
-  ) {
+  reply = approve_tubes(@client(:eve), @path, [(2, position)])
+  if @accepts(reply, tube.status == "awaiting_approval", 204) {
     @tubes[position - 1] = Shown { ..tube, status: "to_plug", approved: @signed(:eve) }
   }
 }
 
 fn Shift.take_back(edit self, person: Person, position: Position) {
-  reply = scenes.take_back(@clients[Int(person)], @path, 2, position)
+  reply = scenes.take_back(@client(person), @path, 2, position)
   if person is not :eve {
     expect reply.status() == 403
     return
@@ -259,14 +250,14 @@ fn Shift.jobs(self) -> List<Job> {
   jobs
 }
 
-fn Shift.plug(edit self, person: Person, position: Position, side: Side) {
-  body = place_json(2, position).put("end", side.name).finish()
-  if not @sends(person, "plugs", body, @jobs().has(Job { position, end: side.name })) { return }
+fn Shift.plug(edit self, person: Person, position: Position, end: End) {
+  reply = plug_end(@client(person), @path, 2, position, end)
+  if not @accepts(reply, @jobs().has(Job { position, end: end.name })) { return }
 
   signed = @signed(person)
   edit tube = @tubes[position - 1]
   tube.status = if tube.status == "to_plug" { "half_plugged" } else { "plugged" }
-  if side is :inlet { tube.inlet = signed } else { tube.outlet = signed }
+  if end is :inlet { tube.inlet = signed } else { tube.outlet = signed }
 }
 
 fn Shift.room(self) -> Int {
@@ -294,7 +285,7 @@ fn Shift.with_limit(self, plug_limit: Int) -> Shift? {
 }
 
 fn Shift.set_limit(edit self, person: Person, plug_limit: Limit) {
-  reply = scenes.set_limit(@clients[Int(person)], @path, plug_limit)
+  reply = scenes.set_limit(@client(person), @path, plug_limit)
   if person is not :eve {
     expect reply.status() == 403
     return
@@ -330,9 +321,8 @@ fn Shift.fill_room(edit self) {
 fn Shift.apply(edit self, step: Step) {
   match step {
     :sample(position) => {
-      if @sends(:eve, "sample", tube_list([(2, position)]), true, 200) {
-        @enqueue(position, "sample")
-      }
+      reply = sample_tubes(@client(:eve), @path, [(2, position)])
+      if @accepts(reply, true, 200) { @enqueue(position, "sample") }
     }
     :claim_tube(person, position) => @claim_tube(person, position)
     :release(person, position) => @release(person, position)
@@ -346,7 +336,7 @@ fn Shift.apply(edit self, step: Step) {
     :approve(position) => @approve(position)
     :take_back(person, position) => @take_back(person, position)
     :set_limit(person, plug_limit) => @set_limit(person, plug_limit)
-    :plug(person, position, side) => @plug(person, position, side)
+    :plug(person, position, end) => @plug(person, position, end)
     :cut_power => {
       power_loss()
       start([])
@@ -372,7 +362,7 @@ fn Shift.shown(self) -> List<Shown> {
 }
 
 fn Shift.compare(self) {
-  tom = @clients[Int(Person.tom)]
+  tom = @client(:tom)
   expect json.decode<Limited>(tom.get(@path).body) == @limit
 
   tubes = @shown()
@@ -504,12 +494,12 @@ test "a shift whose limit goes up and down agrees with the model" with scenarios
 }
 
 test "any limits, among any work on three condemned tubes, agree with the model" (
-  rounds: [(Limit, Position, Side, Step); 6],
+  rounds: [(Limit, Position, End, Step); 6],
 ) with scenarios {
   set_time_limit(120s)
   var steps = [4, 1, 3].map(position => Step.probe(:tom, position, :holed))
-  for (plug_limit, position, side, step) in rounds {
-    steps += [:set_limit(:eve, plug_limit), :plug(:tom, position, side), step]
+  for (plug_limit, position, end, step) in rounds {
+    steps += [:set_limit(:eve, plug_limit), :plug(:tom, position, end), step]
   }
 
   work_shift(steps)
@@ -583,7 +573,7 @@ fn Shift.is_left_over(self, tube: Shown) -> Bool {
 
 fn Shift.try_signing_off(edit self) {
   for defers in [false, true] {
-    reply = sign_off(@clients[Int(Person.eve)], @path, defers)
+    reply = sign_off(@client(:eve), @path, defers)
     if @comes_too_late(reply) { continue }
     if @count(["claimed", "to_plug", "half_plugged"]) > 0 {
       expect conflict(reply) == "unfinished"
@@ -606,7 +596,7 @@ fn Shift.finish(edit self) {
 }
 
 fn Shift.begin_next(edit self, terms: Terms, months: Int) {
-  eve = @clients[Int(Person.eve)]
+  eve = @client(:eve)
   report = eve.get("{@path}/report").body
   reply =
     eve.post("{@path}/next", next_terms(months, terms.worn_at, terms.plug_at, terms.plug_limit))
@@ -672,7 +662,7 @@ data Shutdown {
 fn work_shutdowns(shutdowns: [Shutdown]) {
   with_server(() => {
     var shift = Shift.begin()
-    tom = shift.clients[Int(Person.tom)]
+    tom = shift.client(:tom)
     for shutdown in shutdowns {
       shift.work(shutdown.probes.map(((position, wear)) => Step.probe(:tom, position, wear)))
       shift.work(shutdown.steps)

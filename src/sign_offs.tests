@@ -1,8 +1,8 @@
 import tasks
 import server/scenarios { power_loss, start }
 import ./scenes {
-  claim_alone, conflict, hire, load_row_of_nine, place_json, plug_end, probe, tube_list,
-  with_server,
+  approve_tubes, claim_alone, conflict, hire, load_row_of_nine, order_retest, place_json, plug_end,
+  probe, sample_tubes, with_server,
 }
 
 test "an engineer signs off once no tube is held or being plugged, and nothing changes after"
@@ -35,13 +35,13 @@ test "an engineer signs off once no tube is held or being plugged, and nothing c
 
     for _ in 0..2 {
       refused = [
-        eve.post("{path}/sample", tube_list([(1, 7)])),
+        sample_tubes(eve, path, [(1, 7)]),
         tom.post("{path}/runs", `{}`),
         tom.delete("{path}/runs/{run}"),
         tom.post("{path}/readings", `{"row":1,"position":6,"wall_loss":5}`),
-        eve.post("{path}/retests", `{"row":1,"position":3}`),
+        order_retest(eve, path, 1, 3),
         plug_end(tom, path, 1, 2, :inlet),
-        eve.post("{path}/approvals", tube_list([(1, 2)])),
+        approve_tubes(eve, path, [(1, 2)]),
         scenes.sign_off(eve, path),
       ]
 
@@ -63,10 +63,10 @@ test "only a malformed request or the wrong sender is refused ahead of signed_of
     expect scenes.sign_off(eve, path).status() == 200
 
     refused = [
-      eve.post("{path}/sample", tube_list([])),
-      eve.post("{path}/sample", tube_list([(7, 7)])),
-      eve.post("{path}/approvals", tube_list([])),
-      eve.post("{path}/retests", place_json(7, 7).finish()),
+      sample_tubes(eve, path, []),
+      sample_tubes(eve, path, [(7, 7)]),
+      approve_tubes(eve, path, []),
+      order_retest(eve, path, 7, 7),
       tom.post("{path}/runs", `{"start":{"row":7,"position":7}}`),
       tom.delete("{path}/runs/nothing"),
       tom.post("{path}/readings", `{"row":7,"position":7,"blocked":true}`),
@@ -77,7 +77,7 @@ test "only a malformed request or the wrong sender is refused ahead of signed_of
 
     expect tom.post("{path}/readings", place_json(1, 2).finish()).status() == 400
     expect eve.post("{path}/sign-off", `{"defer":"yes"}`).status() == 400
-    expect tom.post("{path}/sample", tube_list([(1, 7)])).status() == 403
+    expect sample_tubes(tom, path, [(1, 7)]).status() == 403
     expect scenes.sign_off(eve, "/inspections/nothing").status() == 404
     expect tom.post("{other}/runs", `{}`).status() == 201
   })
@@ -94,7 +94,7 @@ test "each kind of left-over work has to be deferred" with scenarios {
       :edge => _ = probe(eve, path, 1, 1, wall_loss: 30)
       :retest => {
         _ = probe(eve, path, 1, 1, wall_loss: 0)
-        expect eve.post("{path}/retests", place_json(1, 1).finish()).status() == 201
+        expect order_retest(eve, path, 1, 1).status() == 201
       }
       :approval => {
         _ = probe(eve, path, 1, 1, wall_loss: 80)

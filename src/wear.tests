@@ -1,7 +1,7 @@
 import server/scenarios { TestClient }
 import ./scenes {
   follow, hire, inspect_again, inspect_row_of_nine, leave_work, load_sheet, next_terms, probe,
-  square_sheet, tube_list, with_server,
+  sample_tubes, square_sheet, with_server,
 }
 
 fn advice(client: TestClient, path: Str, months: Int) -> Text {
@@ -61,7 +61,7 @@ test "sound tubes are at risk too, unless they aren't wearing or no months have 
 
     months = each(0, 1)
     path = follow(eve, first, next_terms(months, plug_at: 50))
-    expect eve.post("{path}/sample", tube_list(all)).status() == 200
+    expect sample_tubes(eve, path, all).status() == 200
     for i, (row, position) in all { _ = probe(eve, path, row, position, losses[i].1) }
 
     if months == 0 {
