@@ -1,9 +1,9 @@
 import tasks
 import server/scenarios { TestClient, power_loss, start }
 import ./scenes {
-  claim_alone, conflict, follow, hire, inspect_again, inspect_row_of_nine, leave_work, load_row,
-  load_row_of_nine, next_terms, order_retest, probe, queue_of, read_row, sample_tubes, sign_off,
-  with_server,
+  claim_alone, conflict, follow, hire, inspect_again, inspect_row_with_old_plug, leave_work,
+  load_row, load_row_with_old_plug, next_terms, order_retest, probe, queue_of, read_row,
+  sample_tubes, sign_off, with_server,
 }
 
 data Measured is Json { wall_loss: Int?, blocked: Bool, inspection: Text }
@@ -29,7 +29,7 @@ fn earlier_readings(client: TestClient, path: Str) -> List<Text> {
 test "a signed-off inspection is followed once, with its plugs and its worn tubes" with scenarios {
   with_server(() => {
     (eve, tom) = (hire("eve", :engineer), hire("tom", :technician))
-    first = inspect_row_of_nine(eve, tom)
+    first = inspect_row_with_old_plug(eve, tom)
     terms = next_terms(18, worn_at: 40, plug_at: 50, plug_limit: 3)
     expect conflict(eve.post("{first}/next", terms)) == "not_signed_off"
     signed = sign_off(eve, first)
@@ -65,7 +65,7 @@ test "a signed-off inspection is followed once, with its plugs and its worn tube
 test "the next inspection needs each of its terms, and 0 to 600 months" with scenarios {
   with_server(() => {
     eve = hire("eve", :engineer)
-    path = load_row_of_nine(eve)
+    path = load_row_with_old_plug(eve)
     expect sign_off(eve, path).status() == 200
     for terms in [next_terms(601), next_terms(-1), next_terms(1, worn_at: 61)] {
       expect eve.post("{path}/next", terms).status() == 400
@@ -89,7 +89,7 @@ test "the next inspection needs each of its terms, and 0 to 600 months" with sce
 test "a follow-up comes before the sample, until a bad reading moves it up" with scenarios {
   with_server(() => {
     (eve, tom) = (hire("eve", :engineer), hire("tom", :technician))
-    path = follow(eve, inspect_row_of_nine(eve, tom), next_terms(18))
+    path = follow(eve, inspect_row_with_old_plug(eve, tom), next_terms(18))
     expect sample_tubes(eve, path, [(1, 1), (1, 3), (1, 4)]).int_at("added") == 2
     expect queue_of(tom, path) == ["1,3 follow_up", "1,1 sample", "1,4 sample"]
 
@@ -102,7 +102,7 @@ test "a held follow-up keeps its reason through a sample, and its holder as it m
     with scenarios {
   with_server(() => {
     (eve, tom) = (hire("eve", :engineer), hire("tom", :technician))
-    path = follow(eve, inspect_row_of_nine(eve, tom), next_terms(18))
+    path = follow(eve, inspect_row_with_old_plug(eve, tom), next_terms(18))
     run = claim_alone(eve, path, 1, 3)
     expect sample_tubes(eve, path, [(1, 3), (1, 4)]).int_at("added") == 1
     expect eve.delete("{path}/runs/{run}").status() == 204
@@ -118,7 +118,7 @@ test "a held follow-up keeps its reason through a sample, and its holder as it m
 test "of two engineers who send next at the same moment, one is refused" with scenarios {
   with_server(() => {
     engineers = [hire("eve", :engineer), hire("ada", :engineer)]
-    path = load_row_of_nine(engineers[0])
+    path = load_row_with_old_plug(engineers[0])
     expect sign_off(engineers[0], path).status() == 200
 
     delay = each(0s, 1s)
@@ -134,7 +134,7 @@ test "of two engineers who send next at the same moment, one is refused" with sc
 test "left-over work and the latest readings are carried on until a tube is read" with scenarios {
   with_server(() => {
     (eve, tom) = (hire("eve", :engineer), hire("tom", :technician))
-    a = inspect_row_of_nine(eve, tom)
+    a = inspect_row_with_old_plug(eve, tom)
     b = inspect_again(eve, tom, a)
     expect earlier_readings(tom, a).is_empty()
     expect earlier_readings(tom, b)
@@ -169,7 +169,7 @@ test "left-over work and the latest readings are carried on until a tube is read
 test "a lower worn_at follows up a tube that was sound, however long ago" with scenarios {
   with_server(() => {
     eve = hire("eve", :engineer)
-    var path = inspect_row_of_nine(eve, eve)
+    var path = inspect_row_with_old_plug(eve, eve)
     for _ in 0..each(0, 2) { path = follow(eve, path, next_terms(6, worn_at: 16)) }
 
     expect not queue_of(eve, path).has("1,4 follow_up")
@@ -181,7 +181,7 @@ test "a lower worn_at follows up a tube that was sound, however long ago" with s
 test "a tube shows its earlier reading wherever it shows its status" with scenarios {
   with_server(() => {
     (eve, tom) = (hire("eve", :engineer), hire("tom", :technician))
-    first = inspect_row_of_nine(eve, tom)
+    first = inspect_row_with_old_plug(eve, tom)
     expected = json.object()
       .put("wall_loss", 30)
       .put("blocked", false)

@@ -1,8 +1,9 @@
 import tasks
-import server/scenarios { TestClient, move_clock, power_loss, start, wait }
+import server/scenarios { TestClient, move_clock, power_loss, start }
 import ./scenes {
-  approve_tubes, conflict, follow, hire, load_row, load_sheet, log_in, next_terms, order_retest,
-  plug_end, positions_with, probe, read_row, set_limit, sign_off, square_sheet, with_server,
+  approve_tubes, conflict, follow, hire, load_row, load_row_with_old_plug, load_sheet, log_in,
+  next_terms, order_retest, plug_end, positions_with, probe, read_row, set_limit, sign_off,
+  square_sheet, with_server,
 }
 import ./tubes { End }
 
@@ -74,7 +75,7 @@ test "a change that's refused leaves the limit and its signature" with scenarios
 
   with_server(() => {
     (eve, fay, tom) = (hire("eve", :engineer), hire("fay", :engineer), hire("tom", :technician))
-    path = scenes.load_row_of_nine(eve)
+    path = load_row_with_old_plug(eve)
     expect set_limit(fay, path, 3).status() == 200
     if each(false, true) { expect sign_off(eve, path).status() == 200 }
 
@@ -89,7 +90,7 @@ test "a change that's refused leaves the limit and its signature" with scenarios
 test "a change that's repeated with its key doesn't undo a later one" with scenarios {
   with_server(() => {
     (eve, fay) = (hire("eve", :engineer), hire("fay", :engineer))
-    path = scenes.load_row_of_nine(eve)
+    path = load_row_with_old_plug(eve)
     keyed = eve.with_header("idempotency-key", "five")
     first = set_limit(keyed, path, 5)
     expect set_limit(fay, path, 100_000).status() == 200
@@ -112,23 +113,14 @@ test "a key serves one request of one sender" with scenarios {
   })
 }
 
-// Loads one row of tubes, and condemns these positions in this order.
-fn condemn(engineer: TestClient, plug_limit: Int, positions: [Int]) -> Text {
-  sheet = square_sheet(1, 9, plug_limit).finish()
-  path = load_sheet(engineer, sheet, positions.map(position => (1, position)))
-  for position in positions {
-    _ = probe(engineer, path, 1, position, wall_loss: 80)
-    wait(1m)
-  }
-
-  path
-}
-
 test "a higher limit clears the tubes that have waited longest, as far as it has room"
     with scenarios {
   with_server(() => {
     eve = hire("eve", :engineer)
-    (path, other) = (condemn(eve, 0, [7, 3, 9, 1, 5]), condemn(eve, 0, [3]))
+    path = load_row(eve, plug_limit: 0)
+    read_row(eve, eve, path, [(7, 80), (3, 80), (9, 80), (1, 80), (5, 80)])
+    other = load_row(eve, plug_limit: 0)
+    read_row(eve, eve, other, [(3, 80)])
     expect approve_tubes(eve, path, [(1, 5)]).status() == 204
 
     steps: List<(Int, List<Int>)> = [(1, [5]), (3, [3, 5, 7]), (9, [1, 3, 5, 7, 9])]
@@ -146,7 +138,8 @@ test "a lower limit sends the last condemned tubes back to wait, where they keep
     with scenarios {
   with_server(() => {
     eve = hire("eve", :engineer)
-    path = condemn(eve, 3, [7, 3, 9, 1])
+    path = load_row(eve, plug_limit: 3)
+    read_row(eve, eve, path, [(7, 80), (3, 80), (9, 80), (1, 80)])
     expect set_limit(eve, path, 1).status() == 200
     expect positions_with(eve, path, "awaiting_approval") == [1, 3, 9]
     expect eve.get("{path}/plug-jobs").int_at("items.size") == 2
@@ -213,7 +206,8 @@ test "tubes take their turns as their readings were accepted, whatever the clock
 test "approvals and plugs stand under any limit, and use up its room" with scenarios {
   with_server(() => {
     eve = hire("eve", :engineer)
-    path = condemn(eve, 3, [1, 3, 5, 7])
+    path = load_row(eve, plug_limit: 3)
+    read_row(eve, eve, path, [(1, 80), (3, 80), (5, 80), (7, 80)])
     expect approve_tubes(eve, path, [(1, 7)]).status() == 204
     for end in End.all { expect plug_end(eve, path, 1, 5, end).status() == 201 }
 
@@ -233,7 +227,8 @@ test "a limit is refused while it would leave an unapproved tube half plugged be
     with scenarios {
   with_server(() => {
     (eve, fay) = (hire("eve", :engineer), hire("fay", :engineer))
-    path = condemn(eve, 3, [1, 3, 5])
+    path = load_row(eve, plug_limit: 3)
+    read_row(eve, eve, path, [(1, 80), (3, 80), (5, 80)])
     expect plug_end(eve, path, 1, 5, :inlet).status() == 201
     refused = set_limit(eve, path, 0)
     expect conflict(refused) == "half_plugged" and refused.contains("a limit under 1.")
@@ -269,7 +264,8 @@ test "a refusal names the lowest limit that would be accepted, even beside appro
 test "of a plug and a limit with no room for it at the same moment, one is refused" with scenarios {
   with_server(() => {
     (eve, tom) = (hire("eve", :engineer), hire("tom", :technician))
-    path = condemn(eve, 1, [1])
+    path = load_row(eve, plug_limit: 1)
+    read_row(eve, eve, path, [(1, 80)])
 
     // With slow bodies, both requests are let in before either is carried out.
     (his, hers) = each((0s, 0s), (1s, 2s), (2s, 1s))
@@ -293,7 +289,8 @@ test "of two changes at the same moment, one stands, with its own sender" with s
   with_server(() => {
     names = ["eve", "fay"]
     engineers = names.map(name => hire(name, :engineer))
-    path = condemn(engineers[0], 0, [1, 3, 5])
+    path = load_row(engineers[0], plug_limit: 0)
+    read_row(engineers[0], engineers[0], path, [(1, 80), (3, 80), (5, 80)])
     replies =
       simulate(only: [], () => tasks.map_index(2, i => set_limit(engineers[i], path, i + 1)))
     expect replies.map(reply => reply.int_at("plug_limit")) == [1, 2]

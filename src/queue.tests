@@ -2,7 +2,7 @@ import tasks
 import server/scenarios
 import ./layout { Ordinal }
 import ./scenes {
-  conflict, hire, load_sheet, log_in, logged_in, queue_of, sample_tubes, square_sheet,
+  conflict, hire, load_row, load_sheet, log_in, logged_in, queue_of, sample_tubes, square_sheet,
   start_inspection, with_server,
 }
 
@@ -75,7 +75,8 @@ test "a run is released by its holder or an engineer, and nobody else" with scen
 test "a disabled technician's run stays held until an engineer releases it" with scenarios {
   with_server(() => {
     (eve, tom, una) = (hire("eve", :engineer), hire("tom", :technician), hire("una", :technician))
-    path = load_sheet(eve, square_sheet(1, 9, plug_limit: 0).finish(), [(1, 1), (1, 2), (1, 3)])
+    path = load_row(eve, plug_limit: 0)
+    expect sample_tubes(eve, path, [(1, 1), (1, 2), (1, 3)]).status() == 200
     run = "{path}/runs/{tom.post("{path}/runs", `{}`).text_at("id")}"
     expect tom.post("{path}/readings", `{"row":1,"position":1,"wall_loss":5}`).status() == 201
     toms_id = log_in("tom").text_at("id")

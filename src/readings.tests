@@ -129,7 +129,7 @@ test "a sample tube that borders a sound one stays in the sample" with scenarios
 }
 
 // One row of six tubes, with an old plug between two of the sample.
-fn load_plugged_row(engineer: TestClient) -> Text {
+fn load_sample_around_old_plug(engineer: TestClient) -> Text {
   sheet = square_sheet(1, 6).put("plugged_earlier", places([(1, 4)]))
   load_sheet(engineer, sheet.finish(), [(1, 1), (1, 3), (1, 5)])
 }
@@ -139,7 +139,7 @@ const blockage = `{"row":1,"position":3,"blocked":true}`
 test "a held sample tube moves up too, even beyond an old plug, and stays held" with scenarios {
   with_server(() => {
     (eve, tom, una) = (hire("eve", :engineer), hire("tom", :technician), hire("una", :technician))
-    path = load_plugged_row(eve)
+    path = load_sample_around_old_plug(eve)
     run = claim_alone(una, path, 1, 5)
     held = una.get("{path}/tubes/1/5")
 
@@ -159,7 +159,7 @@ test "a held sample tube moves up too, even beyond an old plug, and stays held" 
 test "a blockage is shown as one, with no wall loss, even once it's struck out" with scenarios {
   with_server(() => {
     (eve, tom) = (hire("eve", :engineer), hire("tom", :technician))
-    path = load_plugged_row(eve)
+    path = load_sample_around_old_plug(eve)
     _ = claim_alone(tom, path, 1, 3)
     shown = tom.post("{path}/readings", blockage).json_at("tube.reading")
     expect shown.contains(`"blocked":true`) and not shown.contains("wall_loss")

@@ -24,7 +24,6 @@ test "room that a retest frees goes to the tube that has waited longest" with sc
     path = start_inspection(eve, [(1, 1)])
     for (row, position) in [(1, 1), (1, 2), (2, 2), (2, 1)] {
       _ = probe(eve, path, row, position, wall_loss: 80)
-      scenarios.wait(1m)
     }
 
     expect order_retest(eve, path, 1, 1).status() == 201

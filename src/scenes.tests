@@ -111,8 +111,8 @@ pub fn conflict(reply: Reply) -> Text {
   reply.text_at("error")
 }
 
-// One row of nine tubes, of which the last has an old plug.
-pub fn load_row_of_nine(engineer: TestClient) -> Text {
+// One row of nine tubes, with an old plug at position 9, a sample of 2 and 6, and a limit of 2.
+pub fn load_row_with_old_plug(engineer: TestClient) -> Text {
   sheet = square_sheet(1, 9, plug_limit: 2).put("plugged_earlier", places([(1, 9)]))
   load_sheet(engineer, sheet.finish(), [(1, 2), (1, 6)])
 }
@@ -161,9 +161,9 @@ pub fn follow(engineer: TestClient, path: Str, terms: Str) -> Text {
   "/inspections/{next.text_at("id")}"
 }
 
-// Leaves the row of nine with a plug at position 2, and wall losses of 10, 30 and 15 around it.
-pub fn inspect_row_of_nine(engineer: TestClient, technician: TestClient) -> Text {
-  path = load_row_of_nine(engineer)
+// Plugs position 2 of `load_row_with_old_plug`, and reads wall losses of 10, 30 and 15 around it.
+pub fn inspect_row_with_old_plug(engineer: TestClient, technician: TestClient) -> Text {
+  path = load_row_with_old_plug(engineer)
   for (position, loss) in [(2, 70), (1, 10), (3, 30), (4, 15)] {
     _ = probe(technician, path, 1, position, loss)
   }
@@ -173,7 +173,7 @@ pub fn inspect_row_of_nine(engineer: TestClient, technician: TestClient) -> Text
   path
 }
 
-// Follows `inspect_row_of_nine` after 18 months, and finds positions 3 to 5 worn.
+// Follows `inspect_row_with_old_plug` after 18 months, and finds positions 3 to 5 worn.
 pub fn inspect_again(engineer: TestClient, technician: TestClient, first: Str) -> Text {
   path = follow(engineer, first, next_terms(18))
   expect sample_tubes(engineer, path, [(1, 1), (1, 3), (1, 4)]).status() == 200

@@ -1,15 +1,15 @@
 import tasks
 import server/scenarios { power_loss, start }
 import ./scenes {
-  approve_tubes, claim_alone, conflict, hire, load_row_of_nine, order_retest, place_json, plug_end,
-  probe, sample_tubes, with_server,
+  approve_tubes, claim_alone, conflict, hire, load_row_with_old_plug, order_retest, place_json,
+  plug_end, probe, sample_tubes, with_server,
 }
 
 test "an engineer signs off once no tube is held or being plugged, and nothing changes after"
     with scenarios {
   with_server(() => {
     (eve, tom) = (hire("eve", :engineer), hire("tom", :technician))
-    path = load_row_of_nine(eve)
+    path = load_row_with_old_plug(eve)
     run = claim_alone(tom, path, 1, 2)
     expect conflict(scenes.sign_off(eve, path, defers: true)) == "unfinished"
 
@@ -59,7 +59,7 @@ test "an engineer signs off once no tube is held or being plugged, and nothing c
 test "only a malformed request or the wrong sender is refused ahead of signed_off" with scenarios {
   with_server(() => {
     (eve, tom) = (hire("eve", :engineer), hire("tom", :technician))
-    (path, other) = (load_row_of_nine(eve), load_row_of_nine(eve))
+    (path, other) = (load_row_with_old_plug(eve), load_row_with_old_plug(eve))
     expect scenes.sign_off(eve, path).status() == 200
 
     refused = [
@@ -111,7 +111,7 @@ test "each kind of left-over work has to be deferred" with scenarios {
 test "of a claim and a sign-off at the same moment, one is refused" with scenarios {
   with_server(() => {
     (eve, tom) = (hire("eve", :engineer), hire("tom", :technician))
-    path = load_row_of_nine(eve)
+    path = load_row_with_old_plug(eve)
 
     // With slow bodies, both requests are let in before either is carried out.
     (his, hers) = each((0s, 0s), (1s, 1s), (1s, 2s), (2s, 1s))

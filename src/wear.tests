@@ -1,6 +1,6 @@
 import server/scenarios { TestClient }
 import ./scenes {
-  follow, hire, inspect_again, inspect_row_of_nine, leave_work, load_sheet, next_terms, probe,
+  follow, hire, inspect_again, inspect_row_with_old_plug, leave_work, load_sheet, next_terms, probe,
   sample_tubes, square_sheet, with_server,
 }
 
@@ -13,7 +13,7 @@ fn advice(client: TestClient, path: Str, months: Int) -> Text {
 test "a tube is at risk once its projection, rounded up, reaches plug_at" with scenarios {
   with_server(() => {
     (eve, tom) = (hire("eve", :engineer), hire("tom", :technician))
-    first = inspect_row_of_nine(eve, tom)
+    first = inspect_row_with_old_plug(eve, tom)
     path = inspect_again(eve, tom, first)
     expect advice(tom, path, 18) == "1 unrated"
     expect advice(tom, path, 19) == "1 unrated"
@@ -35,7 +35,7 @@ test "a tube is at risk once its projection, rounded up, reaches plug_at" with s
 test "a rate spans all the months since the earlier reading" with scenarios {
   with_server(() => {
     (eve, tom) = (hire("eve", :engineer), hire("tom", :technician))
-    second = inspect_again(eve, tom, inspect_row_of_nine(eve, tom))
+    second = inspect_again(eve, tom, inspect_row_with_old_plug(eve, tom))
     leave_work(eve, tom, second)
     path = follow(eve, follow(eve, second, next_terms(12, plug_limit: 5)), next_terms(0))
     _ = probe(tom, path, 1, 3, wall_loss: 50)
