@@ -237,6 +237,6 @@ only tested for the rest.
   faults.
 
 Whole searches, whole shifts through the routes, and series of shutdowns and of disablings are compared
-with slow models. test/largest.py runs the built server on 100,000 tubes. slow/every_tube_worn.py, which
+with slow models. test/largest.py runs the built server on 100,000 tubes. slow/every_tube_read.py, which
 is run by hand, carries on a reading of every one, condemns them all and moves the limit across them,
 and follows them all up as at risk.

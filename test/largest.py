@@ -1,44 +1,9 @@
 #!/usr/bin/env python3
 """Takes the built server through the largest layout, several crews at once, and a kill."""
-import json
 import os
-import subprocess
-import time
-import urllib.error
-import urllib.request
 from concurrent.futures import ThreadPoolExecutor
 
-ROWS, POSITIONS = 250, 400
-PLACES = [{"row": r, "position": p} for r in range(1, ROWS + 1) for p in range(1, POSITIONS + 1)]
-PASSWORD = "a long password"
-opener = urllib.request.build_opener(urllib.request.ProxyHandler({}))
-
-
-def start():
-    settings = dict(os.environ, ADMIN_NAME="root", ADMIN_PASSWORD=PASSWORD)
-    server = subprocess.Popen([os.environ["PROGRAM"]], env=settings, stdout=subprocess.PIPE)
-    assert server.stdout.readline(), "the server didn't start"
-    return server
-
-
-def call(token, path, body=None, method=None, key=None):
-    headers = {"Content-Type": "application/json"}
-    if token:
-        headers["Authorization"] = f"Bearer {token}"
-    if key:
-        headers["Idempotency-Key"] = key
-    data = None if body is None else json.dumps(body).encode()
-    began = time.monotonic()
-    request = urllib.request.Request(os.environ["URL"] + path, data, headers, method=method)
-    with opener.open(request) as reply:
-        text = reply.read()
-    if (seconds := time.monotonic() - began) > 0.1:
-        print(f"{seconds:.2f} s for {path}")
-    return json.loads(text) if text else None
-
-
-def log_in(name):
-    return call(None, "/login", {"name": name, "password": PASSWORD})["token"]
+from harness import PASSWORD, PLACES, Conflict, call, empty_the_queue, load, log_in, next_terms, start
 
 
 def hire(admin, name, role="technician"):
@@ -46,38 +11,17 @@ def hire(admin, name, role="technician"):
     return log_in(name)
 
 
-def load(engineer, plugged_earlier, plug_limit=100):
-    inspection = call(engineer, "/inspections", {
-        "name": "Unit 1",
-        "pattern": "even_rows_shifted",
-        "thresholds": {"worn_at": 20, "plug_at": 60},
-        "plug_limit": plug_limit,
-        "layout": [{"row": it["row"], "first": it["position"], "last": it["position"]} for it in PLACES],
-        "plugged_earlier": plugged_earlier,
-    })
-    assert inspection["tubes"] == 100_000
-    return f"/inspections/{inspection['id']}"
-
-
-def empty_the_queue(technician, path):
-    """Reports a patch of 20 by 20 ruined tubes, with sound ones all around."""
-    while True:
-        try:
-            run = call(technician, f"{path}/runs", {"max_tubes": 3})
-        except urllib.error.HTTPError as refusal:
-            assert json.load(refusal)["error"] == "queue_empty"
-            return
-        for tube in run["tubes"]:
-            is_ruined = 100 <= tube["row"] < 120 and 100 <= tube["position"] < 120
-            call(technician, f"{path}/readings", {**tube, "wall_loss": 80 if is_ruined else 5})
+def loss_in_patch(tube):
+    """A patch of 20 by 20 ruined tubes, with sound ones all around."""
+    return 80 if 100 <= tube["row"] < 120 and 100 <= tube["position"] < 120 else 5
 
 
 def ring_a_patch(admin):
-    path = load(admin, [])
+    path = load(admin)
     call(admin, f"{path}/sample", {"tubes": [{"row": n, "position": n} for n in range(100, 120, 5)]})
     crew = [hire(admin, f"tech{n}") for n in range(4)]
     with ThreadPoolExecutor(len(crew)) as pool:
-        list(pool.map(lambda technician: empty_the_queue(technician, path), crew))
+        list(pool.map(lambda technician: empty_the_queue(technician, path, 3, loss_in_patch), crew))
 
     [cluster] = call(admin, f"{path}/clusters")["items"]
     assert cluster["is_closed"] and len(cluster["tubes"]) == 400
@@ -95,7 +39,7 @@ def ring_a_patch(admin):
 
 
 def sample_everything(admin):
-    path = load(admin, [])
+    path = load(admin)
     assert call(admin, f"{path}/sample", {"tubes": PLACES})["added"] == 100_000
     assert len(call(admin, f"{path}/runs", {"max_tubes": 500})["tubes"]) == 500
     assert len(call(admin, f"{path}/queue?limit=1000")["items"]) == 1000
@@ -105,7 +49,7 @@ def sample_everything(admin):
 def widen_everywhere(admin, sample):
     """Old plugs in the shape of a comb make one reading reach every other tube."""
     comb = [it for it in PLACES if it["row"] % 3 == 1 or it["position"] == 1]
-    path = load(admin, comb)
+    path = load(admin, plugged_earlier=comb)
     tube = {"row": 2, "position": 2}
     call(admin, f"{path}/sample", {"tubes": sample or [tube]})
     run = call(admin, f"{path}/runs", {"max_tubes": 500})
@@ -120,19 +64,13 @@ def widen_everywhere(admin, sample):
     return path
 
 
-def next_terms(months):
-    thresholds = {"worn_at": 20, "plug_at": 60}
-    return {"name": "Unit 1, again", "thresholds": thresholds, "plug_limit": 100, "months": months}
-
-
 def at_once(*calls):
     """Returns each call's reply, or the code of its 409."""
     def attempt(arguments):
         try:
             return call(*arguments)
-        except urllib.error.HTTPError as refusal:
-            assert refusal.code == 409, refusal.read()
-            return json.load(refusal)["error"]
+        except Conflict as refusal:
+            return refusal.code
 
     with ThreadPoolExecutor(len(calls)) as pool:
         return list(pool.map(attempt, calls))
@@ -140,7 +78,7 @@ def at_once(*calls):
 
 def race_to_the_next(admin):
     tom, eve = hire(admin, "tom"), hire(admin, "eve", "engineer")
-    path = load(eve, [])
+    path = load(eve)
     call(eve, f"{path}/sample", {"tubes": PLACES[:1]})
     run, signed = at_once((tom, f"{path}/runs", {}), (eve, f"{path}/sign-off", {}))
     if run != "signed_off":
@@ -166,7 +104,7 @@ def defer_everything(admin, path):
 
 
 def correct_the_limit(admin):
-    fay, path = hire(admin, "fay", "engineer"), load(admin, [], plug_limit=0)
+    fay, path = hire(admin, "fay", "engineer"), load(admin, plug_limit=0)
     first = call(admin, f"{path}/plug-limit", {"plug_limit": 5}, key="five")
     latest = call(fay, f"{path}/plug-limit", {"plug_limit": 100_000})
     assert call(admin, f"{path}/plug-limit", {"plug_limit": 5}, key="five") == first
@@ -176,7 +114,7 @@ def correct_the_limit(admin):
     return path
 
 
-server = start()
+server = start(os.environ["PROGRAM"])
 try:
     admin = log_in("root")
     paths = [ring_a_patch(admin), sample_everything(admin)]
@@ -186,7 +124,7 @@ try:
 
     server.kill()
     server.wait()
-    server = start()
+    server = start(os.environ["PROGRAM"])
     assert [call(admin, f"{path}/report") for path in paths] == reports
 
     server.terminate()
