@@ -1,17 +1,23 @@
 # Condenser Tube Testing
 
-An HTTP service that keeps the testing queue for a power station's condenser. Each bad reading
-queues the tubes around it, ahead of the sample, until the damage is ringed by sound ones. The worst
-tubes get a plugging job at each end. Once a shutdown is signed off, the next begins from what it
-found. [NOTES.md](NOTES.md) has the decisions that [SPEC.md](SPEC.md) left open.
+A power station's condenser holds thousands of cooling tubes, and a short shutdown leaves time to probe
+only some. This HTTP service keeps the queue of tubes to test. An engineer loads the layout and a
+sample, and technicians claim runs of neighboring tubes and report what they find. Each bad reading
+queues the tubes around it, until the damage is ringed by sound ones. The worst tubes get a plugging job
+at each end. Once a shutdown's inspection is signed off, the next begins from what it found.
 
-## Running it
+[SPEC.md](SPEC.md) is the owner's brief, [NOTES.md](NOTES.md) has the finer rules, and
+[AGENTS.md](AGENTS.md) is a guide to the code.
+
+## Running an inspection
+
+Build the server and start it. The first admin comes from its settings, and adds everyone else.
 
     stet build
     ADMIN_NAME=root ADMIN_PASSWORD='a long password' tmp/main
 
-It listens on `HOST` and `PORT` (127.0.0.1:8080), and keeps its data in the folder `DATA` (data/).
-This takes one tube from the sample to plugged:
+It listens on `HOST` and `PORT` (127.0.0.1:8080), and keeps its data in the folder `DATA` (data/). In a
+second terminal, these commands take one tube from the sample to plugged:
 
 ```sh
 field() { python3 -c "import json, sys; print(json.load(sys.stdin)['$1'])"; }
@@ -35,39 +41,13 @@ api $UNIT/clusters                                                 # one, still 
 api $UNIT/report                                                   # 2% of capacity lost
 ```
 
-A `pattern` is `square` (eight neighbors), or triangular (six): `even_rows_shifted` or
-`odd_rows_shifted` says which rows sit half a tube toward the higher positions. Wall loss is a whole
-percentage. A tube is worn from `worn_at`, and condemned from `plug_at` or if it's blocked.
-`plug_limit` is a number of tubes.
+Wall loss is a whole percentage. A tube is *worn* from `worn_at`, and *condemned* from `plug_at` or if it's
+blocked. Both count as *damage*, and a connected patch of damage is a *cluster*. A condemned tube is
+*cleared* for plugging if `plug_limit`, a number of tubes, has room for it. Otherwise it *waits* until room
+or an engineer's approval clears it. Old plugs and all cleared tubes, plugged or not, count against the limit.
 
-In a layout, a position is a column of the whole sheet. Drawings that number each row from 1 must be
-converted, or the search goes to the wrong neighbors.
-
-## Changing the limit
-
-```sh
-api $UNIT/plug-limit --json '{"plug_limit":8}'
-```
-
-Until sign-off, an engineer may set the limit to anything from 0 to 100,000. The inspection then shows
-`limit_changed: {by, at}` for the latest change. The new limit applies at once, even to tubes that are
-already condemned:
-- If it has room, the tubes that have waited longest for approval become `to_plug`. That goes by the order
-  in which their readings were accepted, and not by the clock.
-- If it's lower, unapproved `to_plug` tubes beyond it go back to `awaiting_approval`, the last condemned
-  first. Their jobs are withdrawn, so tell the plugging crews. The reply is the inspection along with
-  `withdrawn`, which lists those tubes as `{row, position}`, by row and then position. It isn't paged.
-- Plugs and approvals stand, and count against it. A half-plugged tube can't go back to wait, so a limit
-  that would leave an unapproved one beyond it is refused as `half_plugged`. The message gives the lowest
-  limit that would be accepted at that moment, which is never above the one in force.
-
-## Taking back an approval
-
-If there's no time to plug an approved tube, any engineer may send `DELETE …/approvals/:row/:position`.
-The tube keeps its reading, and goes back to its place among the waiting tubes, so sign-off can defer
-it. Any room under the limit then goes to the longest waiting. That may be this tube, which then stays
-`to_plug` until the limit is lowered. The refusals, in order, are `signed_off`, `has_plug` if either end
-is confirmed, and `not_approved`.
+A `pattern` is `square`, with eight neighbors to a tube, or triangular, with six. For the latter,
+`even_rows_shifted` or `odd_rows_shifted` says which rows sit half a tube toward the higher positions.
 
 ## From one shutdown to the next
 
@@ -92,17 +72,25 @@ With `months` 0, no tube is at risk. The rest are `untested`. A tube's `earlier`
 the inspections that led to this one, apart from any that was struck out, with the id of the
 `inspection` that took it.
 
-**Following up tubes at risk looks only one shutdown ahead.** A sound tube that will last these `months`
-isn't queued. Unless it's read again, no later `next` projects its wear, even if it won't last until then.
-To catch such tubes, ask the signed-off inspection's `at-risk` for more months, and sample them.
-
-**Check a `next` before you send it.** Only its `plug_limit` can be corrected. Its name, thresholds and
-`months` stay fixed, and there's no second `next`, so wrong `months` skew every rate that spans them.
-
 A sound or worn tube's rate is the wall that it has lost since its earlier reading, over all the months
 between. It's at risk if N more months at that rate, rounded up, reach `plug_at`. It has no rate if its
 earlier reading is missing or a blockage, or no months lie between, and `unrated` counts the worn tubes
 with none. The list condemns no tube.
+
+## Mistakes that it won't catch
+
+- **A position is a column of the whole sheet.** Convert drawings that number each row from 1, or the search
+  goes to the wrong neighbors.
+- **A mistyped `plugged_earlier` is passed on for good.** The live tube can't be sampled or retested, and
+  every `next` has it as plugged. The only cure is to load the layout afresh, with no earlier readings.
+- **One low reading passes a tube that was holed last time.** If it was left unplugged at 100 and now
+  reads 10, it's `sound`, with no warning, and isn't at risk or followed up again. Compare each follow-up's
+  reading with its `earlier`, and order a retest if the wall seems to have grown back.
+- **Check a `next` before you send it.** Only its `plug_limit` can be corrected, and there's no second `next`,
+  so wrong `months` skew every rate that spans them.
+- **Following up tubes at risk looks only one shutdown ahead.** A sound tube that will last these `months`
+  isn't queued, and no later `next` projects its wear unless it's read again. To catch such tubes, ask the
+  signed-off inspection's `at-risk` for more months, and sample them.
 
 ## Routes
 
@@ -136,107 +124,99 @@ An engineer may do all that a technician may, and an admin all that an engineer 
 | `POST …/next` | engineer | Begins the next inspection, given `{name, thresholds, plug_limit, months}` |
 | `GET …/at-risk?months=` | technician | The tubes that won't last another 1 to 600 months, highest `projected_loss` first |
 
-¹ In pages: pass `limit`, and each reply's `next` as `from`.
+¹ These come in pages. Pass each reply's `next` as `from`, until it's null. A page has 200 items, or a
+`limit` of 1 to 1,000.
 
 A tube's status is `untested`, `queued`, `claimed`, `sound`, `worn`, `awaiting_approval`, `to_plug`,
-`half_plugged`, `plugged` or `plugged_earlier`. A refusal is `{error, message}`. Send an
-`Idempotency-Key` header to make a write safe to repeat.
+`half_plugged`, `plugged` or `plugged_earlier`. A refusal is `{error, message}`.
 
-## How it's checked
+### Repeating a write
 
-Here, *damage* is a worn or condemned tube. A condemned tube is *cleared* once it may be plugged, either
-under the limit or by approval. Until then it *waits*. Cleared tubes, plugged or not, and old plugs all
-count against the limit.
+If a write gets no reply, it may still have been saved. Send each with an `Idempotency-Key` header of its
+own, and a repeat gets the first reply and isn't done again. That has limits:
+- **A key lasts a day,** and a later repeat is a new write. So a late repeat of an old limit replaces a
+  newer one.
+- A repeat gets 409 `already_done` in place of the first reply if it adds a person, or if that reply was
+  over 1 MiB, as it is when `queued` or `withdrawn` lists some 40,000 tubes.
+- A different request from the same person under a used key gets 409 `key_reused`.
+- A key does nothing for a login, a logout or a change of password.
 
-**Proved of every change that a route saves,** trusting the library's store, sign-in and JSON reader:
-- Every tube beside damage, or beside old plugs that lead to damage, is queued, claimed or tested. So
-  the edge of every open cluster is queued or claimed. None of that edge has the reason `follow_up` or
-  `sample`, except in an inspection begun by an older build, which left sample tubes in their turn.
-- While a tube is queued or claimed, its reason changes only from `sample` or `follow_up` to
-  `widening`, and it never goes back to `untested`.
-- A held tube isn't given to someone else, only its holder reports on it, and the reading is judged
-  by the inspection's thresholds.
-- No tube is cleared beyond the limit without an engineer's approval. A tube starts to wait only when
-  the limit is reached, and room that a change frees is never left unused while a tube waits.
-- Only an engineer changes the limit, and it's stored with their id and the time. That change alters no
-  other term, no reading and no other inspection.
-- After a new limit, no tube waits while the limit has room. After a lower one, either the tubes that
-  count against it fit, or every plugging job that's left was approved. It withdraws no approval.
-- Only an engineer takes back an approval, and only from a tube with no plug. Unless that's by a retest,
-  the tube keeps its reading.
-- A new reading is numbered after every reading before it, and its number never changes.
-- A change confirms at most one end of one tube, in its sender's name, and only on a tube that was
-  already cleared. A confirmed plug or an old one is never changed or undone.
-- Only an engineer strikes out a reading. The reading, its tube and the engineer go on record in the
-  same change, and that record is never changed or removed.
-- Only an engineer signs off, once, and not while a tube is held or has a plugging job. After that, the
-  inspection's terms, tubes, readings and earlier readings never change.
-- A next inspection follows a signed-off one, and has its pattern and tubes. Its old plugs are exactly
-  that one's old plugs and tubes confirmed at both ends. Each other tube that was worn, condemned, or
-  queued for any reason but `sample` is queued as `follow_up`, in each later inspection until it's read.
+## Changing the limit, and taking back an approval
 
-The server also **checks these before it saves a change,** though for the first it looks only at the
-tubes right beside new damage. Neither the proofs nor the checks cover what an older build saved.
+```sh
+api $NEXT/plug-limit --json '{"plug_limit":8}'
+```
 
-It's also proved that a route disables an account only after checking that the sender is an admin,
-and that the account isn't their own.
+Until sign-off, an engineer may set the limit to anything from 0 to 100,000, and the inspection shows the
+latest change as `limit_changed: {by, at}`. The new limit applies at once, even to condemned tubes:
+- If it has room, the tubes that have waited longest become `to_plug`.
+- If it's lower, unapproved `to_plug` tubes beyond it go back to `awaiting_approval`, the last condemned
+  first. Their jobs are withdrawn, so tell the plugging crews. The reply is the inspection along with
+  `withdrawn`, which lists all those tubes as `{row, position}`, in that order.
+- Plugs and approvals stand. A half-plugged tube can't go back to wait, so a lower limit that would leave an
+  unapproved one beyond it is refused as `half_plugged`. The message gives the lowest limit that would be
+  accepted at that moment, which is never above the one in force.
 
-**Proved of the functions that today's routes call.** These proofs cover calls that return, and work
-is accepted only before sign-off. They don't show that a route calls its function, or replies with the
-answer. That a route passes on just what was sent is proved for readings, plugs and a new limit, and
-only tested for the rest.
-- An inspection is stored with the pattern, thresholds, limit, tubes and old plugs that it's given.
-- A cluster is closed only when every tube that borders it is sound. Its untested edge is exactly
-  the bordering tubes that await a reading.
-- A cluster is one connected patch of damaged tubes and old plugs, with some damage in it. Every
-  damaged tube is in exactly one cluster, and no two clusters overlap or touch.
-- A run's tubes are connected, and there are no more than were asked for. Claiming a run holds just
-  the tubes that it lists, and releasing it requeues just those that it still holds.
-- A sample of tubes in the layout is accepted, and none of them stays `untested`. A retest is accepted
-  just when its tube has a reading and no plug, and queues it.
-- An approval is accepted just when all its tubes are waiting. It clears them, and no others.
-- Taking back an approval is accepted just when the tube has one, and no plug. It changes no other tube,
-  except to clear one that waits, and leaves none waiting while the limit has room.
-- Room that's freed by that, a retest or a new limit never goes to a tube while one that was condemned
-  before it goes on waiting. That goes by the readings' numbers, or by their times among an older build's.
-- A new limit lists as withdrawn exactly the tubes that lose their jobs. None of them was condemned before an
-  unapproved `to_plug` tube that keeps its own.
-- A new limit is stored as it was sent, and moves only tubes with no plug, between waiting and cleared.
-  It's refused only if it's lower, too many tubes count against it, and an unapproved one is half plugged.
-- A holder's reading is accepted, and is filed with the finding, row and position that were sent.
-  Every other held tube keeps its run and its holder.
-- The plugging jobs are exactly the unconfirmed ends of the cleared tubes, once each, and a plug is
-  accepted just when it answers one. It lands on the inspection, row, position and end that were
-  sent, and on no other.
-- A tube's status is `plugged` exactly when both of its own ends are confirmed.
-- The report counts the open and closed clusters, and shows none open only if no tube beside damage
-  awaits a reading. Its capacity lost counts exactly the plugged tubes and old plugs, and its forecast
-  adds the other condemned tubes. Each percentage is rounded up, by less than 0.001.
-- A sign-off is accepted just when no tube is held or has a plugging job, and either none is left over
-  or it has `defer`.
-- A next is accepted just when the inspection is signed off and has no next yet. It's stored with the
-  thresholds, limit and months that it's given. It queues exactly the unplugged tubes that were worn,
-  left over or at risk within those months, or whose earlier wall loss reaches the new `worn_at`.
-- A tube's latest reading is carried on to the next inspection, with all the months since it was taken.
-- The tubes at risk are exactly the sound and worn ones that have a rate, and whose projection reaches
-  `plug_at`. A projection is rounded up by less than 1, and stops at 100.
+If there's no time to plug an approved tube, any engineer may send `DELETE …/approvals/:row/:position`.
+The tube keeps its reading, and goes back to its place among the waiting tubes, so sign-off can defer
+it. Any room under the limit then goes to the longest waiting. That may be this tube, which then stays
+`to_plug` until the limit is lowered. The refusals, in order, are `signed_off`, `has_plug` if either end
+is confirmed, and `not_approved`.
 
-**Only tested:**
-- The replies, which refusal comes first, and which layouts are accepted.
-- The order of the queue, of the plugging jobs and of the tubes at risk. That a sample or follow-up tube
-  away from damage keeps its turn.
-- That a claim or a release is accepted. That a run begins at `start` or the most urgent tube, and takes
-  as many tubes as it may.
-- The order of `withdrawn`, and that an older build's readings of the same moment go by row and position.
-- That a lower limit is accepted beside a half-plugged tube, if sending others back makes room for it,
-  and the lowest limit that a refusal names.
-- `unrated`, the report's `by_status` and `untested_edge`, and that a signed-off report reads the same.
-- Which roles count as an engineer, who may release a run, and who may use the other routes.
-- That a disabled account is shut out, and that an admin is left when two disable each other at once.
-- That a write repeated with its key isn't done twice, and that accepted work survives crashes and disk
-  faults.
+## What's proved, and what's only tested
 
-Whole searches, whole shifts through the routes, and series of shutdowns and of disablings are compared
-with slow models. test/largest.py runs the built server on 100,000 tubes. slow/every_tube_read.py, which
-is run by hand, carries on a reading of every one, condemns them all and moves the limit across them,
-and follows them all up as at risk.
+`stet prove` checks the proofs, and `stet test --scripts` runs the tests. The proofs trust the library's
+store, sign-in and JSON reader, and don't cover data that an older build saved.
+
+What's marked **always** is proved of every change that any route saves. What's marked **proved** holds
+whenever the function behind today's route returns. That the route calls it and replies with its answer is
+only tested, as is which refusal comes first. That a route passes on just what was sent is proved only for
+readings, plugs and a new limit.
+
+### No damage is missed
+- **Always:** Every tube beside damage, or beside old plugs that lead to it, is queued, claimed or tested.
+  Only a tube's holder reports on it, and the reading is judged by the inspection's thresholds.
+- **Proved:** An inspection has the tubes, pattern and thresholds that it was given. Every damaged tube is in
+  exactly one cluster, which is closed only when all the tubes that border it are sound. An open cluster's
+  edge is exactly the bordering tubes with no reading, and none of them is left as a `sample` or `follow_up`.
+- **Only tested:** Tests cover the order of the queue, which layouts are accepted, and that runs can be
+  claimed and released.
+
+### The right tubes are plugged, at both ends
+- **Always:** A change confirms at most one end of one cleared tube, in its sender's name. A plug is never
+  undone. Only an engineer strikes out a reading, and it stays on record.
+- **Proved:** The plugging jobs are exactly the unconfirmed ends of the cleared tubes. A tube is `plugged`
+  exactly when both of its own ends are confirmed. The capacity lost counts exactly those tubes and the old
+  plugs, and its forecast adds the other condemned tubes.
+- **Only tested:** Tests cover the order of the jobs, and the report's `by_status` and `untested_edge`.
+
+### The limit holds
+- **Always:** No tube is cleared beyond the limit without an engineer's approval. A tube starts to wait only
+  when the limit is reached, and freed room isn't left unused while one waits. Only an engineer changes the
+  limit or takes back an approval, and neither loses a reading or a plug.
+- **Proved:** Freed room goes to the tubes that were condemned first. A lower limit takes jobs from the last
+  that can go back, and lists exactly those tubes.
+- **Only tested:** Tests cover the lowest limit that a refusal names, and that a lower limit is accepted
+  beside a half-plugged tube if sending others back makes room for it.
+
+### Nothing is lost between shutdowns
+- **Always:** Sign-off leaves no tube held or with a plugging job, and the inspection's terms, tubes and
+  readings never change after it. The next has the same tubes, and its old plugs are exactly those that were
+  plugged at both ends or earlier. Each other tube that was damaged, or queued for any reason but `sample`,
+  is followed up until it's read.
+- **Proved:** A next queues exactly the tubes described above, and carries on each tube's latest reading
+  with all the months since. The tubes at risk are exactly the sound and worn ones whose projection reaches
+  `plug_at`.
+- **Only tested:** Tests cover the order of the tubes at risk, `unrated`, and that a signed-off report reads
+  the same.
+
+### Only the right people act, and their work is kept
+- **Proved:** A route disables an account only after checking that its sender is an admin, and that the
+  account isn't their own.
+- **Only tested:** Tests show which roles count as an engineer, and who may use each route. They also show
+  that a disabled account is shut out, that an admin is left when two disable each other at once, that a
+  write with a key isn't done twice, and that accepted work survives crashes and disk faults.
+
+The tests also compare whole searches, shifts and series of shutdowns with slow models. test/largest.py
+runs the built server on 100,000 tubes. slow/every_tube_read.py reads every one of those several times, so it
+takes minutes, and is run by hand.
