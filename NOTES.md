@@ -50,67 +50,67 @@ The comments in src/safeguards.stet cite these by number.
 14. There's always an admin who isn't disabled, even if two try to disable each other at once.
 
 ## Other rules
-- One server serves one station. Everyone who's signed in sees every inspection.
+
+**People**
+- One server serves one station. Everyone who's signed in sees every inspection, and any engineer may act on
+  any of them, even to approve plugging beyond a limit that they set.
 - Any admin may disable anyone else, including the admin from the settings. Disabling yourself gets 403.
-- A disabled account stays disabled, even after a restart with the same settings. It stays listed, and
-  what it signed stands, as do the accounts that it added. Its runs stay held until an engineer
-  releases them.
-- A lost password can't be reset.
-- An inspection can't be deleted, and only its limit can be corrected. Nothing limits their number, and
-  the largest takes about 4 MB of memory for good, or up to about 20 MB with earlier readings. A full
-  server refuses new data until it's given more memory.
-- Rows and positions run from 1 to 10,000, and a tube has the same numbers at both ends. A position is
-  a column of the whole sheet.
-- Diagonal tubes border each other on a square pattern.
-- The search doesn't cross a gap in the layout, such as a steam lane. A gap ends a cluster just as the
-  rim of the tube sheet does.
-- A sample skips tubes that are already queued, claimed, tested or plugged. A sample or an approval
-  that names a tube outside the layout is refused whole, as is an approval of one that isn't waiting.
-  Either may name a tube twice.
+- A disabled account stays disabled, even after a restart with the same settings. It stays listed, and what
+  it signed stands, as do the accounts that it added. Its runs stay held until an engineer releases them.
+- Logging out ends one session, and a change of password ends all the older ones. A lost password can't be
+  reset.
+
+**Inspections and layouts**
+- Inspections are listed newest first. Nothing limits their number, and the largest takes about 4 MB of
+  memory for good, or up to about 20 MB with earlier readings. A full server refuses new data until it's
+  given more memory.
+- Rows and positions run from 1 to 10,000, and a tube has the same numbers at both ends.
+- A gap in the layout, such as a steam lane, ends a search and a cluster just as the rim of the sheet does.
+- An old plug can't be tested. If it touches a cluster it becomes part of it, and the search goes on around
+  it. By itself it starts no cluster.
+- A well-formed request gets 404 `not_found` if its inspection is unknown, and a write gets `signed_off` if
+  that's signed off, whatever tubes or run it names. A signed-off inspection still shows its queue.
+
+**The queue**
 - The queue serves `retest` tubes, then `widening`, `follow_up` and `sample`, each by row and position.
-- A worn or condemned reading gives the reason `widening` to every `sample` or `follow_up` tube that it
-  would have queued if it were untested. A held one keeps its run and its holder, and comes back as
-  `widening` if it's released. It stays so if the reading is struck out. A `retest` tube keeps its reason.
-- A reading's `queued` lists only the tubes that were untested.
-- A sample tube that an older build left beside damage moves up only when a new reading reaches it.
-  It's on an untested edge, so at sign-off it's left over all the same.
-- A run is a queued tube and those connected to it through queued neighbors, so a lone sample tube is
-  a run of one. A technician may hold several runs, and a run doesn't expire.
-- A blocked tube is condemned, since it can't be shown to be sound. If the blockage is cleared, an
-  engineer orders a retest.
-- Plugging jobs aren't claimed, and one person may confirm both ends. A confirmation is final, even
-  one that was made by mistake.
-- A plug that's reported in a tube that isn't condemned is refused as `wrong_tube`. It isn't stored,
-  and nor is one in a tube that awaits approval. If the crew leaves it in, no report shows it.
-- Any engineer approves plugging beyond the limit, tube by tube, including the one who set the limit.
-- A half-plugged tube can't be approved, since its other end has to be plugged anyway.
-- Any engineer may take back an approval until either end is confirmed, and no record is kept of that.
-  The tube goes back to its place in the line. An old plug has no approval, so it gets `not_approved`.
-- A tube counts against the limit as soon as its plugging jobs are offered. So do approved tubes and
-  old plugs. Room under the limit goes to tubes in the order that they're condemned.
-- Room that's freed by a retest, a higher limit or taking back an approval goes at once to the tubes
-  that have waited longest. If a retested tube is condemned again, it joins the back of the line.
-- Condemned tubes are in line as their readings were accepted, whatever the clock says, so their `at`
-  may be out of order. Those that an older build saved come first, by `at`, and then by row and position.
-- A lower limit sends unapproved `to_plug` tubes back to await approval, the last condemned first, until
-  the tubes that count against it fit or none is left to send. They keep their places in the line.
-- A lower limit is refused as `half_plugged` if an unapproved tube is half plugged, and the tubes that
-  count still wouldn't fit. Otherwise it may be below the tubes that are already plugged or approved.
-- Sending the same limit again withdraws no job, even if approvals have taken the count beyond it.
-- Only the latest change to the limit is on record.
-- A retest withdraws the tube's reading, plugging jobs and approval, but not the jobs that it made
-  for its neighbors. It's refused once either end is plugged.
-- A tube isn't damage while it awaits a retest. If it was a cluster by itself, the report shows no
-  open cluster until it's read again.
-- An old plug can't be tested. If it touches a cluster it becomes part of it, and the search goes on
-  around it. By itself it starts no cluster.
-- Capacity lost is the share of tubes that are plugged, old plugs included. A blocked or half-plugged
-  tube counts only in the forecast.
-- Any engineer may sign off or follow any inspection. Neither can be undone.
-- A signed-off inspection still shows its queue, though nobody can claim from it. A well-formed write
-  to it gets `signed_off` even if it names a tube or a run that doesn't exist, or no tubes at all.
-- A write that's repeated with its `Idempotency-Key` gets its first reply, even after sign-off. A key
-  lasts a day. A repeat gets `already_done` instead if it adds a person, or if the reply was over 1 MiB,
-  as it is when `withdrawn` or `queued` has some 40,000 tubes.
+- A sample skips tubes that are already queued, claimed, tested or plugged. A sample or an approval that
+  names a tube outside the layout is refused whole. Either may name a tube twice, or none at all.
+- A reading of damage gives the reason `widening` to the `sample` and `follow_up` tubes that it reaches, even
+  held ones, and nothing else changes a queued tube's reason. Its `queued` lists only those that were
+  untested.
+- A run is a queued tube and those connected to it through queued neighbors, so a lone sample tube is a run
+  of one. A technician may hold several runs, and a run doesn't expire. A reading that's sent after its run
+  was released gets `not_held`, and isn't stored.
+
+**Retests**
+- A retest withdraws the tube's reading, plugging jobs and approval, but not the jobs that it made for its
+  neighbors. It's refused once either end is plugged. Retests are listed oldest first.
+- It passes room under the limit to one tube at most. If the retested tube is condemned again, it joins the
+  back of the line.
+- A tube isn't damage while it awaits a retest. If it was a cluster by itself, the report shows no open
+  cluster until it's read again.
+
+**Plugs and the limit**
+- Plugging jobs aren't claimed, and one person may confirm both ends. A confirmation is final, even one that
+  was made by mistake.
+- A plug is refused as `wrong_tube` if its tube isn't condemned, and as `needs_approval` if it waits, even
+  when a retest or a lower limit has only just withdrawn the job. If the crew leaves it in, no report shows it.
+- An approval that names a tube that isn't waiting is refused whole, so a half-plugged tube can't be approved.
+- A tube that goes back to wait keeps its place in the line, however badly it's worn.
+- A limit may be below the tubes that are already plugged or approved. Sending the same limit again withdraws
+  no job, but raising it and putting it back may withdraw some, or be refused.
+- No record is kept of an approval that's taken back, or of any limit but the latest. An old plug has no
+  approval to take back, so it gets `not_approved`.
+- Capacity lost is the share of tubes that are plugged, old plugs included. A blocked or half-plugged tube
+  counts only in the forecast.
+
+**Wear**
 - A tube that was worn is followed up even if the new `worn_at` is above its wall loss.
 - A tube whose wall loss has fallen or stayed the same has a rate, so it's neither at risk nor `unrated`.
+
+**Data from older builds**
+- Readings from before they were numbered come first in the line, by `at`, and then by row and position.
+- A sample tube that was left beside damage moves up only when a new reading reaches it. It's on an untested
+  edge, so at sign-off it's left over all the same.
+- Room that an older build's retest gave to no tube stays unused until the next retest, new limit or taking
+  back of an approval. Until then, a newly condemned tube takes it ahead of those that wait.

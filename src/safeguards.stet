@@ -114,7 +114,7 @@ inline fn check_search(before: State, after: State, edit tx: Tx) {
   kept_search = tx.keeps_rule("no tube next to damage is forgotten or left to wait", search)
   proved require kept_search
 
-  // Rule 4.
+  // Rule 4, since a tube beside damage mustn't drop back into the sample.
   reasons = all_edits(before, after, (_, was, now) => keeps_reason(was, now))
   kept_reasons = tx.keeps_rule("a tube's reason only moves up to widening", reasons)
   proved require kept_reasons
